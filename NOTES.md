@@ -1,0 +1,18 @@
+# Notes
+
+## Open questions
+- **May a request wait while later ones go ahead?** Here it may. Holding copies back for an older
+  request would block safe reboots for good if the machine that it waits for never came back, and
+  the spec says that every safe reboot happens. The price is that a machine with several services
+  waits until all of them have a copy to spare at once, which other machines could put off for as
+  long as they keep asking.
+- **Do machines fail other than by rebooting?** The spec doesn't say so, and here they don't. A
+  machine may fail to come back from its reboot, and then it counts as down for good.
+
+## Rules that must always hold
+1. No approved reboot takes a service below its minimum of healthy copies.
+2. A machine that was cleared to reboot counts as down until it reports healthy after that reboot.
+   A late or repeated message about an earlier reboot neither frees its place nor reboots it again.
+3. A decision counts only once a majority has stored it, and is then never lost or changed.
+4. A new leader accounts for every approval that its predecessors left in flight.
+5. Once the network settles and a majority is running, every reboot that can safely happen does.
