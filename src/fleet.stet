@@ -1,0 +1,107 @@
+// The machines to reboot and the services that they run, as the operator describes them.
+
+// Positions in a fleet's lists.
+pub type ServiceId = Size
+pub type MachineId = Size
+
+pub data Service { name: Text, minimum: Size }
+
+// A host runs one copy of each of its services.
+pub data Host { name: Text, services: List<ServiceId> }
+
+pub type Fleet { pub readonly services: List<Service> = [], pub readonly hosts: List<Host> = [] }
+  claim every host in @hosts {
+    host.services.all_distinct(id => id) and every id in host.services { id < @services.size }
+  }
+  // With every machine up, every service has its minimum.
+  claim every id, service in @services { service.minimum <= @copies(id) }
+
+// How many copies of the service there are when every machine is up.
+pub fn Fleet.copies(self, service: ServiceId) -> Size { count_copies(@hosts, service) }
+
+fn count_copies(hosts: [Host], service: ServiceId) -> Size {
+  hosts.count(host => host.services.has(service))
+}
+
+pub fn Fleet.find_machine(self, name: Str) -> MachineId? {
+  @hosts.find_where(host => host.name == name)
+}
+
+pub data InvalidFleet { message: Text }
+
+// Reads lines of the forms `service NAME MINIMUM` and `machine NAME SERVICE...`.
+pub fn parse(text: Str) -> Fleet {
+  var draft = Draft {}
+  for index, line in text.lines() {
+    draft.add_line(line) catch e {
+      fail InvalidFleet { message: "line {index + 1}: {e.message}" }
+    }
+  }
+
+  draft.finish()
+}
+
+// The lines that have been read so far.
+type Draft {
+  services: List<Service> = [],
+  hosts: List<Host> = [],
+  service_ids: Map<Text, ServiceId> = Map(),
+  host_names: Set<Text> = Set(),
+}
+  claim every _, id in @service_ids { id < @services.size }
+  claim every host in @hosts {
+    host.services.all_distinct(id => id) and every id in host.services { id < @services.size }
+  }
+
+fn Draft.add_line(edit self, line: Str) {
+  (content, _) = line.cut('#')
+  words = content.words().list()
+  match words {
+    [] => {}
+    ["service", name, minimum] => @add_service(name, minimum)
+    ["machine", name, ..] => @add_host(name, words[2..])
+    else => refuse("expected `service NAME MINIMUM` or `machine NAME SERVICE...`")
+  }
+}
+
+fn Draft.add_service(edit self, name: Str, digits: Str) {
+  check_name(name)
+  if @service_ids.has(name) { refuse("service {name} is declared twice") }
+  number = digits.parse_digits(10) else refuse("the minimum isn't a count of copies")
+  minimum = Size.of(number) else refuse("the minimum isn't a count of copies")
+  @service_ids[name] = @services.size
+  @services.push(Service { name, minimum })
+}
+
+fn Draft.add_host(edit self, name: Str, service_names: [Str]) {
+  check_name(name)
+  if @host_names.has(name) { refuse("machine {name} is declared twice") }
+  var services = List<ServiceId>()
+  for service in service_names {
+    id = @service_ids.get(service) else refuse("service {service} isn't declared above")
+    if services.has(id) { refuse("machine {name} lists {service} twice") }
+    services.push(id)
+  }
+
+  @host_names.add(name)
+  @hosts.push(Host { name, services })
+}
+
+fn Draft.finish(self) -> Fleet {
+  if @hosts.is_empty() { refuse("there are no machines") }
+  for id, service in @services {
+    copies = count_copies(@hosts, id)
+    if copies < service.minimum {
+      refuse("service {service.name} needs {service.minimum} healthy, but has only {copies}")
+    }
+  }
+
+  Fleet { services: @services, hosts: @hosts }
+}
+
+// Names are printed in reports, where a control character could garble the terminal.
+fn check_name(name: Str) {
+  if name.chars.any(c => c.is_unsafe_to_print()) { refuse("a name has a control character") }
+}
+
+fn refuse(message: Str) -> never { fail InvalidFleet { message } }
