@@ -1,0 +1,113 @@
+// What a log's decisions add up to: who is waiting, who is down, and who may go next.
+import ./fleet { Fleet, MachineId, ServiceId }
+import ./log { Decision }
+
+// One machine's reboots so far.
+pub data Tally { approved: Size = 0, recovered: Size = 0, is_waiting: Bool = false }
+
+pub fn Tally.is_down(self) -> Bool { @approved > @recovered }
+
+pub type Ledger {
+  pub readonly fleet: Frozen<Fleet>,
+  pub readonly tallies: List<Tally>,
+  pub readonly queue: List<MachineId> = [],  // the oldest request comes first
+  healthy: List<Int>,                        // for each service
+}
+  claim @tallies.size == @fleet.hosts.size and @healthy.size == @fleet.services.size
+  claim every service, copies in @healthy { copies == copies_up(@fleet, @tallies, service) }
+  claim every machine in @queue { machine < @tallies.size and @tallies[machine].is_waiting }
+  claim every machine, tally in @tallies {
+    if tally.is_waiting { @queue.has(machine) }
+  }
+
+// The copies of a service that are on machines which aren't down.
+pub spec fn copies_up(fleet: Fleet, tallies: [Tally], service: Int) -> Int {
+  range_list(0, min(fleet.hosts.size, tallies.size))
+    .count(id => fleet.hosts[id].services.has(service) and not tallies[id].is_down())
+}
+
+pub fn Ledger.new(fleet: Frozen<Fleet>) -> Ledger {
+  Ledger {
+    fleet,
+    tallies: List.filled(fleet.hosts.size, Tally {}),
+    healthy: List.filled_by(fleet.services.size, service => fleet.copies(service)),
+  }
+}
+
+pub fn Ledger.apply(edit self, decision: Decision) {
+  match decision {
+    :take_office => {}
+    :enqueue(machine) => {
+      @queue.push(machine)
+      @tallies[machine].is_waiting = true
+    }
+    :approve(machine) => {
+      @queue.retain(waiting => waiting != machine)
+      @tallies[machine].is_waiting = false
+      @count_reboots(machine, @tallies[machine].approved + 1, @tallies[machine].recovered)
+    }
+    :recover(machine) =>
+      @count_reboots(machine, @tallies[machine].approved, @tallies[machine].recovered + 1)
+  }
+}
+
+fn Ledger.count_reboots(edit self, machine: MachineId, approved: Size, recovered: Size) {
+  before = @tallies[machine]
+  after = Tally { ..before, approved, recovered }
+  change = Int(before.is_down()) - Int(after.is_down())
+  add_to_each(edit @healthy, @fleet.hosts[machine].services, change)
+  @tallies[machine] = after
+  prove every service, copies in @healthy { copies == copies_up(@fleet, @tallies, service) } by {
+    count_differs_at(
+      range_list(0, @tallies.size),
+      machine,
+      id => @fleet.hosts[id].services.has(service) and not (old @tallies)[id].is_down(),
+      id => @fleet.hosts[id].services.has(service) and not @tallies[id].is_down(),
+    )
+  }
+}
+
+fn add_to_each(edit counts: [Int], services: [ServiceId], change: Int) {
+  proved require services.all_distinct(id => id)
+  claim every id, count in counts {
+    count == (old counts)[id] + if services.has(id) { change } else { 0 }
+  }
+
+  for done, service in services {
+    invariant every id, count in counts {
+      count == (old counts)[id] + if services[..done].has(id) { change } else { 0 }
+    }
+
+    counts[service] += change
+  }
+}
+
+// Every service on this machine would still have its minimum with one copy fewer.
+pub spec fn Ledger.has_room_for(self, machine: Int) -> Bool {
+  0 <= machine < @tallies.size and every service in @fleet.hosts[machine].services {
+    copies_up(@fleet, @tallies, service) - 1 >= @fleet.services[service].minimum
+  }
+}
+
+// The machine that has waited longest, of those that can safely reboot now.
+pub fn Ledger.next_to_approve(self) -> MachineId? {
+  claim if result is some(machine) { @has_room_for(machine) and @tallies[machine].is_waiting }
+
+  // Nobody who could safely reboot is left waiting.
+  claim if result is none {
+    every machine, tally in @tallies { not (tally.is_waiting and @has_room_for(machine)) }
+  }
+
+  // Nobody who could safely reboot is passed over for a machine further back in the queue.
+  claim if result is some(machine) {
+    every place, other in @queue {
+      if @has_room_for(other) { @queue[..=place].has(machine) }
+    }
+  }
+
+  @queue.first_where(machine => @fleet.hosts[machine].services.all(service => @has_spare(service)))
+}
+
+fn Ledger.has_spare(self, service: ServiceId) -> Bool {
+  @healthy[service] > @fleet.services[service].minimum
+}

@@ -1,0 +1,36 @@
+import ./samples { fleet_of, overlapping }
+
+fn after(decisions: [Decision]) -> Ledger {
+  var ledger = Ledger(fleet_of(overlapping))
+  for decision in decisions { ledger.apply(decision) }
+  ledger
+}
+
+test "the oldest request goes first" {
+  expect after([]).next_to_approve() is none
+  expect after([:enqueue(2), :enqueue(0)]).next_to_approve() == 2
+}
+
+test "a machine counts as down from its approval until its recovery" {
+  var ledger = after([:enqueue(0), :enqueue(2), :approve(0)])
+  expect ledger.next_to_approve() is none
+  ledger.apply(:take_office)
+  expect ledger.next_to_approve() is none
+  ledger.apply(:recover(0))
+  expect ledger.next_to_approve() == 2
+}
+
+test "a request that has to wait doesn't hold up a safe one, and keeps its place" {
+  var ledger = after([:enqueue(0), :approve(0), :enqueue(1), :enqueue(2), :enqueue(3)])
+  expect ledger.next_to_approve() == 3
+  for decision in [Decision.approve(3), :recover(3), :recover(0)] { ledger.apply(decision) }
+  expect ledger.next_to_approve() == 1
+}
+
+test "a service with no copy to spare is never touched, and an idle machine may always go" {
+  var ledger = Ledger(fleet_of("service dns 1\nmachine only dns\nmachine idle"))
+  ledger.apply(:enqueue(0))
+  expect ledger.next_to_approve() is none
+  ledger.apply(:enqueue(1))
+  expect ledger.next_to_approve() == 1
+}

@@ -1,0 +1,16 @@
+// Fleets that several modules' tests use.
+import ./fleet { Fleet }
+
+pub fn fleet_of(text: Str) -> Frozen<Fleet> {
+  Frozen.of(fleet.parse(text) catch e { panic("a bad fleet in a test: {e.message}") })
+}
+
+// Each service can spare one copy, and machine 1 needs both of those.
+pub const overlapping = """
+  service web 2
+  service db 1
+  machine m0 web
+  machine m1 web db
+  machine m2 web
+  machine m3 db
+  """
