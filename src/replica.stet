@@ -1,16 +1,27 @@
-// One coordinator's part in electing a leader, by the rules of Raft. Nothing here reads a clock:
-// the methods may be called in any order.
-import ./log { Entry, Term }
+// One coordinator's part in electing a leader and replicating the log, by the rules of Raft.
+// Nothing here reads a clock, and the methods may be called in any order.
+import ./log { Decision, Entry, Term }
+
+// A follower that's far behind catches up by this many entries at a time.
+const batch_size = 64
 
 // Coordinators are numbered from 0.
 pub type NodeId = Size
 
 pub data Packet { from: NodeId, to: NodeId, term: Term, message: Message }
 
-pub type Message = ask_for_vote(LogEnd) | vote
+pub type Message =
+  | ask_for_vote(LogEnd)
+  | vote
+  | append(Append)
+  | stored(Size)       // this many of the leader's entries are on the sender's disk
+  | resend_from(Size)  // an append didn't fit, and one that starts here might
 
 // The size of a log, and the term of its last entry.
 pub data LogEnd { term: Term, size: Size }
+
+// Part of the leader's log, which comes right after `previous`.
+pub data Append { previous: LogEnd, entries: List<Entry>, committed: Size }
 
 // All that survives a crash. A step's changes are stored before its packets are sent.
 pub data Storage { term: Term = 0, voted_for: NodeId? = none, log: List<Entry> = [] }
@@ -18,13 +29,17 @@ pub data Storage { term: Term = 0, voted_for: NodeId? = none, log: List<Entry> =
 pub type Role =
   | follower
   | candidate(List<Bool>)  // whether each coordinator has voted for this one
-  | leader
+  | leader(List<Peer>)     // how far each coordinator has got
+
+// How many of its entries a leader has sent to one coordinator, and how many that has confirmed.
+pub data Peer { sent: Size, stored: Size = 0 }
 
 pub type Replica {
   pub readonly id: NodeId,
   pub readonly cluster_size: Size,
   pub readonly disk: Storage,
   pub readonly role: Role = :follower,
+  pub readonly committed: Size = 0,  // how many of the log's entries are known to be final
 }
 
 // Starts for the first time, or again after a crash.
@@ -32,7 +47,7 @@ pub fn Replica.new(id: NodeId, cluster_size: Size, disk: Storage) -> Replica {
   Replica { id, cluster_size, disk }
 }
 
-pub fn Replica.is_leader(self) -> Bool { @role is :leader }
+pub fn Replica.is_leader(self) -> Bool { @role is :leader(_) }
 
 // Starts a new term, votes for itself, and asks the others for their votes.
 pub fn Replica.stand_for_election(edit self) -> List<Packet> {
@@ -54,12 +69,60 @@ pub fn Replica.stand_for_election(edit self) -> List<Packet> {
 pub fn Replica.take_office(edit self) -> Bool {
   :candidate(votes) = @role else return false
   if not @is_majority(votes.count(has_voted => has_voted)) { return false }
-  @disk.log.push(Entry { term: @disk.term, decision: :take_office })
-  @role = :leader
+  @role = :leader(List.filled(@cluster_size, Peer { sent: @disk.log.size }))
+  @propose(:take_office)
   true
 }
 
-// Returns the reply, if there is one. Only a candidate that gets this one's vote has a reply.
+// Adds to the leader's own log. The decision doesn't count until it's committed.
+pub fn Replica.propose(edit self, decision: Decision) {
+  require @is_leader()
+
+  @disk.log.push(Entry { term: @disk.term, decision })
+  @note_stored(@id, @disk.log.size)
+}
+
+// A leader sends each follower the entries that it hasn't been sent. A heartbeat also goes to
+// those who should have them all, and so finds out about any that were lost.
+pub fn Replica.replicate(edit self, is_heartbeat: Bool) -> List<Packet> {
+  var packets = List<Packet>()
+  for peer in 0..@cluster_size {
+    if peer != @id and @next_append(peer, is_heartbeat) is some(append) {
+      packets.push(@packet(peer, :append(append)))
+    }
+  }
+
+  packets
+}
+
+fn Replica.next_append(edit self, peer: NodeId, is_heartbeat: Bool) -> Append? {
+  :leader(peers) = edit @role else return none
+  start = peers[peer].sent
+  end = min(start + batch_size, @disk.log.size)
+  if start == end and not is_heartbeat { return none }
+  peers[peer].sent = end
+  Append {
+    previous: end_of(@disk.log[..start]),
+    entries: @disk.log[start..end],
+    committed: @committed,
+  }
+}
+
+// A leader commits its log up to the last entry of its own term that a majority has stored. An
+// entry from an earlier term could still be replaced, however many have stored it.
+pub fn Replica.commit(edit self) {
+  :leader(peers) = @role else return
+  for last in reverse @committed..@disk.log.size {
+    if @disk.log[last].term != @disk.term { return }
+    if @is_majority(peers.count(peer => peer.stored > last)) {
+      @committed = last + 1
+      return
+    }
+  }
+}
+
+// Returns the reply, if there is one. Only the current leader gets a reply, or a candidate that
+// has this one's vote.
 pub fn Replica.receive(edit self, packet: Packet) -> Packet? {
   if packet.term < @disk.term { return none }
   if packet.term > @disk.term { @enter_term(packet.term) }
@@ -67,6 +130,9 @@ pub fn Replica.receive(edit self, packet: Packet) -> Packet? {
   match packet.message {
     :ask_for_vote(end) => if @vote_for(packet.from, end) { return @packet(packet.from, :vote) }
     :vote => if edit @role is :candidate(votes) { votes[packet.from] = true }
+    :append(append) => return @packet(packet.from, @follow(append))
+    :stored(size) => @note_stored(packet.from, size)
+    :resend_from(start) => @rewind(packet.from, start)
   }
 
   none
@@ -88,17 +154,51 @@ fn Replica.vote_for(edit self, candidate: NodeId, theirs: LogEnd) -> Bool {
   true
 }
 
+fn Replica.follow(edit self, append: Append) -> Message {
+  @role = :follower
+  start = append.previous.size
+  if start > @disk.log.size { return :resend_from(@disk.log.size) }
+  ours = end_of(@disk.log[..start])
+  if ours != append.previous {
+    // Go back over the whole term that differs, and not just one entry in each round trip.
+    return :resend_from(@disk.log.partition_point(entry => entry.term < ours.term))
+  }
+
+  merge(edit @disk.log, start, append.entries)
+  end = start + append.entries.size
+  @committed = max(@committed, min(append.committed, end))
+  :stored(end)
+}
+
+// Cuts the log only where it conflicts, since a late append mustn't undo a newer one.
+fn merge(edit entries: List<Entry>, start: Size, incoming: [Entry]) {
+  for offset, entry in incoming {
+    at = start + offset
+    if at == entries.size or entries[at].term != entry.term {
+      entries.truncate(at)
+      entries.extend(incoming[offset..])
+      return
+    }
+  }
+}
+
+fn Replica.note_stored(edit self, peer: NodeId, size: Size) {
+  :leader(peers) = edit @role else return
+  peers[peer] = Peer { sent: max(peers[peer].sent, size), stored: max(peers[peer].stored, size) }
+}
+
+fn Replica.rewind(edit self, peer: NodeId, start: Size) {
+  :leader(peers) = edit @role else return
+  peers[peer].sent = max(peers[peer].stored, min(peers[peer].sent, start))
+}
+
 fn Replica.is_majority(self, count: Size) -> Bool { 2 * count > @cluster_size }
 
 fn Replica.packet(self, to: NodeId, take message: Message) -> Packet {
   Packet { from: @id, to, term: @disk.term, message }
 }
 
+// An empty log ends in term 0, which is before every election.
 fn end_of(entries: [Entry]) -> LogEnd {
-  LogEnd { term: term_before(entries, entries.size), size: entries.size }
-}
-
-// The term of the last of the first `size` entries. No entry has the term 0.
-fn term_before(entries: [Entry], size: Size) -> Term {
-  if size == 0 { 0 } else { entries[size - 1].term }
+  LogEnd { term: entries.last()?.term else 0, size: entries.size }
 }

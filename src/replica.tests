@@ -55,3 +55,68 @@ test "a later term deposes a leader, who won't vote for a log that's behind its 
   expect not campaign(edit replicas, 1, [0])
   expect not replicas[0].is_leader() and replicas[0].disk.voted_for is none
 }
+
+// One heartbeat from the leader, with its replies.
+fn beat(edit replicas: [Replica], leader: NodeId, reached: [Int]) {
+  appends = replicas[leader].replicate(true)
+  exchange(edit replicas, appends, reached)
+  replicas[leader].commit()
+}
+
+test "an entry is committed once a majority has stored it, and followers then hear of it" {
+  var replicas = cluster(5)
+  expect campaign(edit replicas, 0, [1, 2])
+  replicas[0].propose(:enqueue(7))
+  beat(edit replicas, 0, [1])
+  expect replicas[0].committed == 0
+
+  // The first heartbeat finds the loss, and the second mends it.
+  for _ in 0..2 { beat(edit replicas, 0, [2]) }
+  expect replicas[0].committed == 2
+  beat(edit replicas, 0, [1])
+  expect replicas[1].committed == 2 and replicas[1].disk.log == replicas[0].disk.log
+}
+
+test "a late append doesn't cut off newer entries" {
+  var replicas = cluster(3)
+  expect campaign(edit replicas, 0, [1])
+  first = replicas[0].replicate(false)
+  exchange(edit replicas, first, [1])
+  replicas[0].propose(:enqueue(7))
+  beat(edit replicas, 0, [1])
+  exchange(edit replicas, first, [1])
+  expect replicas[1].disk.log.size == 2
+}
+
+test "a new leader replaces what only a minority stored, and brings a long log up to date" {
+  var replicas = cluster(3)
+  expect campaign(edit replicas, 0, [1, 2])
+  beat(edit replicas, 0, [1, 2])
+  for _ in 0..100 { replicas[0].propose(:enqueue(0)) }
+  expect campaign(edit replicas, 1, [2])
+  for _ in 0..200 { replicas[1].propose(:enqueue(1)) }
+  for _ in 0..4 { beat(edit replicas, 1, [2]) }
+
+  // It takes two round trips to find where the logs part, and then four batches.
+  for _ in 0..6 { beat(edit replicas, 1, [0]) }
+  expect replicas[0].disk.log == replicas[1].disk.log and replicas[0].committed == 202
+}
+
+// Figure 8 of the Raft paper.
+test "an earlier term's entry isn't committed just because a majority has it" {
+  var replicas = cluster(3)
+  expect campaign(edit replicas, 0, [1, 2])
+  for _ in 1..batch_size { replicas[0].propose(:enqueue(0)) }
+  expect campaign(edit replicas, 2, [1])
+  expect not campaign(edit replicas, 0, [1])
+  expect campaign(edit replicas, 0, [1])
+
+  for _ in 0..2 { beat(edit replicas, 0, [1]) }
+  expect replicas[1].disk.log.size == batch_size and replicas[0].committed == 0
+
+  // Replica 2 can still win and replace them all.
+  expect not campaign(edit replicas, 2, [1])
+  expect campaign(edit replicas, 2, [1])
+  for _ in 0..2 { beat(edit replicas, 2, [1]) }
+  expect replicas[1].disk.log.map(entry => entry.term) == [2, 4]
+}
