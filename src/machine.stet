@@ -1,0 +1,56 @@
+// The rules that a machine follows: ask, reboot when cleared, and report healthy.
+import ./fleet { MachineId }
+
+// A machine numbers its reboots from 1, so that a late or repeated message about one can't be
+// taken for a message about the next.
+pub data Reboot { machine: MachineId, number: Size }
+
+// From a machine to the coordinators.
+pub type Report = wants(Reboot) | healthy_after(Reboot)
+
+// From a coordinator to a machine.
+pub type Answer = go_ahead(Reboot) | noted(Reboot)
+
+pub fn Answer.reboot(self) -> Reboot {
+  match self {
+    :go_ahead(reboot) | :noted(reboot) => reboot
+  }
+}
+
+pub type Phase = idle | asking | rebooting | reporting
+
+pub type Machine {
+  pub readonly id: MachineId,
+  pub readonly finished: Size = 0,  // how many reboots it has come back from
+  pub readonly phase: Phase = :idle,
+}
+
+pub fn Machine.new(id: MachineId) -> Machine { Machine { id } }
+
+pub fn Machine.ask(edit self) {
+  if @phase == :idle { @phase = :asking }
+}
+
+// The reboot is over, and the machine's services are healthy again.
+pub fn Machine.come_back(edit self) {
+  if @phase != :rebooting { return }
+  @finished += 1
+  @phase = :reporting
+}
+
+// What the machine keeps saying until it gets an answer.
+pub fn Machine.report(self) -> Report? {
+  match @phase {
+    :asking => :wants(@next_reboot())
+    :reporting => :healthy_after(@last_reboot())
+    :idle | :rebooting => none
+  }
+}
+
+pub fn Machine.hear(edit self, answer: Answer) {
+  if @phase == :asking and answer == :go_ahead(@next_reboot()) { @phase = :rebooting }
+  if @phase == :reporting and answer == :noted(@last_reboot()) { @phase = :idle }
+}
+
+fn Machine.next_reboot(self) -> Reboot { Reboot { machine: @id, number: @finished + 1 } }
+fn Machine.last_reboot(self) -> Reboot { Reboot { machine: @id, number: @finished } }
