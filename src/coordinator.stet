@@ -1,0 +1,101 @@
+// The rules that a coordinator follows. They keep the fleet safe in whatever order they're called,
+// and node.stet decides when to call them.
+import ./fleet { Fleet }
+import ./ledger { Ledger }
+import ./log { Decision }
+import ./machine { Answer, Reboot, Report }
+import ./replica { NodeId, Packet, Replica, Storage }
+
+pub type Coordinator {
+  pub readonly replica: Replica,
+
+  // Machines are only told what's in this ledger, which has the first `applied` committed entries.
+  pub readonly settled: Ledger,
+  pub readonly applied: Size = 0,
+
+  // A leader decides by this one, which has its whole log, since any entry may yet be committed.
+  pub readonly planned: Ledger,
+}
+
+// Starts for the first time, or again after a crash.
+pub fn Coordinator.new(
+  fleet: Frozen<Fleet>,
+  id: NodeId,
+  cluster_size: Size,
+  disk: Storage,
+) -> Coordinator {
+  Coordinator {
+    replica: Replica(id, cluster_size, disk),
+    settled: Ledger(fleet),
+    planned: Ledger(fleet),
+  }
+}
+
+pub fn Coordinator.stand_for_election(edit self) -> List<Packet> { @replica.stand_for_election() }
+
+pub fn Coordinator.receive(edit self, packet: Packet) -> Packet? { @replica.receive(packet) }
+
+pub fn Coordinator.replicate(edit self, is_heartbeat: Bool) -> List<Packet> {
+  @replica.replicate(is_heartbeat)
+}
+
+pub fn Coordinator.commit(edit self) { @replica.commit() }
+
+// A new leader can't tell which of its last entries were committed, so it counts them all. An
+// approval that isn't in its log was never committed, and so never reached a machine.
+pub fn Coordinator.take_office(edit self) {
+  if not @replica.take_office() { return }
+  @planned = @settled
+  for entry in @replica.disk.log[@applied..] { @planned.apply(entry.decision) }
+}
+
+// A leader logs what's new in a report. If that was committed already, the machine must have
+// missed its answer, and gets it again.
+pub fn Coordinator.hear(edit self, report: Report) -> Answer? {
+  if not @replica.is_leader() { return none }
+  match report {
+    :wants(reboot) => {
+      tally = @planned.tallies[reboot.machine]
+      is_next = reboot.number == tally.approved + 1 and not tally.is_down()
+      if is_next and not tally.is_waiting { @decide(:enqueue(reboot.machine)) }
+      if @settled.tallies[reboot.machine].approved == reboot.number { return :go_ahead(reboot) }
+    }
+    :healthy_after(reboot) => {
+      tally = @planned.tallies[reboot.machine]
+      if tally.is_down() and reboot.number == tally.approved { @decide(:recover(reboot.machine)) }
+      if @settled.tallies[reboot.machine].recovered == reboot.number { return :noted(reboot) }
+    }
+  }
+
+  none
+}
+
+// A leader approves one waiting machine, and returns false if none can safely reboot.
+pub fn Coordinator.approve_next(edit self) -> Bool {
+  if not @replica.is_leader() { return false }
+  machine = @planned.next_to_approve() else return false
+  @decide(:approve(machine))
+  true
+}
+
+fn Coordinator.decide(edit self, decision: Decision) {
+  @replica.propose(decision)
+  @planned.apply(decision)
+}
+
+pub fn Coordinator.has_unapplied(self) -> Bool { @applied < @replica.committed }
+
+// Applies one committed entry. A leader also returns the news for the machine that it's about.
+pub fn Coordinator.apply_next(edit self) -> Answer? {
+  if not @has_unapplied() { return none }
+  decision = @replica.disk.log[@applied].decision
+  @settled.apply(decision)
+  @applied += 1
+
+  if not @replica.is_leader() { return none }
+  match decision {
+    :approve(machine) => :go_ahead(Reboot { machine, number: @settled.tallies[machine].approved })
+    :recover(machine) => :noted(Reboot { machine, number: @settled.tallies[machine].recovered })
+    :take_office | :enqueue(_) => none
+  }
+}

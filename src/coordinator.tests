@@ -1,0 +1,94 @@
+import ./samples { fleet_of, overlapping }
+
+// Three coordinators, whose packets only reach those that a test names.
+type Trio { members: List<Coordinator> }
+
+fn Trio.led_by(leader: NodeId) -> Trio {
+  fleet = fleet_of(overlapping)
+  var trio = Trio { members: List.filled_by(3, id => Coordinator(fleet, id, 3, Storage {})) }
+  trio.elect(leader, [0, 1, 2])
+  trio
+}
+
+fn Trio.exchange(edit self, packets: [Packet], reached: [Int]) {
+  for packet in packets {
+    if reached.has(packet.to) and @members[packet.to].receive(packet) is some(reply) {
+      _ = @members[reply.to].receive(reply)
+    }
+  }
+}
+
+fn Trio.elect(edit self, candidate: NodeId, reached: [Int]) {
+  requests = @members[candidate].stand_for_election()
+  @exchange(requests, reached)
+  @members[candidate].take_office()
+  expect @members[candidate].replica.is_leader()
+}
+
+// The leader approves all that it can, and replicates. Returns what it then tells the machines.
+fn Trio.work(edit self, leader: NodeId, reached: [Int]) -> List<Answer> {
+  while @members[leader].approve_next() {}
+  for _ in 0..3 {
+    appends = @members[leader].replicate(true)
+    @exchange(appends, reached)
+  }
+
+  @members[leader].commit()
+  var answers = List<Answer>()
+  while @members[leader].has_unapplied() {
+    if @members[leader].apply_next() is some(answer) { answers.push(answer) }
+  }
+
+  answers
+}
+
+fn Trio.tell(edit self, node: NodeId, report: Report) { _ = @members[node].hear(report) }
+
+fn nth(number: Size, machine: Size) -> Reboot { Reboot { machine, number } }
+
+test "a machine isn't cleared until a majority has stored its approval" {
+  var trio = Trio.led_by(0)
+  trio.tell(0, :wants(nth(1, 0)))
+  expect trio.work(0, []) == []
+  expect trio.members[0].hear(:wants(nth(1, 0))) is none
+  expect trio.work(0, [1]) == [Answer.go_ahead(nth(1, 0))]
+  expect trio.members[0].hear(:wants(nth(1, 0))) == :go_ahead(nth(1, 0))
+}
+
+test "a new leader counts an approval that it doesn't know to be committed" {
+  var trio = Trio.led_by(0)
+  trio.tell(0, :wants(nth(1, 0)))
+  expect trio.work(0, [1]) == [Answer.go_ahead(nth(1, 0))]
+
+  trio.elect(1, [2])
+  expect trio.members[1].replica.committed == 0
+  trio.tell(1, :wants(nth(1, 2)))
+  expect trio.work(1, [2]) == [Answer.go_ahead(nth(1, 0))]
+  trio.tell(1, :healthy_after(nth(1, 0)))
+  expect trio.work(1, [2]) == [Answer.noted(nth(1, 0)), :go_ahead(nth(1, 2))]
+}
+
+test "two leaders at once clear only one of two machines that share a spare copy" {
+  var trio = Trio.led_by(0)
+  trio.tell(0, :wants(nth(1, 0)))
+  expect trio.work(0, []) == []
+  trio.elect(1, [2])
+  trio.tell(1, :wants(nth(1, 2)))
+  expect trio.work(1, [2]) == [Answer.go_ahead(nth(1, 2))]
+  expect trio.work(0, [1, 2]) == []
+}
+
+test "late reports about one reboot neither end the next nor start another" {
+  var trio = Trio.led_by(0)
+  trio.tell(0, :wants(nth(1, 0)))
+  _ = trio.work(0, [1])
+  trio.tell(0, :healthy_after(nth(1, 0)))
+  trio.tell(0, :wants(nth(1, 0)))
+  expect trio.work(0, [1]) == [Answer.noted(nth(1, 0))]
+
+  trio.tell(0, :wants(nth(2, 0)))
+  trio.tell(0, :wants(nth(1, 2)))
+  expect trio.work(0, [1]) == [Answer.go_ahead(nth(2, 0))]
+  trio.tell(0, :healthy_after(nth(1, 0)))
+  expect trio.work(0, [1]) == []
+}
