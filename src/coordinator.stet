@@ -17,18 +17,17 @@ pub type Coordinator {
   pub readonly planned: Ledger,
 }
 
-// Starts for the first time, or again after a crash.
-pub fn Coordinator.new(
-  fleet: Frozen<Fleet>,
-  id: NodeId,
-  cluster_size: Size,
-  disk: Storage,
-) -> Coordinator {
-  Coordinator {
-    replica: Replica(id, cluster_size, disk),
-    settled: Ledger(fleet),
-    planned: Ledger(fleet),
-  }
+pub fn Coordinator.new(fleet: Frozen<Fleet>, id: NodeId, cluster_size: Size) -> Coordinator {
+  start(fleet, Replica(id, cluster_size, Storage {}))
+}
+
+// Starts again after a crash, with only what's on the disk.
+pub fn Coordinator.restart(edit self) {
+  self = start(@settled.fleet, Replica(@replica.id, @replica.cluster_size, @replica.disk))
+}
+
+fn start(fleet: Frozen<Fleet>, replica: Replica) -> Coordinator {
+  Coordinator { replica, settled: Ledger(fleet), planned: Ledger(fleet) }
 }
 
 pub fn Coordinator.stand_for_election(edit self) -> List<Packet> { @replica.stand_for_election() }

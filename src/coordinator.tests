@@ -5,7 +5,7 @@ type Trio { members: List<Coordinator> }
 
 fn Trio.led_by(leader: NodeId) -> Trio {
   fleet = fleet_of(overlapping)
-  var trio = Trio { members: List.filled_by(3, id => Coordinator(fleet, id, 3, Storage {})) }
+  var trio = Trio { members: List.filled_by(3, id => Coordinator(fleet, id, 3)) }
   trio.elect(leader, [0, 1, 2])
   trio
 }

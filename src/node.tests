@@ -1,0 +1,48 @@
+import random
+import ./machine { Reboot }
+import ./samples { fleet_of, overlapping }
+
+const first = Reboot { machine: 0, number: 1 }
+
+fn node_in_cluster_of(size: Size, seed: u32) -> Node {
+  Node(fleet_of(overlapping), 0, size, random.new(seed))
+}
+
+test "a lone node elects itself, and remembers its approvals after a crash" (seed: u32) {
+  var node = node_in_cluster_of(1, seed)
+  for now in 0..30 { expect node.tick(now) == [] }
+  expect node.hear(:wants(first)) is none
+  expect node.tick(30) == [Mail.answer(:go_ahead(first))]
+
+  node.crash()
+  for now in 31..100 {
+    expect node.tick(now) == [] and node.hear(:wants(first)) is none
+  }
+
+  node.restart(100)
+  for now in 100..130 { _ = node.tick(now) }
+  _ = node.hear(:wants(Reboot { machine: 2, number: 1 }))
+  expect node.tick(130) == []
+  expect node.hear(:wants(first)) == :answer(:go_ahead(first))
+}
+
+test "a follower stands for election only once its leader goes quiet" (seed: u32) {
+  var node = node_in_cluster_of(3, seed)
+  empty = replica.Append {
+    previous: replica.LogEnd { term: 0, size: 0 },
+    entries: [],
+    committed: 0,
+  }
+
+  for now in 0..=100 {
+    if now % 10 == 0 {
+      _ = node.receive(now, Packet { from: 1, to: 0, term: 1, message: :append(empty) })
+    }
+
+    expect node.tick(now) == []
+  }
+
+  var sent = 0
+  for now in 101..135 { sent += node.tick(now).size }
+  expect sent == 2 and node.coordinator.replica.disk.term == 2
+}
