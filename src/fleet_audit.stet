@@ -106,6 +106,8 @@ pub fn FleetAudit.handed_over(self, counts_as_down: fn(MachineId) -> Bool) -> Si
   in_flight
 }
 
+pub fn FleetAudit.name_of(self, machine: MachineId) -> Str { @fleet.hosts[machine].name }
+
 fn FleetAudit.miscounted(self, machine: MachineId, what: Str) -> Violation {
-  Violation { rule: :downtime, detail: "{@fleet.hosts[machine].name} {what}" }
+  Violation { rule: :downtime, detail: "{@name_of(machine)} {what}" }
 }

@@ -1,0 +1,43 @@
+// What a simulated run leaves behind.
+import ./fleet { MachineId, ServiceId }
+import ./log { Entry, Term }
+import ./machine { Phase }
+import ./network { Tick, Traffic }
+import ./replica { NodeId }
+import ./rules { Violation }
+
+pub data Outcome {
+  ending: Ending,
+  ticks: Tick,
+  events: List<Event>,
+  traffic: Traffic,
+  lowest: List<Int>,  // each service's fewest healthy copies
+  machines: List<Standing>,
+}
+
+pub type Ending =
+  | finished  // every reboot that could safely happen has
+  | violated(Violation)
+
+// Where a machine was at the end. If it's still waiting, `blocker` couldn't spare its copy.
+pub data Standing { finished: Size, phase: Phase, blocker: ServiceId? }
+
+pub data Event { tick: Tick, what: Happening }
+
+pub type Happening =
+  | elected(Election)
+  | deposed(NodeId)
+  | committed(Entry)
+  | asked(MachineId)
+  | went_down(MachineId)
+  | came_back(MachineId)
+  | settled
+
+// `in_flight` counts the machines that earlier leaders had cleared, and that weren't back yet.
+pub data Election { leader: NodeId, term: Term, in_flight: Size }
+
+pub fn Outcome.reboots(self) -> Int { @machines.sum(machine => machine.finished) }
+
+pub fn Outcome.elections(self) -> List<Election> {
+  @events.filter_map(event => if event.what is :elected(election) { election } else { none })
+}

@@ -1,0 +1,223 @@
+// Runs coordinators and machines on the simulated network, a tick at a time, under audit.
+import random { Rng }
+import ./fleet { Fleet, MachineId }
+import ./fleet_audit { FleetAudit }
+import ./log_audit { LogAudit }
+import ./machine { Machine }
+import ./network { Faults, Mail, Network, Tick }
+import ./node { Node }
+import ./outcome { Election, Ending, Event, Happening, Outcome, Standing }
+import ./replica { NodeId }
+import ./rules { Violation }
+
+// How long machines take, in ticks.
+const max_idle_time = 150
+const min_reboot_time = 40
+const max_reboot_time = 120
+const retry_interval = 20
+
+pub type ClusterSize = u8 where it >= 1, "must be at least 1"
+
+pub data Scenario {
+  coordinators: ClusterSize,
+  reboots: u32,  // of each machine
+  faults: Faults = Faults {},
+  settles_at: u32 = 0,
+}
+
+// The same fleet, scenario and seed always give the same run.
+pub fn run(fleet: Frozen<Fleet>, scenario: Scenario, seed: Int) -> Outcome {
+  var world = World(fleet, scenario, seed)
+  ending = world.run_to_end() catch violation { Ending.violated(violation) }
+  world.outcome(ending)
+}
+
+// A machine, and when it next acts by itself.
+type TimedMachine { machine: Machine, due: Tick }
+
+type World {
+  scenario: Scenario,
+  rng: Rng,
+  network: Network,
+  nodes: List<Node>,
+  machines: List<TimedMachine>,
+  now: Tick = 0,
+
+  fleet_audit: FleetAudit,
+  log_audit: LogAudit = LogAudit(),
+  leading: List<Bool>,  // whether each node was a leader when it was last inspected
+  last_progress: Tick = 0,
+  events: List<Event> = [],
+}
+
+fn World.new(fleet: Frozen<Fleet>, scenario: Scenario, seed: Int) -> World {
+  size = Int(scenario.coordinators)
+  var rng = random.stream(seed, 0)
+  machines = List.filled_by(fleet.hosts.size, id => TimedMachine {
+    machine: Machine(id),
+    due: rng.below(max_idle_time),
+  })
+
+  World {
+    scenario,
+    rng,
+    network: Network(random.stream(seed, 1), scenario.faults),
+    nodes: List.filled_by(size, id => Node(fleet, id, size, random.stream(seed, 2 + id))),
+    machines,
+    fleet_audit: FleetAudit(fleet),
+    leading: List.filled(size, false),
+  }
+}
+
+fn World.run_to_end(edit self) -> Ending {
+  while @first_unfinished() is some(machine) {
+    if @now > max(@last_progress, @scenario.settles_at) + @patience() {
+      detail =
+        "{@fleet_audit.name_of(machine)} could go on, but nothing has since tick {@last_progress}"
+      fail Violation { rule: :progress, detail }
+    }
+
+    @step()
+  }
+
+  @check_stored(0)
+  :finished
+}
+
+// How long a settled cluster may go without progress. That's time for dozens of elections, and to
+// copy the whole log to a follower.
+fn World.patience(self) -> Int { 1000 + 200 * @nodes.size + @log_audit.chosen.size }
+
+// A machine that has more to do, and could safely do it.
+fn World.first_unfinished(self) -> MachineId? {
+  @machines.find_where(timed => {
+    id = timed.machine.id
+    match timed.machine.phase {
+      :idle => timed.machine.finished < @scenario.reboots
+      :asking => @fleet_audit.is_down(id) or @fleet_audit.blocker(id) is none
+      :rebooting | :reporting => true
+    }
+  })
+}
+
+fn World.step(edit self) {
+  if @now == @scenario.settles_at { @settle() }
+  for mail in @network.deliver(@now) { @deliver(mail) }
+  for id in 0..@nodes.size {
+    for mail in @nodes[id].tick(@now) { @network.send(@now, mail) }
+    @inspect(id)
+  }
+
+  for id in 0..@machines.size {
+    if @machines[id].due <= @now { @wake(id) }
+  }
+
+  @now += 1
+}
+
+fn World.settle(edit self) {
+  @network.settle()
+  @record(:settled)
+}
+
+fn World.deliver(edit self, mail: Mail) {
+  reply = match mail {
+    :peer(packet) => @nodes[packet.to].receive(@now, packet)
+    :report(to, report) => @nodes[to].hear(report)
+    :answer(answer) => return @deliver_answer(answer)
+  }
+
+  if reply is some(sent) { @network.send(@now, sent) }
+}
+
+fn World.deliver_answer(edit self, answer: machine.Answer) {
+  id = answer.reboot().machine
+  before = @machines[id].machine.phase
+  @machines[id].machine.hear(answer)
+  if @machines[id].machine.phase == before { return }
+
+  @last_progress = @now
+  if @machines[id].machine.phase == :rebooting {
+    @machines[id].due = @now + @rng.between(min_reboot_time, max_reboot_time)
+    @record(:went_down(id))
+    @fleet_audit.went_down(id)
+  } else {
+    @machines[id].due = @now + @rng.below(max_idle_time)
+  }
+}
+
+// A machine doesn't know who leads, so it reports to every coordinator.
+fn World.wake(edit self, id: MachineId) {
+  match @machines[id].machine.phase {
+    :idle => {
+      if @machines[id].machine.finished == @scenario.reboots { return }
+      @machines[id].machine.ask()
+      @record(:asked(id))
+      @fleet_audit.asked(id)
+    }
+    :rebooting => {
+      @machines[id].machine.come_back()
+      @record(:came_back(id))
+      @fleet_audit.came_back(id)
+    }
+    :asking | :reporting => {}
+  }
+
+  report = @machines[id].machine.report() else panic("a machine that has woken has a report")
+  for to in 0..@nodes.size { @network.send(@now, :report(to, report)) }
+  @machines[id].due = @now + retry_interval
+}
+
+// Shows the audits what has changed in one node, before any mail that it sent can arrive.
+fn World.inspect(edit self, id: NodeId) {
+  is_leader = @nodes[id].is_leader()
+  if is_leader != @leading[id] {
+    @leading[id] = is_leader
+    if is_leader { @inspect_new_leader(id) } else { @record(:deposed(id)) }
+  }
+
+  known = @log_audit.chosen.size
+  replica = @nodes[id].coordinator.replica
+  @log_audit.compare(id, replica.disk, replica.committed)
+  if @log_audit.chosen.size > known { @check_stored(known) }
+  for at in known..@log_audit.chosen.size {
+    entry = @log_audit.chosen[at]
+    if entry.decision != :take_office { @last_progress = @now }
+    @record(:committed(entry))
+    @fleet_audit.committed(entry.decision)
+  }
+}
+
+fn World.inspect_new_leader(edit self, id: NodeId) {
+  leader = @nodes[id].coordinator
+  term = leader.replica.disk.term
+  @log_audit.elected(leader.replica.disk)
+  in_flight = if @log_audit.is_outdated(term) {
+    0
+  } else {
+    @fleet_audit.handed_over(machine => leader.planned.tallies[machine].is_down())
+  }
+
+  @record(:elected(Election { leader: id, term, in_flight }))
+}
+
+fn World.check_stored(self, start: Size) {
+  @log_audit.check_stored(@nodes.map(node => node.coordinator.replica.disk.log[..]), start)
+}
+
+fn World.record(edit self, what: Happening) { @events.push(Event { tick: @now, what }) }
+
+fn World.outcome(self, ending: Ending) -> Outcome {
+  Outcome {
+    ending,
+    ticks: @now,
+    events: @events,
+    traffic: @network.traffic,
+    lowest: @fleet_audit.lowest,
+    machines: @machines.map(timed => Standing {
+      finished: timed.machine.finished,
+      phase: timed.machine.phase,
+      blocker: @fleet_audit.blocker(timed.machine.id),
+    }),
+  }
+}
