@@ -91,19 +91,13 @@ pub fn FleetAudit.came_back(edit self, machine: MachineId) {
   for id in @fleet.hosts[machine].services { @healthy[id] += 1 }
 }
 
-// Checks that a new leader counts as down all who are, and returns how many that is.
-pub fn FleetAudit.handed_over(self, counts_as_down: fn(MachineId) -> Bool) -> Size {
-  var in_flight = 0
+// Checks that a new leader counts as down all who are.
+pub fn FleetAudit.handed_over(self, counts_as_down: fn(MachineId) -> Bool) {
   for machine, host in @fleet.hosts {
-    if not @is_down(machine) { continue }
-    if not counts_as_down(machine) {
+    if @is_down(machine) and not counts_as_down(machine) {
       fail Violation { rule: :handover, detail: "a new leader doesn't count {host.name} as down" }
     }
-
-    in_flight += 1
   }
-
-  in_flight
 }
 
 pub fn FleetAudit.name_of(self, machine: MachineId) -> Str { @fleet.hosts[machine].name }

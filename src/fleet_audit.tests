@@ -11,7 +11,7 @@ fn with_one_cleared() -> FleetAudit {
 test "reboots that take turns pass" {
   var audit = with_one_cleared()
   expect audit.blocker(2) == 0 and audit.blocker(3) is none
-  expect audit.handed_over(machine => machine == 0) == 1
+  expect audit.handed_over(machine => machine == 0) succeeds
   audit.went_down(0)
   audit.came_back(0)
   audit.committed(:recover(0))

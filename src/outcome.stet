@@ -31,9 +31,14 @@ pub type Happening =
   | asked(MachineId)
   | went_down(MachineId)
   | came_back(MachineId)
+  | crashed(NodeId)
+  | restarted(NodeId)
+  | split(List<NodeId>)  // these are cut off from the other coordinators
+  | healed
   | settled
 
-// `in_flight` counts the machines that earlier leaders had cleared, and that weren't back yet.
+// `in_flight` counts the approvals that the leader inherits, committed or not, with no recovery
+// yet.
 pub data Election { leader: NodeId, term: Term, in_flight: Size }
 
 pub fn Outcome.reboots(self) -> Int { @machines.sum(machine => machine.finished) }

@@ -1,4 +1,6 @@
 // Runs coordinators and machines on the simulated network, a tick at a time, under audit.
+part trouble
+
 import random { Rng }
 import ./fleet { Fleet, MachineId }
 import ./fleet_audit { FleetAudit }
@@ -17,13 +19,21 @@ const max_reboot_time = 120
 const retry_interval = 20
 
 pub type ClusterSize = u8 where it >= 1, "must be at least 1"
+pub type PerThousand = Int where 0 <= it <= 1000
 
 pub data Scenario {
   coordinators: ClusterSize,
-  reboots: u32,  // of each machine
+  reboots: u32,                  // of each machine
+  broken: List<MachineId> = [],  // these never come back from their first reboot
+
+  // Until things settle. The rates are for each 1,000 ticks.
   faults: Faults = Faults {},
+  crashes: PerThousand = 0,
+  splits: PerThousand = 0,
+
   settles_at: u32 = 0,
-}
+  dead: u8 = 0,  // how many coordinators are down for good from then on
+} where 2 * dead < coordinators
 
 // The same fleet, scenario and seed always give the same run.
 pub fn run(fleet: Frozen<Fleet>, scenario: Scenario, seed: Int) -> Outcome {
@@ -41,6 +51,7 @@ type World {
   network: Network,
   nodes: List<Node>,
   machines: List<TimedMachine>,
+  trouble: Trouble = Trouble {},
   now: Tick = 0,
 
   fleet_audit: FleetAudit,
@@ -95,12 +106,14 @@ fn World.first_unfinished(self) -> MachineId? {
     match timed.machine.phase {
       :idle => timed.machine.finished < @scenario.reboots
       :asking => @fleet_audit.is_down(id) or @fleet_audit.blocker(id) is none
-      :rebooting | :reporting => true
+      :rebooting => not @scenario.broken.has(id)
+      :reporting => true
     }
   })
 }
 
 fn World.step(edit self) {
+  if @now < @scenario.settles_at { @make_trouble() }
   if @now == @scenario.settles_at { @settle() }
   for mail in @network.deliver(@now) { @deliver(mail) }
   for id in 0..@nodes.size {
@@ -113,11 +126,6 @@ fn World.step(edit self) {
   }
 
   @now += 1
-}
-
-fn World.settle(edit self) {
-  @network.settle()
-  @record(:settled)
 }
 
 fn World.deliver(edit self, mail: Mail) {
@@ -156,6 +164,7 @@ fn World.wake(edit self, id: MachineId) {
       @fleet_audit.asked(id)
     }
     :rebooting => {
+      if @scenario.broken.has(id) { return }
       @machines[id].machine.come_back()
       @record(:came_back(id))
       @fleet_audit.came_back(id)
@@ -192,12 +201,11 @@ fn World.inspect_new_leader(edit self, id: NodeId) {
   leader = @nodes[id].coordinator
   term = leader.replica.disk.term
   @log_audit.elected(leader.replica.disk)
-  in_flight = if @log_audit.is_outdated(term) {
-    0
-  } else {
+  if not @log_audit.is_outdated(term) {
     @fleet_audit.handed_over(machine => leader.planned.tallies[machine].is_down())
   }
 
+  in_flight = leader.planned.tallies.count(tally => tally.is_down())
   @record(:elected(Election { leader: id, term, in_flight }))
 }
 
