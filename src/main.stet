@@ -1,13 +1,30 @@
-// The command line: reads a fleet, and prints its services.
+// The command line: reads a fleet, simulates its reboots, and says whether the rules held.
 import cli
 import io
 import system
-import ./fleet { Fleet }
+import ./fleet { Fleet, MachineId }
+import ./network { Faults, Percent }
+import ./report
+import ./simulation { ClusterSize, PerThousand, Scenario }
 
 // Simulates coordinators that approve a fleet's reboots through a replicated log.
-data Options { file: cli.File }
+data Options {
+  file: cli.File,                 // lines of `service NAME MINIMUM` and `machine NAME SERVICE...`
+  seed: u32 = 1,                  // the same seed gives the same run
+  coordinators: ClusterSize = 5,  // the size of the cluster
+  reboots: u32 = 3,               // how many times each machine asks to reboot
+  broken: List<Text>,             // a machine that never comes back from its reboot
+  lose: Percent = 15,             // percent of messages to lose
+  repeat: Percent = 10,           // percent of messages to deliver twice
+  delay: Percent = 10,            // percent of messages to delay
+  max_delay: u32 = 200,           // the longest delay, in ticks
+  crashes: PerThousand = 10,      // coordinator crashes in 1,000 ticks
+  splits: PerThousand = 3,        // network splits in 1,000 ticks
+  settle: u32 = 1000,             // the tick at which those faults end
+  dead: u8 = 0,                   // coordinators that are down for good from that tick
+} where 2 * dead < coordinators, "--dead has to leave a majority of the coordinators running"
 
-Options is cli.Cli { file as "FLEET" }
+Options is cli.Cli { file as "FLEET", broken as "--broken MACHINE" }
 
 type Failure = bad_input(Text) | lost_output(Text)
 
@@ -22,11 +39,37 @@ fn print(text: Str) {
   }
 }
 
-fn run(options: Options) {
-  described = read_fleet(options.file)
-  for id, service in described.services {
-    print("{service.name} needs {service.minimum} of {described.copies(id)}\n")
+fn scenario_for(fleet: Fleet, options: Options) -> Scenario {
+  var broken = List<MachineId>()
+  for name in options.broken {
+    id = fleet.find_machine(name)
+      else fail Failure.bad_input("--broken: no machine is named {name}")
+    broken.push(id)
   }
+
+  Scenario {
+    coordinators: options.coordinators,
+    reboots: options.reboots,
+    broken,
+    faults: Faults {
+      lost: options.lose,
+      repeated: options.repeat,
+      delayed: options.delay,
+      max_delay: options.max_delay,
+    },
+    crashes: options.crashes,
+    splits: options.splits,
+    settles_at: options.settle,
+    dead: options.dead,
+  }
+}
+
+// Returns whether the rules held.
+fn run(options: Options) -> Bool {
+  described = Frozen.of(read_fleet(options.file))
+  outcome = simulation.run(described, scenario_for(described, options), options.seed)
+  print(report.describe(described, outcome))
+  outcome.ending == :finished
 }
 
 fn report_error(exit_code: u8, message: Str) -> u8 {
@@ -35,12 +78,12 @@ fn report_error(exit_code: u8, message: Str) -> u8 {
 
 fn main() -> u8 {
   options = cli.read<Options>("reboots") catch e { return cli.report(e) }
-  run(options) catch failure {
+  rules_held = run(options) catch failure {
     return match failure {
       :bad_input(message) => report_error(2, message)
       :lost_output(message) => report_error(3, message)
     }
   }
 
-  0
+  if rules_held { 0 } else { 1 }
 }

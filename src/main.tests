@@ -6,9 +6,40 @@ fn with_tool(scene: fn()) {
   scenarios.run(main, autostart: false, files: files.map(x => (x.0, x.1.bytes)), scene)
 }
 
-test "prints a fleet's services" with scenarios {
+test "a run reboots each machine, and reports that the rules held" with scenarios {
   with_tool(() => {
-    expect run_command("pair") == CommandResult { stdout: "web needs 1 of 2\n" }
+    result = run_command("pair --reboots 2 --coordinators 3 --dead 1 --settle 200")
+    expect result.exit_code == 0 and result.stderr == ""
+    expect result.stdout.contains("4 reboots in") and result.stdout.count("held: ") == 5
+  })
+}
+
+test "with every fault turned off, there are none" with scenarios {
+  with_tool(() => {
+    output = run_command("pair --lose 0 --repeat 0 --delay 0 --crashes 0 --splits 0").stdout
+    expect output.contains("0 crashes and 0 splits")
+      and output.contains(": 0 lost, 0 delayed, 0 repeated")
+  })
+}
+
+test "a broken machine keeps its twin waiting" with scenarios {
+  with_tool(() => {
+    result = run_command("pair --broken b")
+    expect result.exit_code == 0 and result.stdout.contains("b never came back")
+    expect result.stdout.contains("a is still waiting: web has no copy to spare")
+  })
+}
+
+test "options that make no sense exit with 2" with scenarios {
+  (arguments, message) = each(
+    ("--broken c", "no machine is named c"),
+    ("--coordinators 0", "--coordinators"),
+    ("--coordinators 4 --dead 2", "has to leave a majority"),
+    ("--lose 101", "--lose"),
+  )
+  with_tool(() => {
+    result = run_command("pair {arguments}")
+    expect result.exit_code == 2 and result.stdout == "" and result.stderr.contains(message)
   })
 }
 

@@ -43,7 +43,7 @@ pub type Replica {
 }
 
 // Starts for the first time, or again after a crash.
-pub fn Replica.new(id: NodeId, cluster_size: Size, disk: Storage) -> Replica {
+pub fn Replica.new(id: NodeId, cluster_size: Size, take disk: Storage) -> Replica {
   Replica { id, cluster_size, disk }
 }
 

@@ -20,7 +20,7 @@ expect_text() {
 
 printf 'service web 1\nmachine a web\nmachine b web\n' > pair
 expect_exit 0 "$PROGRAM" pair
-expect_text out 'web needs 1 of 2'
+expect_text out '6 reboots in'
 
 expect_exit 2 "$PROGRAM" missing
 expect_text err 'no such file or folder'
