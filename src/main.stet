@@ -2,6 +2,7 @@
 import cli
 import io
 import system
+import ./chart
 import ./fleet { Fleet, MachineId }
 import ./network { Faults, Percent }
 import ./report
@@ -11,6 +12,7 @@ import ./simulation { ClusterSize, PerThousand, Scenario }
 data Options {
   file: cli.File,                 // lines of `service NAME MINIMUM` and `machine NAME SERVICE...`
   seed: u32 = 1,                  // the same seed gives the same run
+  show: View = :chart,            // what to print above the summary
   coordinators: ClusterSize = 5,  // the size of the cluster
   reboots: u32 = 3,               // how many times each machine asks to reboot
   broken: List<Text>,             // a machine that never comes back from its reboot
@@ -24,7 +26,11 @@ data Options {
   dead: u8 = 0,                   // coordinators that are down for good from that tick
 } where 2 * dead < coordinators, "--dead has to leave a majority of the coordinators running"
 
-Options is cli.Cli { file as "FLEET", broken as "--broken MACHINE" }
+Options is cli.Cli {
+  file as "FLEET", show as "--show", broken as "--broken MACHINE"
+}
+
+type View = chart | nothing
 
 type Failure = bad_input(Text) | lost_output(Text)
 
@@ -68,6 +74,11 @@ fn scenario_for(fleet: Fleet, options: Options) -> Scenario {
 fn run(options: Options) -> Bool {
   described = Frozen.of(read_fleet(options.file))
   outcome = simulation.run(described, scenario_for(described, options), options.seed)
+  match options.show {
+    :chart => print("{chart.draw(described, options.coordinators, outcome)}\n")
+    :nothing => {}
+  }
+
   print(report.describe(described, outcome))
   outcome.ending == :finished
 }
