@@ -4,6 +4,7 @@ import io
 import system
 import ./chart
 import ./fleet { Fleet, MachineId }
+import ./journal
 import ./network { Faults, Percent }
 import ./report
 import ./simulation { ClusterSize, PerThousand, Scenario }
@@ -30,7 +31,7 @@ Options is cli.Cli {
   file as "FLEET", show as "--show", broken as "--broken MACHINE"
 }
 
-type View = chart | nothing
+type View = chart | events | nothing
 
 type Failure = bad_input(Text) | lost_output(Text)
 
@@ -76,6 +77,7 @@ fn run(options: Options) -> Bool {
   outcome = simulation.run(described, scenario_for(described, options), options.seed)
   match options.show {
     :chart => print("{chart.draw(described, options.coordinators, outcome)}\n")
+    :events => print("{journal.list(described, outcome.events)}\n")
     :nothing => {}
   }
 

@@ -53,3 +53,14 @@ test "a fleet that can't be read exits with 2" with scenarios {
     }
   })
 }
+
+test "--show chooses what comes before the summary" with scenarios {
+  with_tool(() => {
+    summary = run_command("pair --show nothing").stdout
+    drawn = run_command("pair").stdout
+    listed = run_command("pair --show events").stdout
+    expect summary.starts_with("6 reboots in")
+    expect drawn.starts_with("network   ~~~") and drawn.ends_with(summary)
+    expect listed.count("goes down") == 6 and listed.ends_with(summary)
+  })
+}
