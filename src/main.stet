@@ -6,13 +6,16 @@ import ./chart
 import ./fleet { Fleet, MachineId }
 import ./journal
 import ./network { Faults, Percent }
+import ./outcome { Outcome }
 import ./report
 import ./simulation { ClusterSize, PerThousand, Scenario }
+import ./totals { Totals }
 
 // Simulates coordinators that approve a fleet's reboots through a replicated log.
 data Options {
   file: cli.File,                 // lines of `service NAME MINIMUM` and `machine NAME SERVICE...`
-  seed: u32 = 1,                  // the same seed gives the same run
+  seed: Int = 1,                  // the same seed gives the same run
+  runs: Runs = 1,                 // try this many seeds in turn, and stop at one that breaks a rule
   show: View = :chart,            // what to print above the summary
   coordinators: ClusterSize = 5,  // the size of the cluster
   reboots: u32 = 3,               // how many times each machine asks to reboot
@@ -31,6 +34,7 @@ Options is cli.Cli {
   file as "FLEET", show as "--show", broken as "--broken MACHINE"
 }
 
+type Runs = u32 where it >= 1, "must be at least 1"
 type View = chart | events | nothing
 
 type Failure = bad_input(Text) | lost_output(Text)
@@ -71,18 +75,34 @@ fn scenario_for(fleet: Fleet, options: Options) -> Scenario {
   }
 }
 
-// Returns whether the rules held.
+// Returns whether the rules held. Of several runs, it shows only one that breaks a rule.
 fn run(options: Options) -> Bool {
   described = Frozen.of(read_fleet(options.file))
-  outcome = simulation.run(described, scenario_for(described, options), options.seed)
-  match options.show {
-    :chart => print("{chart.draw(described, options.coordinators, outcome)}\n")
-    :events => print("{journal.list(described, outcome.events)}\n")
-    :nothing => {}
+  scenario = scenario_for(described, options)
+  var totals = Totals(described)
+  for offset in 0..options.runs {
+    seed = options.seed +% Int(offset)  // The seed after the largest is the smallest.
+    outcome = simulation.run(described, scenario, seed)
+    if options.runs == 1 or outcome.ending != :finished {
+      print(
+        "seed {seed}\n\n{show(described, options, outcome)}{report.describe(described, outcome)}"
+      )
+      return outcome.ending == :finished
+    }
+
+    totals.add(outcome)
   }
 
-  print(report.describe(described, outcome))
-  outcome.ending == :finished
+  print(report.describe_all(described, totals))
+  true
+}
+
+fn show(fleet: Fleet, options: Options, outcome: Outcome) -> Text {
+  match options.show {
+    :chart => "{chart.draw(fleet, options.coordinators, outcome)}\n"
+    :events => "{journal.list(fleet, outcome.events)}\n"
+    :nothing => ""
+  }
 }
 
 fn report_error(exit_code: u8, message: Str) -> u8 {

@@ -35,6 +35,7 @@ test "options that make no sense exit with 2" with scenarios {
     ("--broken c", "no machine is named c"),
     ("--coordinators 0", "--coordinators"),
     ("--coordinators 4 --dead 2", "has to leave a majority"),
+    ("--runs 0", "--runs"),
     ("--lose 101", "--lose"),
   )
   with_tool(() => {
@@ -56,11 +57,25 @@ test "a fleet that can't be read exits with 2" with scenarios {
 
 test "--show chooses what comes before the summary" with scenarios {
   with_tool(() => {
-    summary = run_command("pair --show nothing").stdout
+    summary = run_command("pair --show nothing").stdout.trim_prefix("seed 1\n\n")
     drawn = run_command("pair").stdout
     listed = run_command("pair --show events").stdout
     expect summary.starts_with("6 reboots in")
-    expect drawn.starts_with("network   ~~~") and drawn.ends_with(summary)
+    expect drawn.starts_with("seed 1\n\nnetwork   ~~~") and drawn.ends_with(summary)
     expect listed.count("goes down") == 6 and listed.ends_with(summary)
+  })
+}
+
+test "several runs are added up, each with its own seed" with scenarios {
+  with_tool(() => {
+    var ticks = 0
+    for seed in 7..10 {
+      words = run_command("pair --show nothing --seed {seed}").stdout.lines()[2].words().list()
+      ticks += words[3].replace(",", "").to_int() else panic("no count of ticks")
+    }
+
+    result = run_command("pair --seed 7 --runs 3")
+    expect result.exit_code == 0 and result.stdout.count("held: ") == 5
+    expect result.stdout.starts_with("3 runs\n\n18 reboots in {ticks.with_commas()} ticks\n")
   })
 }

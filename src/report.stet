@@ -3,37 +3,54 @@ import unicode
 import ./fleet { Fleet }
 import ./outcome { Ending, Outcome }
 import ./rules { Rule }
+import ./totals { Totals }
 
 pub fn describe(fleet: Fleet, outcome: Outcome) -> Text {
-  sections = [
-    totals(outcome),
-    services(fleet, outcome),
+  var totals = Totals(fleet)
+  totals.add(outcome)
+  paragraphs([
+    counts(totals),
+    services(fleet, totals),
     left_over(fleet, outcome),
     verdict(outcome.ending),
-  ]
-  sections.filter(section => not section.is_empty()).join("\n")
+  ])
 }
 
-fn totals(outcome: Outcome) -> Text {
-  elections = outcome.elections()
-  inherited = elections.sum(election => election.in_flight)
-  crashes = outcome.events.count(event => event.what is :crashed(_))
-  splits = outcome.events.count(event => event.what is :split(_))
-  traffic = outcome.traffic
+// For several runs, in all of which the rules held.
+pub fn describe_all(fleet: Fleet, totals: Totals) -> Text {
+  paragraphs([
+    "{totals.runs.with_noun("run", "runs")}\n",
+    counts(totals),
+    services(fleet, totals),
+    verdict(:finished),
+  ])
+}
+
+fn paragraphs(texts: [Text]) -> Text { texts.filter(text => not text.is_empty()).join("\n") }
+
+fn counts(totals: Totals) -> Text {
+  leaders = totals.leaders.with_noun("leader", "leaders")
+  inherited = totals.inherited.with_noun("approval", "approvals")
+  traffic = totals.traffic
+  faults = [
+    (traffic.lost, "lost"),
+    (traffic.delayed, "delayed"),
+    (traffic.repeated, "repeated"),
+  ].map(((count, fate)) => "{count.with_commas()} {fate}")
   """
-    {outcome.reboots().with_noun("reboot", "reboots")} in {outcome.ticks.with_noun("tick", "ticks")}
-    {elections.size.with_noun("leader", "leaders")} took office, and inherited {inherited.with_noun("approval", "approvals")} in flight
-    {crashes.with_noun("crash", "crashes")} and {splits.with_noun("split", "splits")}
-    {traffic.sent.with_noun("message", "messages")}: {traffic.lost.with_commas()} lost, {traffic.delayed.with_commas()} delayed, {traffic.repeated.with_commas()} repeated
+    {totals.reboots.with_noun("reboot", "reboots")} in {totals.ticks.with_noun("tick", "ticks")}
+    {leaders} took office, and inherited {inherited} in flight
+    {totals.crashes.with_noun("crash", "crashes")} and {totals.splits.with_noun("split", "splits")}
+    {traffic.sent.with_noun("message", "messages")}: {faults.join(", ")}
 
     """
 }
 
-fn services(fleet: Fleet, outcome: Outcome) -> Text {
+fn services(fleet: Fleet, totals: Totals) -> Text {
   if fleet.services.is_empty() { return "" }
   var rows: List<List<Text>> = [["service", "copies", "minimum", "fewest healthy"]]
   for id, service in fleet.services {
-    rows.push([service.name, "{fleet.copies(id)}", "{service.minimum}", "{outcome.lowest[id]}"])
+    rows.push([service.name, "{fleet.copies(id)}", "{service.minimum}", "{totals.lowest[id]}"])
   }
 
   unicode.format_table(rows, [:left, :right, :right, :right])
@@ -55,7 +72,7 @@ fn left_over(fleet: Fleet, outcome: Outcome) -> Text {
 }
 
 // A run stops at its first violation, so it says nothing then of the other rules.
-pub fn verdict(ending: Ending) -> Text {
+fn verdict(ending: Ending) -> Text {
   match ending {
     :finished => Rule.all.map(rule => "held: {rule.promise}\n").join("")
     :violated(violation) => "BROKEN: {violation.rule.promise}\n  {violation.detail}\n"
