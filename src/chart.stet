@@ -19,7 +19,7 @@ pub fn draw(fleet: Fleet, cluster_size: Size, outcome: Outcome) -> Text {
   var scene = Scene {
     nodes: List.filled(cluster_size, '.'),
     machines: List.filled(fleet.hosts.size, '.'),
-    healthy: List.filled_by(fleet.services.size, id => fleet.copies(id)),
+    healthy: fleet.copies,
   }
 
   names = labels(fleet, cluster_size)

@@ -9,19 +9,18 @@ pub data Service { name: Text, minimum: Size }
 // A host runs one copy of each of its services.
 pub data Host { name: Text, services: List<ServiceId> }
 
-pub type Fleet { pub readonly services: List<Service> = [], pub readonly hosts: List<Host> = [] }
+pub type Fleet {
+  pub readonly services: List<Service>,
+  pub readonly hosts: List<Host>,
+  pub readonly copies: List<Int>,  // of each service, when every machine is up
+}
   claim every host in @hosts {
     host.services.all_distinct(id => id) and every id in host.services { id < @services.size }
   }
+  claim @copies.size == @services.size
+  claim every id, copies in @copies { copies == @hosts.count(host => host.services.has(id)) }
   // With every machine up, every service has its minimum.
-  claim every id, service in @services { service.minimum <= @copies(id) }
-
-// How many copies of the service there are when every machine is up.
-pub fn Fleet.copies(self, service: ServiceId) -> Size { count_copies(@hosts, service) }
-
-fn count_copies(hosts: [Host], service: ServiceId) -> Size {
-  hosts.count(host => host.services.has(service))
-}
+  claim every id, service in @services { service.minimum <= @copies[id] }
 
 pub fn Fleet.find_machine(self, name: Str) -> MachineId? {
   @hosts.find_where(host => host.name == name)
@@ -89,14 +88,15 @@ fn Draft.add_host(edit self, name: Str, service_names: [Str]) {
 
 fn Draft.finish(self) -> Fleet {
   if @hosts.is_empty() { refuse("there are no machines") }
+  copies: List<Int> =
+    List.filled_by(@services.size, id => @hosts.count(host => host.services.has(id)))
   for id, service in @services {
-    copies = count_copies(@hosts, id)
-    if copies < service.minimum {
-      refuse("service {service.name} needs {service.minimum} healthy, but has only {copies}")
+    if copies[id] < service.minimum {
+      refuse("service {service.name} needs {service.minimum} healthy, but has only {copies[id]}")
     }
   }
 
-  Fleet { services: @services, hosts: @hosts }
+  Fleet { services: @services, hosts: @hosts, copies }
 }
 
 // Names are printed in reports, where a control character could garble the terminal.

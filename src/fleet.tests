@@ -4,7 +4,7 @@ test "reads services and machines, and skips comments and blank lines" {
   )
   expect fleet.services == [Service { name: "web", minimum: 1 }, Service { name: "db", minimum: 0 }]
   expect fleet.hosts.map(host => host.services) == [[0, 1], [0], []]
-  expect fleet.copies(0) == 2 and fleet.copies(1) == 1
+  expect fleet.copies == [2, 1]
   expect fleet.find_machine("b") == 1 and fleet.find_machine("web") is none
 }
 

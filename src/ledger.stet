@@ -27,11 +27,7 @@ pub spec fn copies_up(fleet: Fleet, tallies: [Tally], service: Int) -> Int {
 }
 
 pub fn Ledger.new(fleet: Frozen<Fleet>) -> Ledger {
-  Ledger {
-    fleet,
-    tallies: List.filled(fleet.hosts.size, Tally {}),
-    healthy: List.filled_by(fleet.services.size, service => fleet.copies(service)),
-  }
+  Ledger { fleet, tallies: List.filled(fleet.hosts.size, Tally {}), healthy: fleet.copies }
 }
 
 pub fn Ledger.apply(edit self, decision: Decision) {

@@ -50,7 +50,7 @@ fn services(fleet: Fleet, totals: Totals) -> Text {
   if fleet.services.is_empty() { return "" }
   var rows: List<List<Text>> = [["service", "copies", "minimum", "fewest healthy"]]
   for id, service in fleet.services {
-    rows.push([service.name, "{fleet.copies(id)}", "{service.minimum}", "{totals.lowest[id]}"])
+    rows.push([service.name, "{fleet.copies[id]}", "{service.minimum}", "{totals.lowest[id]}"])
   }
 
   unicode.format_table(rows, [:left, :right, :right, :right])

@@ -15,9 +15,7 @@ pub data Totals {
   lowest: List<Int>,  // each service's fewest healthy copies, in any run
 }
 
-pub fn Totals.new(fleet: Fleet) -> Totals {
-  Totals { lowest: List.filled_by(fleet.services.size, id => fleet.copies(id)) }
-}
+pub fn Totals.new(fleet: Fleet) -> Totals { Totals { lowest: fleet.copies } }
 
 pub fn Totals.add(edit self, outcome: Outcome) {
   elections = outcome.elections()
