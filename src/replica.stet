@@ -172,6 +172,9 @@ fn Replica.follow(edit self, append: Append) -> Message {
 
 // Cuts the log only where it conflicts, since a late append mustn't undo a newer one.
 fn merge(edit entries: List<Entry>, start: Size, incoming: [Entry]) {
+  require start <= entries.size
+  claim is_merge(old entries, entries, start, incoming)
+
   for offset, entry in incoming {
     at = start + offset
     if at == entries.size or entries[at].term != entry.term {
@@ -180,6 +183,19 @@ fn merge(edit entries: List<Entry>, start: Size, incoming: [Entry]) {
       return
     }
   }
+}
+
+pub spec fn is_merge(before: [Entry], after: [Entry], start: Size, incoming: [Entry]) -> Bool {
+  end = start + incoming.size
+  fits = end <= before.size
+    and every at in start..end { before[at].term == incoming[at - start].term }
+  start <= before.size
+    and (if fits { after == before } else { after.size == end })
+    and (every at in 0..start { after[at] == before[at] })
+    and every at in start..end {
+      after[at] == incoming[at - start]
+        or (before.get(at) == after[at] and after[at].term == incoming[at - start].term)
+    }
 }
 
 fn Replica.note_stored(edit self, peer: NodeId, size: Size) {

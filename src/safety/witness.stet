@@ -1,0 +1,208 @@
+// Calls each of a coordinator's rules, and records in the history what it did.
+import /src/coordinator { Coordinator }
+import /src/log { Entry }
+import /src/machine { Answer, Report }
+import /src/replica { Append, LogEnd, NodeId, Packet, Replica, is_merge }
+import ./history { History, agree, ends_at, has, leader_has_committed, same_entry_same_past }
+import ./replicas { backs, reflects, commits_last, growth_adds_up, packet_stays_true, is_part_of }
+import ./steps {
+  grows, is_copy, after_entering, after_voting, after_writing, after_copying, after_committing,
+}
+
+pub spec fn is_sound(h: History, replica: Replica) -> Bool { h.is_valid() and reflects(h, replica) }
+
+pub spec fn is_step(h: History, before: Replica, g: History, after: Replica) -> Bool {
+  after.id == before.id and grows(h, g, before.id) and is_sound(g, after)
+}
+
+spec fn end_of(replica: Replica) -> LogEnd {
+  LogEnd { term: replica.disk.log.last()?.term else 0, size: replica.disk.log.size }
+}
+
+pub fn restart(edit node: Coordinator, edit h: ProofOnly<History>) {
+  proved require is_sound(h, node.replica)
+  claim is_step(old h, old node.replica, h, node.replica)
+
+  node.restart()
+  h = proof_only(h)
+}
+
+pub fn stand_for_election(edit node: Coordinator, edit h: ProofOnly<History>) -> List<Packet> {
+  proved require is_sound(h, node.replica)
+  claim is_step(old h, old node.replica, h, node.replica)
+  claim every packet in result { backs(h, packet) }
+
+  spec start = h
+  spec before = node.replica
+  packets = node.stand_for_election()
+  spec entered = after_entering(h, before.id, node.replica.disk.term, end_of(before))
+  proof steps.entering_is_safe(h, before.id, node.replica.disk.term, end_of(before))
+  proof steps.voting_is_safe(entered, before.id, before.id, end_of(before))
+  h = proof_only(after_voting(entered, before.id, before.id))
+  proof growth_adds_up(start, entered, h, before.id)
+  proof commits_last(
+    start, h, before.id, before.committed, before.disk.term, node.replica.disk.term,
+  )
+  packets
+}
+
+pub fn take_office(edit node: Coordinator, edit h: ProofOnly<History>) {
+  proved require is_sound(h, node.replica)
+  claim is_step(old h, old node.replica, h, node.replica)
+
+  spec before = node.replica
+  node.take_office()
+  proof if before.role is :candidate(votes) and node.replica.is_leader() {
+    prove h.has_won(before.id, before.disk.term) by {
+      unfold h.has_won(before.id, before.disk.term)
+      prove votes.count(vote => vote) == range_list(0, h.size).count(voter => votes[voter])
+    }
+  }
+
+  proof if node.replica.disk.log.size > before.disk.log.size {
+    steps.writing_is_safe(h, before.id, node.replica.disk.log)
+  }
+
+  h = proof_only(after_deciding(h, before, node.replica))
+}
+
+pub fn replicate(
+  edit node: Coordinator,
+  h: ProofOnly<History>,
+  is_heartbeat: Bool,
+) -> List<Packet> {
+  proved require is_sound(h, node.replica)
+  claim is_step(h, old node.replica, h, node.replica)
+  claim every packet in result { backs(h, packet) }
+
+  node.replicate(is_heartbeat)
+}
+
+pub fn commit(edit node: Coordinator, edit h: ProofOnly<History>) {
+  proved require is_sound(h, node.replica)
+  claim is_step(old h, old node.replica, h, node.replica)
+
+  spec before = node.replica
+  node.commit()
+  spec end = LogEnd { term: before.disk.term, size: node.replica.committed }
+  proof if before.role is :leader(peers) and end.size != before.committed {
+    prove h.is_on_majority(end.size - 1, end.term) by {
+      unfold h.is_on_majority(end.size - 1, end.term)
+      prove peers.count(peer => peer.stored >= end.size)
+        == range_list(0, h.size).count(id => peers[id].stored >= end.size)
+    }
+
+    steps.committing_is_safe(h, before.id, end)
+  }
+
+  h = proof_only(if end.size != before.committed { after_committing(h, end) } else { h })
+}
+
+pub fn receive(edit node: Coordinator, edit h: ProofOnly<History>, packet: Packet) -> Packet? {
+  proved require is_sound(h, node.replica), backs(h, packet), packet.to == node.replica.id
+  claim is_step(old h, old node.replica, h, node.replica)
+  claim if result is some(reply) { backs(h, reply) }
+
+  spec start = h
+  spec before = node.replica
+  spec id = before.id
+  spec end = end_of(before)
+  proof if packet.term > before.disk.term { steps.entering_is_safe(h, id, packet.term, end) }
+  spec entered = if packet.term > before.disk.term {
+    after_entering(h, id, packet.term, end)
+  } else {
+    h
+  }
+
+  prove grows(start, entered, id), entered.is_valid()
+  proof packet_stays_true(start, entered, id, packet)
+  proof commits_last(start, entered, id, before.committed, before.disk.term, entered.term(id))
+  proof unfold backs(entered, packet)
+
+  reply = node.receive(packet)
+  spec after = node.replica
+  if reply?.message is some(:vote) {
+    proof steps.voting_is_safe(entered, id, packet.from, end)
+    h = proof_only(after_voting(entered, id, packet.from))
+    prove reflects(h, after)
+  } else if reply?.message is some(:stored(size)) and packet.message is :append(append) {
+    proof following_is_copying(entered, id, append, after.disk.log)
+    proof steps.copying_is_safe(entered, id, size, after.disk.log)
+    proof leader_has_committed(entered, before.committed, packet.term)
+    proof leader_has_committed(entered, append.committed, packet.term)
+    h = proof_only(after_copying(entered, id, size, after.disk.log))
+    prove h.is_committed(after.committed, packet.term)
+    prove reflects(h, after)
+  } else {
+    h = proof_only(entered)
+    prove reflects(h, after)
+  }
+
+  proof growth_adds_up(start, entered, h, id)
+  reply
+}
+
+// A follower compares only terms, but entries from one term at one place are the same entry.
+proof fn following_is_copying(h: History, node: NodeId, append: Append, after: [Entry]) {
+  spec (before, leaders) = (h.log(node), h.led(h.term(node)))
+  spec start = append.previous.size
+
+  require h.logs_match(), is_part_of(append, leaders)
+  require start == 0 or has(before, start - 1, append.previous.term)
+  require is_merge(before, after, start, append.entries)
+
+  claim is_copy(before, after, leaders, start + append.entries.size)
+
+  now = h.term(node)
+  prove h.explains(before, now), h.explains(leaders, now)
+  if start > 0 {
+    same_entry_same_past(h, before, leaders, start - 1, append.previous.term, now, now)
+  }
+
+  prove every at in 0..min(before.size, leaders.size) {
+    if before[at].term == leaders[at].term { before[at] == leaders[at] }
+  }
+}
+
+pub fn hear(edit node: Coordinator, edit h: ProofOnly<History>, report: Report) -> Answer? {
+  proved require is_sound(h, node.replica)
+  claim is_step(old h, old node.replica, h, node.replica)
+
+  spec before = node.replica
+  answer = node.hear(report)
+  proof if node.replica.disk.log.size > before.disk.log.size {
+    steps.writing_is_safe(h, before.id, node.replica.disk.log)
+  }
+
+  h = proof_only(after_deciding(h, before, node.replica))
+  answer
+}
+
+pub fn approve_next(edit node: Coordinator, edit h: ProofOnly<History>) {
+  proved require is_sound(h, node.replica)
+  claim is_step(old h, old node.replica, h, node.replica)
+
+  spec before = node.replica
+  _ = node.approve_next()
+  proof if node.replica.disk.log.size > before.disk.log.size {
+    steps.writing_is_safe(h, before.id, node.replica.disk.log)
+  }
+
+  h = proof_only(after_deciding(h, before, node.replica))
+}
+
+// The history after a step in which a leader added one entry to its log, or none.
+spec fn after_deciding(h: History, before: Replica, after: Replica) -> History {
+  if after.disk.log.size > before.disk.log.size {
+    after_writing(h, after.id, after.disk.log)
+  } else {
+    h
+  }
+}
+
+pub fn apply_next(edit node: Coordinator, h: ProofOnly<History>) -> Answer? {
+  proved require is_sound(h, node.replica)
+  claim is_step(h, old node.replica, h, node.replica)
+
+  node.apply_next()
+}
