@@ -19,15 +19,52 @@ spec fn end_of(replica: Replica) -> LogEnd {
   LogEnd { term: replica.disk.log.last()?.term else 0, size: replica.disk.log.size }
 }
 
-pub fn restart(edit node: Coordinator, edit h: ProofOnly<History>) {
-  proved require is_sound(h, node.replica)
-  claim is_step(old h, old node.replica, h, node.replica)
+// Each of a coordinator's public methods that changes it.
+pub type Move =
+  | restart
+  | stand_for_election
+  | take_office
+  | replicate(is_heartbeat: Bool)
+  | commit
+  | receive(Packet)
+  | hear(Report)
+  | approve_next
+  | apply_next
 
-  node.restart()
-  h = proof_only(h)
+pub data Sent { packets: List<Packet> = [], answer: Answer? = none }
+
+pub fn make(edit node: Coordinator, edit h: ProofOnly<History>, move: Move) -> Sent {
+  proved require is_sound(h, node.replica)
+  proved require if move is :receive(packet) { backs(h, packet) and packet.to == node.replica.id }
+  claim is_step(old h, old node.replica, h, node.replica)
+  claim every packet in result.packets { backs(h, packet) }
+
+  var sent = Sent {}
+  match move {
+    :restart => restart(edit node, h)
+    :stand_for_election => sent.packets = stand_for_election(edit node, edit h)
+    :take_office => take_office(edit node, edit h)
+    :replicate(is_heartbeat) => sent.packets = replicate(edit node, h, is_heartbeat)
+    :commit => commit(edit node, edit h)
+    :receive(packet) => if receive(edit node, edit h, packet) is some(reply) {
+      sent.packets = [reply]
+    }
+    :hear(report) => sent.answer = hear(edit node, edit h, report)
+    :approve_next => approve_next(edit node, edit h)
+    :apply_next => sent.answer = apply_next(edit node, h)
+  }
+
+  sent
 }
 
-pub fn stand_for_election(edit node: Coordinator, edit h: ProofOnly<History>) -> List<Packet> {
+fn restart(edit node: Coordinator, h: ProofOnly<History>) {
+  proved require is_sound(h, node.replica)
+  claim is_step(h, old node.replica, h, node.replica)
+
+  node.restart()
+}
+
+fn stand_for_election(edit node: Coordinator, edit h: ProofOnly<History>) -> List<Packet> {
   proved require is_sound(h, node.replica)
   claim is_step(old h, old node.replica, h, node.replica)
   claim every packet in result { backs(h, packet) }
@@ -46,7 +83,7 @@ pub fn stand_for_election(edit node: Coordinator, edit h: ProofOnly<History>) ->
   packets
 }
 
-pub fn take_office(edit node: Coordinator, edit h: ProofOnly<History>) {
+fn take_office(edit node: Coordinator, edit h: ProofOnly<History>) {
   proved require is_sound(h, node.replica)
   claim is_step(old h, old node.replica, h, node.replica)
 
@@ -66,11 +103,7 @@ pub fn take_office(edit node: Coordinator, edit h: ProofOnly<History>) {
   h = proof_only(after_deciding(h, before, node.replica))
 }
 
-pub fn replicate(
-  edit node: Coordinator,
-  h: ProofOnly<History>,
-  is_heartbeat: Bool,
-) -> List<Packet> {
+fn replicate(edit node: Coordinator, h: ProofOnly<History>, is_heartbeat: Bool) -> List<Packet> {
   proved require is_sound(h, node.replica)
   claim is_step(h, old node.replica, h, node.replica)
   claim every packet in result { backs(h, packet) }
@@ -78,7 +111,7 @@ pub fn replicate(
   node.replicate(is_heartbeat)
 }
 
-pub fn commit(edit node: Coordinator, edit h: ProofOnly<History>) {
+fn commit(edit node: Coordinator, edit h: ProofOnly<History>) {
   proved require is_sound(h, node.replica)
   claim is_step(old h, old node.replica, h, node.replica)
 
@@ -98,7 +131,7 @@ pub fn commit(edit node: Coordinator, edit h: ProofOnly<History>) {
   h = proof_only(if end.size != before.committed { after_committing(h, end) } else { h })
 }
 
-pub fn receive(edit node: Coordinator, edit h: ProofOnly<History>, packet: Packet) -> Packet? {
+fn receive(edit node: Coordinator, edit h: ProofOnly<History>, packet: Packet) -> Packet? {
   proved require is_sound(h, node.replica), backs(h, packet), packet.to == node.replica.id
   claim is_step(old h, old node.replica, h, node.replica)
   claim if result is some(reply) { backs(h, reply) }
@@ -164,7 +197,7 @@ proof fn following_is_copying(h: History, node: NodeId, append: Append, after: [
   }
 }
 
-pub fn hear(edit node: Coordinator, edit h: ProofOnly<History>, report: Report) -> Answer? {
+fn hear(edit node: Coordinator, edit h: ProofOnly<History>, report: Report) -> Answer? {
   proved require is_sound(h, node.replica)
   claim is_step(old h, old node.replica, h, node.replica)
 
@@ -178,7 +211,7 @@ pub fn hear(edit node: Coordinator, edit h: ProofOnly<History>, report: Report) 
   answer
 }
 
-pub fn approve_next(edit node: Coordinator, edit h: ProofOnly<History>) {
+fn approve_next(edit node: Coordinator, edit h: ProofOnly<History>) {
   proved require is_sound(h, node.replica)
   claim is_step(old h, old node.replica, h, node.replica)
 
@@ -200,7 +233,7 @@ spec fn after_deciding(h: History, before: Replica, after: Replica) -> History {
   }
 }
 
-pub fn apply_next(edit node: Coordinator, h: ProofOnly<History>) -> Answer? {
+fn apply_next(edit node: Coordinator, h: ProofOnly<History>) -> Answer? {
   proved require is_sound(h, node.replica)
   claim is_step(h, old node.replica, h, node.replica)
 
