@@ -17,6 +17,15 @@ pub type Coordinator {
   pub readonly planned: Ledger,
 }
 
+// Each ledger is what it's meant to be. That takes the other coordinators' help, so it's proved of
+// the whole cluster, in safety/.
+pub spec fn Coordinator.keeps_books(self) -> Bool {
+  @applied <= @replica.committed <= @replica.disk.log.size
+    and @planned.fleet == @settled.fleet
+    and @settled.summarizes(@replica.disk.log[..@applied])
+    and if @replica.is_leader() { @planned.summarizes(@replica.disk.log) }
+}
+
 pub fn Coordinator.new(fleet: Frozen<Fleet>, id: NodeId, cluster_size: Size) -> Coordinator {
   start(fleet, Replica(id, cluster_size, Storage {}))
 }
@@ -43,9 +52,16 @@ pub fn Coordinator.commit(edit self) { @replica.commit() }
 // A new leader can't tell which of its last entries were committed, so it counts them all. An
 // approval that isn't in its log was never committed, and so never reached a machine.
 pub fn Coordinator.take_office(edit self) {
+  claim if (old self).keeps_books() { @keeps_books() }
+
   if not @replica.take_office() { return }
   @planned = @settled
-  for entry in @replica.disk.log[@applied..] { @planned.apply(entry.decision) }
+  for at in @applied..@replica.disk.log.size {
+    invariant @planned.fleet == @settled.fleet
+    invariant if (old self).keeps_books() { @planned.summarizes(@replica.disk.log[..at]) }
+
+    @planned.apply(@replica.disk.log[at].decision)
+  }
 }
 
 // A leader logs what's new in a report. If that was committed already, the machine must have
@@ -78,6 +94,8 @@ pub fn Coordinator.approve_next(edit self) -> Bool {
 }
 
 fn Coordinator.decide(edit self, decision: Decision) {
+  claim if (old self).keeps_books() { @keeps_books() }
+
   @replica.propose(decision)
   @planned.apply(decision)
 }
@@ -86,6 +104,8 @@ pub fn Coordinator.has_unapplied(self) -> Bool { @applied < @replica.committed }
 
 // Applies one committed entry. A leader also returns the news for the machine that it's about.
 pub fn Coordinator.apply_next(edit self) -> Answer? {
+  claim if (old self).keeps_books() { @keeps_books() }
+
   if not @has_unapplied() { return none }
   decision = @replica.disk.log[@applied].decision
   @settled.apply(decision)

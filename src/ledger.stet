@@ -1,6 +1,6 @@
 // What a log's decisions add up to: who is waiting, who is down, and who may go next.
 import ./fleet { Fleet, MachineId, ServiceId }
-import ./log { Decision }
+import ./log { Decision, Entry, approvals, recoveries }
 
 // One machine's reboots so far.
 pub data Tally { approved: Size = 0, recovered: Size = 0, is_waiting: Bool = false }
@@ -26,11 +26,24 @@ pub spec fn copies_up(fleet: Fleet, tallies: [Tally], service: Int) -> Int {
     .count(id => fleet.hosts[id].services.has(service) and not tallies[id].is_down())
 }
 
+// The ledger counts each approval and recovery in these entries, and no others.
+pub spec fn Ledger.summarizes(self, entries: [Entry]) -> Bool {
+  every id, tally in @tallies {
+    tally.approved == approvals(entries, id) and tally.recovered == recoveries(entries, id)
+  }
+}
+
 pub fn Ledger.new(fleet: Frozen<Fleet>) -> Ledger {
   Ledger { fleet, tallies: List.filled(fleet.hosts.size, Tally {}), healthy: fleet.copies }
 }
 
 pub fn Ledger.apply(edit self, decision: Decision) {
+  claim @fleet == old @fleet
+  claim every id, tally in @tallies {
+    tally.approved == (old @tallies)[id].approved + Int(decision == :approve(id))
+      and tally.recovered == (old @tallies)[id].recovered + Int(decision == :recover(id))
+  }
+
   match decision {
     :take_office => {}
     :enqueue(machine) => {

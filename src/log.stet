@@ -12,3 +12,11 @@ pub type Decision =
 pub type Term = Size
 
 pub data Entry { term: Term, decision: Decision }
+
+pub spec fn approvals(entries: [Entry], machine: MachineId) -> Int {
+  entries.count(entry => entry.decision == :approve(machine))
+}
+
+pub spec fn recoveries(entries: [Entry], machine: MachineId) -> Int {
+  entries.count(entry => entry.decision == :recover(machine))
+}

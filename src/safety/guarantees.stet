@@ -1,5 +1,7 @@
 // What holds after any sequence of a System's steps. Start reading the proofs here.
-import ./history { agree, has, same_entry_same_past, stored_is_not_abandoned }
+import /src/coordinator { Coordinator }
+import ./replicas { reflects }
+import ./history { agree, has, leader_has_committed, same_entry_same_past, stored_is_not_abandoned }
 import ./system { System }
 
 // No two coordinators ever commit different decisions at the same place in the log.
@@ -51,5 +53,29 @@ pub proof fn committed_decisions_are_stored(system: System, at: Size) {
     prove system.coordinators.count(node => node.replica.disk.log.get(at) == h.chosen[at])
       == range_list(0, h.size)
         .count(id => system.coordinators[id].replica.disk.log.get(at) == h.chosen[at])
+  }
+}
+
+// A leader decides by a ledger that counts every approval in its log, committed or not. That log
+// has all that anyone has committed, unless they have moved on to a later term.
+pub proof fn leader_counts_approvals_in_flight(
+  system: System,
+  leader: Coordinator,
+  other: Coordinator,
+) {
+  require system.coordinators.has(leader),
+    system.coordinators.has(other),
+    leader.replica.is_leader()
+  claim leader.planned.summarizes(leader.replica.disk.log)
+  claim if other.replica.disk.term <= leader.replica.disk.term {
+    agree(other.replica.disk.log, leader.replica.disk.log, other.replica.committed)
+  }
+
+  spec (h, term) = (system.history, leader.replica.disk.term)
+  prove reflects(h, leader.replica), reflects(h, other.replica)
+  if other.replica.disk.term <= term {
+    prove h.is_committed(other.replica.committed, term)
+    prove h.led(term).size > 0
+    leader_has_committed(h, other.replica.committed, term)
   }
 }

@@ -25,6 +25,7 @@ pub type System {
   claim every id, node in @coordinators {
     node.replica.id == id and reflects(@history, node.replica)
   }
+  claim every node in @coordinators { node.keeps_books() and node.settled.fleet == @fleet }
   claim every packet in @packets { backs(@history, packet) }
 
   // What has been committed is never changed or taken back.

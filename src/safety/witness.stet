@@ -9,10 +9,15 @@ import ./steps {
   grows, is_copy, after_entering, after_voting, after_writing, after_copying, after_committing,
 }
 
-pub spec fn is_sound(h: History, replica: Replica) -> Bool { h.is_valid() and reflects(h, replica) }
+pub spec fn is_sound(h: History, node: Coordinator) -> Bool {
+  h.is_valid() and reflects(h, node.replica) and node.keeps_books()
+}
 
-pub spec fn is_step(h: History, before: Replica, g: History, after: Replica) -> Bool {
-  after.id == before.id and grows(h, g, before.id) and is_sound(g, after)
+pub spec fn is_step(h: History, before: Coordinator, g: History, after: Coordinator) -> Bool {
+  after.replica.id == before.replica.id
+    and after.settled.fleet == before.settled.fleet
+    and grows(h, g, before.replica.id)
+    and is_sound(g, after)
 }
 
 spec fn end_of(replica: Replica) -> LogEnd {
@@ -34,9 +39,9 @@ pub type Move =
 pub data Sent { packets: List<Packet> = [], answer: Answer? = none }
 
 pub fn make(edit node: Coordinator, edit h: ProofOnly<History>, move: Move) -> Sent {
-  proved require is_sound(h, node.replica)
+  proved require is_sound(h, node)
   proved require if move is :receive(packet) { backs(h, packet) and packet.to == node.replica.id }
-  claim is_step(old h, old node.replica, h, node.replica)
+  claim is_step(old h, old node, h, node)
   claim every packet in result.packets { backs(h, packet) }
 
   var sent = Sent {}
@@ -58,15 +63,15 @@ pub fn make(edit node: Coordinator, edit h: ProofOnly<History>, move: Move) -> S
 }
 
 fn restart(edit node: Coordinator, h: ProofOnly<History>) {
-  proved require is_sound(h, node.replica)
-  claim is_step(h, old node.replica, h, node.replica)
+  proved require is_sound(h, node)
+  claim is_step(h, old node, h, node)
 
   node.restart()
 }
 
 fn stand_for_election(edit node: Coordinator, edit h: ProofOnly<History>) -> List<Packet> {
-  proved require is_sound(h, node.replica)
-  claim is_step(old h, old node.replica, h, node.replica)
+  proved require is_sound(h, node)
+  claim is_step(old h, old node, h, node)
   claim every packet in result { backs(h, packet) }
 
   spec start = h
@@ -84,8 +89,8 @@ fn stand_for_election(edit node: Coordinator, edit h: ProofOnly<History>) -> Lis
 }
 
 fn take_office(edit node: Coordinator, edit h: ProofOnly<History>) {
-  proved require is_sound(h, node.replica)
-  claim is_step(old h, old node.replica, h, node.replica)
+  proved require is_sound(h, node)
+  claim is_step(old h, old node, h, node)
 
   spec before = node.replica
   node.take_office()
@@ -104,16 +109,16 @@ fn take_office(edit node: Coordinator, edit h: ProofOnly<History>) {
 }
 
 fn replicate(edit node: Coordinator, h: ProofOnly<History>, is_heartbeat: Bool) -> List<Packet> {
-  proved require is_sound(h, node.replica)
-  claim is_step(h, old node.replica, h, node.replica)
+  proved require is_sound(h, node)
+  claim is_step(h, old node, h, node)
   claim every packet in result { backs(h, packet) }
 
   node.replicate(is_heartbeat)
 }
 
 fn commit(edit node: Coordinator, edit h: ProofOnly<History>) {
-  proved require is_sound(h, node.replica)
-  claim is_step(old h, old node.replica, h, node.replica)
+  proved require is_sound(h, node)
+  claim is_step(old h, old node, h, node)
 
   spec before = node.replica
   node.commit()
@@ -132,8 +137,8 @@ fn commit(edit node: Coordinator, edit h: ProofOnly<History>) {
 }
 
 fn receive(edit node: Coordinator, edit h: ProofOnly<History>, packet: Packet) -> Packet? {
-  proved require is_sound(h, node.replica), backs(h, packet), packet.to == node.replica.id
-  claim is_step(old h, old node.replica, h, node.replica)
+  proved require is_sound(h, node), backs(h, packet), packet.to == node.replica.id
+  claim is_step(old h, old node, h, node)
   claim if result is some(reply) { backs(h, reply) }
 
   spec start = h
@@ -172,6 +177,7 @@ fn receive(edit node: Coordinator, edit h: ProofOnly<History>, packet: Packet) -
   }
 
   proof growth_adds_up(start, entered, h, id)
+  prove after.disk.log[..node.applied] == before.disk.log[..node.applied]
   reply
 }
 
@@ -198,8 +204,8 @@ proof fn following_is_copying(h: History, node: NodeId, append: Append, after: [
 }
 
 fn hear(edit node: Coordinator, edit h: ProofOnly<History>, report: Report) -> Answer? {
-  proved require is_sound(h, node.replica)
-  claim is_step(old h, old node.replica, h, node.replica)
+  proved require is_sound(h, node)
+  claim is_step(old h, old node, h, node)
 
   spec before = node.replica
   answer = node.hear(report)
@@ -212,8 +218,8 @@ fn hear(edit node: Coordinator, edit h: ProofOnly<History>, report: Report) -> A
 }
 
 fn approve_next(edit node: Coordinator, edit h: ProofOnly<History>) {
-  proved require is_sound(h, node.replica)
-  claim is_step(old h, old node.replica, h, node.replica)
+  proved require is_sound(h, node)
+  claim is_step(old h, old node, h, node)
 
   spec before = node.replica
   _ = node.approve_next()
@@ -234,8 +240,8 @@ spec fn after_deciding(h: History, before: Replica, after: Replica) -> History {
 }
 
 fn apply_next(edit node: Coordinator, h: ProofOnly<History>) -> Answer? {
-  proved require is_sound(h, node.replica)
-  claim is_step(h, old node.replica, h, node.replica)
+  proved require is_sound(h, node)
+  claim is_step(h, old node, h, node)
 
   node.apply_next()
 }
