@@ -1,8 +1,56 @@
 // What holds after any sequence of a System's steps. Start reading the proofs here.
 import /src/coordinator { Coordinator }
+import /src/fleet { MachineId }
+import /src/log { approvals, recoveries }
+import ./minimums { all_logs_are_prudent, copies_left, is_safe }
 import ./replicas { reflects }
 import ./history { agree, has, leader_has_committed, same_entry_same_past, stored_is_not_abandoned }
 import ./system { System }
+
+// The machine is rebooting, or has been sent a go-ahead for a reboot that it hasn't come back from.
+pub spec fn may_be_down(system: System, id: MachineId) -> Bool {
+  system.machines.get(id) is some(machine)
+    and (machine.phase == :rebooting or any answer in system.answers {
+      answer is :go_ahead(reboot) and reboot.machine == id and reboot.number > machine.finished
+    })
+}
+
+// Every service has its minimum, even if each go-ahead that's on its way arrives now.
+pub proof fn no_service_goes_below_its_minimum(system: System, service: Size) {
+  spec hosts = system.fleet.hosts
+
+  require service < system.fleet.services.size
+
+  claim range_list(0, hosts.size)
+      .count(id => hosts[id].services.has(service) and not may_be_down(system, id))
+    >= system.fleet.services[service].minimum
+
+  chosen = system.history.chosen
+  all_logs_are_prudent(system.fleet, system.machines, system.history, 0)
+  prove chosen[..chosen.size] == chosen
+  prove is_safe(system.fleet, chosen)
+  prove copies_left(system.fleet, chosen, service) >= system.fleet.services[service].minimum
+  prove every id in 0..hosts.size {
+    if may_be_down(system, id) { approvals(chosen, id) > recoveries(chosen, id) }
+  } by {
+    cleared_machine_counts_as_down(system, id)
+  }
+}
+
+// The committed log counts a machine as down until it has come back from the reboot that it was
+// cleared for, and it never starts more reboots than that log has approved.
+pub proof fn cleared_machine_counts_as_down(system: System, id: MachineId) {
+  spec chosen = system.history.chosen
+
+  require id < system.machines.size
+
+  claim if may_be_down(system, id) { approvals(chosen, id) > recoveries(chosen, id) }
+  claim recoveries(chosen, id) <= system.machines[id].finished
+  claim system.machines[id].finished + Int(system.machines[id].phase == :rebooting)
+    <= approvals(chosen, id)
+
+  all_logs_are_prudent(system.fleet, system.machines, system.history, 0)
+}
 
 // No two coordinators ever commit different decisions at the same place in the log.
 pub proof fn committed_decisions_agree(system: System) {

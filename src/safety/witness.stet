@@ -4,6 +4,7 @@ import /src/log { Entry }
 import /src/machine { Answer, Report }
 import /src/replica { Append, LogEnd, NodeId, Packet, Replica, is_merge }
 import ./history { History, agree, ends_at, has, leader_has_committed, same_entry_same_past }
+import ./minimums { is_committed_in, is_justified }
 import ./replicas { backs, reflects, commits_last, growth_adds_up, packet_stays_true, is_part_of }
 import ./steps {
   grows, is_copy, after_entering, after_voting, after_writing, after_copying, after_committing,
@@ -13,11 +14,20 @@ pub spec fn is_sound(h: History, node: Coordinator) -> Bool {
   h.is_valid() and reflects(h, node.replica) and node.keeps_books()
 }
 
-pub spec fn is_step(h: History, before: Coordinator, g: History, after: Coordinator) -> Bool {
+pub spec fn is_step(
+  h: History,
+  before: Coordinator,
+  g: History,
+  after: Coordinator,
+  heard: Report?,
+) -> Bool {
   after.replica.id == before.replica.id
     and after.settled.fleet == before.settled.fleet
     and grows(h, g, before.replica.id)
     and is_sound(g, after)
+    and every term: Size {
+      g.led(term) == h.led(term) or is_justified(before, heard, g.led(term))
+    }
 }
 
 spec fn end_of(replica: Replica) -> LogEnd {
@@ -36,13 +46,18 @@ pub type Move =
   | approve_next
   | apply_next
 
+pub spec fn Move.heard(self) -> Report? {
+  if self is :hear(report) { report } else { none }
+}
+
 pub data Sent { packets: List<Packet> = [], answer: Answer? = none }
 
 pub fn make(edit node: Coordinator, edit h: ProofOnly<History>, move: Move) -> Sent {
   proved require is_sound(h, node)
   proved require if move is :receive(packet) { backs(h, packet) and packet.to == node.replica.id }
-  claim is_step(old h, old node, h, node)
+  claim is_step(old h, old node, h, node, move.heard())
   claim every packet in result.packets { backs(h, packet) }
+  claim if result.answer is some(answer) { is_committed_in(answer, h.chosen) }
 
   var sent = Sent {}
   match move {
@@ -64,14 +79,14 @@ pub fn make(edit node: Coordinator, edit h: ProofOnly<History>, move: Move) -> S
 
 fn restart(edit node: Coordinator, h: ProofOnly<History>) {
   proved require is_sound(h, node)
-  claim is_step(h, old node, h, node)
+  claim is_step(h, old node, h, node, none)
 
   node.restart()
 }
 
 fn stand_for_election(edit node: Coordinator, edit h: ProofOnly<History>) -> List<Packet> {
   proved require is_sound(h, node)
-  claim is_step(old h, old node, h, node)
+  claim is_step(old h, old node, h, node, none)
   claim every packet in result { backs(h, packet) }
 
   spec start = h
@@ -90,7 +105,7 @@ fn stand_for_election(edit node: Coordinator, edit h: ProofOnly<History>) -> Lis
 
 fn take_office(edit node: Coordinator, edit h: ProofOnly<History>) {
   proved require is_sound(h, node)
-  claim is_step(old h, old node, h, node)
+  claim is_step(old h, old node, h, node, none)
 
   spec before = node.replica
   node.take_office()
@@ -110,7 +125,7 @@ fn take_office(edit node: Coordinator, edit h: ProofOnly<History>) {
 
 fn replicate(edit node: Coordinator, h: ProofOnly<History>, is_heartbeat: Bool) -> List<Packet> {
   proved require is_sound(h, node)
-  claim is_step(h, old node, h, node)
+  claim is_step(h, old node, h, node, none)
   claim every packet in result { backs(h, packet) }
 
   node.replicate(is_heartbeat)
@@ -118,7 +133,7 @@ fn replicate(edit node: Coordinator, h: ProofOnly<History>, is_heartbeat: Bool) 
 
 fn commit(edit node: Coordinator, edit h: ProofOnly<History>) {
   proved require is_sound(h, node)
-  claim is_step(old h, old node, h, node)
+  claim is_step(old h, old node, h, node, none)
 
   spec before = node.replica
   node.commit()
@@ -138,7 +153,7 @@ fn commit(edit node: Coordinator, edit h: ProofOnly<History>) {
 
 fn receive(edit node: Coordinator, edit h: ProofOnly<History>, packet: Packet) -> Packet? {
   proved require is_sound(h, node), backs(h, packet), packet.to == node.replica.id
-  claim is_step(old h, old node, h, node)
+  claim is_step(old h, old node, h, node, none)
   claim if result is some(reply) { backs(h, reply) }
 
   spec start = h
@@ -205,9 +220,11 @@ proof fn following_is_copying(h: History, node: NodeId, append: Append, after: [
 
 fn hear(edit node: Coordinator, edit h: ProofOnly<History>, report: Report) -> Answer? {
   proved require is_sound(h, node)
-  claim is_step(old h, old node, h, node)
+  claim is_step(old h, old node, h, node, report)
+  claim if result is some(answer) { is_committed_in(answer, h.chosen) }
 
   spec before = node.replica
+  proof minimums.counts_grow(before.disk.log[..node.applied], h.chosen)
   answer = node.hear(report)
   proof if node.replica.disk.log.size > before.disk.log.size {
     steps.writing_is_safe(h, before.id, node.replica.disk.log)
@@ -219,7 +236,7 @@ fn hear(edit node: Coordinator, edit h: ProofOnly<History>, report: Report) -> A
 
 fn approve_next(edit node: Coordinator, edit h: ProofOnly<History>) {
   proved require is_sound(h, node)
-  claim is_step(old h, old node, h, node)
+  claim is_step(old h, old node, h, node, none)
 
   spec before = node.replica
   _ = node.approve_next()
@@ -241,7 +258,10 @@ spec fn after_deciding(h: History, before: Replica, after: Replica) -> History {
 
 fn apply_next(edit node: Coordinator, h: ProofOnly<History>) -> Answer? {
   proved require is_sound(h, node)
-  claim is_step(h, old node, h, node)
+  claim is_step(h, old node, h, node, none)
+  claim if result is some(answer) { is_committed_in(answer, h.chosen) }
 
-  node.apply_next()
+  answer = node.apply_next()
+  proof minimums.counts_grow(node.replica.disk.log[..node.applied], h.chosen)
+  answer
 }

@@ -1,0 +1,151 @@
+// Why no leader's log ever takes a service below its minimum.
+import /src/coordinator { Coordinator }
+import /src/fleet { Fleet }
+import /src/ledger { Ledger, copies_up }
+import /src/log { Entry, approvals, recoveries }
+import /src/machine { Answer, Machine, Report }
+import ./history { History, agree }
+
+// Each service has its minimum on the machines that these entries leave up.
+pub spec fn is_safe(fleet: Fleet, entries: [Entry]) -> Bool {
+  opaque
+  every id, service in fleet.services { copies_left(fleet, entries, id) >= service.minimum }
+}
+
+pub spec fn copies_left(fleet: Fleet, entries: [Entry], service: Int) -> Int {
+  range_list(0, fleet.hosts.size).count(
+    id => fleet.hosts[id].services.has(service)
+      and approvals(entries, id) <= recoveries(entries, id)
+  )
+}
+
+// The log is safe however much of it gets committed, and has no recovery that didn't happen.
+pub spec fn is_prudent(fleet: Fleet, machines: [Machine], entries: [Entry]) -> Bool {
+  opaque
+  (every size in 0..=entries.size { is_safe(fleet, entries[..size]) })
+    and every id, machine in machines { recoveries(entries, id) <= machine.finished }
+}
+
+// The leader had good reason to add the last of these entries, given any report that it just heard.
+pub spec fn is_justified(leader: Coordinator, heard: Report?, entries: [Entry]) -> Bool {
+  before = leader.replica.disk.log
+  entries.size == before.size + 1
+    and agree(before, entries, before.size)
+    and match entries[before.size].decision {
+      :approve(machine) => leader.replica.is_leader() and leader.planned.has_room_for(machine)
+      :recover(machine) => leader.replica.is_leader()
+        and heard is some(:healthy_after(reboot))
+        and reboot.machine == machine
+        and recoveries(before, machine) < reboot.number
+      :take_office | :enqueue(_) => true
+    }
+}
+
+pub spec fn is_truthful(report: Report, machines: [Machine]) -> Bool {
+  if report is :healthy_after(reboot) {
+    reboot.machine < machines.size and reboot.number <= machines[reboot.machine].finished
+  } else {
+    true
+  }
+}
+
+pub spec fn is_committed_in(answer: Answer, chosen: [Entry]) -> Bool {
+  if answer is :go_ahead(reboot) {
+    reboot.number <= approvals(chosen, reboot.machine)
+  } else {
+    true
+  }
+}
+
+pub proof fn empty_log_is_prudent(fleet: Fleet, machines: [Machine], entries: [Entry]) {
+  require entries.is_empty()
+  claim is_prudent(fleet, machines, entries)
+
+  prove every id in 0..fleet.services.size { copies_left(fleet, entries, id) == fleet.copies[id] }
+  prove is_safe(fleet, entries)
+}
+
+pub proof fn counts_grow(shorter: [Entry], longer: [Entry]) {
+  require agree(shorter, longer, shorter.size)
+  claim every id: Size {
+    approvals(shorter, id) <= approvals(longer, id)
+      and recoveries(shorter, id) <= recoveries(longer, id)
+  }
+
+  prove longer == shorter + longer[shorter.size..]
+}
+
+pub proof fn prefix_is_prudent(
+  fleet: Fleet,
+  machines: [Machine],
+  shorter: [Entry],
+  longer: [Entry],
+) {
+  require agree(shorter, longer, shorter.size), is_prudent(fleet, machines, longer)
+  claim is_prudent(fleet, machines, shorter)
+
+  counts_grow(shorter, longer)
+  prove every size in 0..=shorter.size { shorter[..size] == longer[..size] }
+}
+
+// Every log is the start of some leader's, and so is the committed one.
+pub proof fn all_logs_are_prudent(fleet: Fleet, machines: [Machine], h: History, node: Size) {
+  require h.is_valid(), every term: Size { is_prudent(fleet, machines, h.led(term)) }
+  claim is_prudent(fleet, machines, h.log(node)), is_prudent(fleet, machines, h.chosen)
+
+  prove h.explains(h.log(node), h.term(node))
+
+  prefix_is_prudent(fleet, machines, h.log(node), h.led(h.log(node).last()?.term else 0))
+  unfold h.commits_agree()
+  last = h.commits.first_where(commit => commit.size == h.chosen.size)
+  prefix_is_prudent(fleet, machines, h.chosen, h.led(last?.term else 0))
+}
+
+pub proof fn justified_is_prudent(
+  machines: [Machine],
+  leader: Coordinator,
+  heard: Report?,
+  entries: [Entry],
+) {
+  spec fleet = leader.planned.fleet
+  spec before = leader.replica.disk.log
+
+  require leader.keeps_books(),
+    is_justified(leader, heard, entries),
+    is_prudent(fleet, machines, before)
+  require if heard is some(report) { is_truthful(report, machines) }
+
+  claim is_prudent(fleet, machines, entries)
+
+  decision = entries[before.size].decision
+  prove entries == before + [entries[before.size]]
+  prove every id: Size {
+    approvals(entries, id) == approvals(before, id) + Int(decision == :approve(id))
+      and recoveries(entries, id) == recoveries(before, id) + Int(decision == :recover(id))
+  }
+
+  prove before[..before.size] == before
+  prove is_safe(fleet, before)
+  prove every id, service in fleet.services {
+    copies_left(fleet, entries, id) >= service.minimum
+  } by {
+    prove copies_left(fleet, before, id) >= service.minimum
+    if decision is :approve(machine) {
+      prove copies_left(fleet, before, id) == copies_up(fleet, leader.planned.tallies, id)
+      count_differs_at(
+        range_list(0, fleet.hosts.size),
+        machine,
+        host => fleet.hosts[host].services.has(id)
+          and approvals(before, host) <= recoveries(before, host),
+        host => fleet.hosts[host].services.has(id)
+          and approvals(entries, host) <= recoveries(entries, host),
+      )
+    } else {
+      prove copies_left(fleet, entries, id) >= copies_left(fleet, before, id)
+    }
+  }
+
+  prove is_safe(fleet, entries)
+  prove entries[..entries.size] == entries
+  prove every size in 0..=before.size { entries[..size] == before[..size] }
+}
