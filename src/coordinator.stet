@@ -57,7 +57,6 @@ pub fn Coordinator.take_office(edit self) {
   if not @replica.take_office() { return }
   @planned = @settled
   for at in @applied..@replica.disk.log.size {
-    invariant @planned.fleet == @settled.fleet
     invariant if (old self).keeps_books() { @planned.summarizes(@replica.disk.log[..at]) }
 
     @planned.apply(@replica.disk.log[at].decision)

@@ -82,13 +82,7 @@ fn add_to_each(edit counts: [Int], services: [ServiceId], change: Int) {
     count == (old counts)[id] + if services.has(id) { change } else { 0 }
   }
 
-  for done, service in services {
-    invariant every id, count in counts {
-      count == (old counts)[id] + if services[..done].has(id) { change } else { 0 }
-    }
-
-    counts[service] += change
-  }
+  for service in services { counts[service] += change }
 }
 
 // Every service on this machine would still have its minimum with one copy fewer.

@@ -3,8 +3,7 @@ import /src/coordinator { Coordinator }
 import /src/fleet { MachineId }
 import /src/log { approvals, recoveries }
 import ./minimums { all_logs_are_prudent, copies_left, is_safe }
-import ./replicas { reflects }
-import ./history { agree, has, leader_has_committed, same_entry_same_past, stored_is_not_abandoned }
+import ./history { agree, has, leader_has_committed, stored_is_not_abandoned }
 import ./system { System }
 
 // The machine is rebooting, or has been sent a go-ahead for a reboot that it hasn't come back from.
@@ -27,13 +26,10 @@ pub proof fn no_service_goes_below_its_minimum(system: System, service: Size) {
 
   chosen = system.history.chosen
   all_logs_are_prudent(system.fleet, system.machines, system.history, 0)
-  prove chosen[..chosen.size] == chosen
   prove is_safe(system.fleet, chosen)
   prove copies_left(system.fleet, chosen, service) >= system.fleet.services[service].minimum
   prove every id in 0..hosts.size {
     if may_be_down(system, id) { approvals(chosen, id) > recoveries(chosen, id) }
-  } by {
-    cleared_machine_counts_as_down(system, id)
   }
 }
 
@@ -91,9 +87,8 @@ pub proof fn committed_decisions_are_stored(system: System, at: Size) {
       }
     } by {
       if h.held(id, last.term) > end {
-        prove has(h.log(id), end, last.term) by { unfold h.holders_keep() }
+        prove has(h.log(id), end, last.term)
         unfold h.logs_match()
-        same_entry_same_past(h, h.log(id), h.led(last.term), end, last.term, h.term(id), last.term)
       }
     }
 
@@ -120,10 +115,5 @@ pub proof fn leader_counts_approvals_in_flight(
   }
 
   spec (h, term) = (system.history, leader.replica.disk.term)
-  prove reflects(h, leader.replica), reflects(h, other.replica)
-  if other.replica.disk.term <= term {
-    prove h.is_committed(other.replica.committed, term)
-    prove h.led(term).size > 0
-    leader_has_committed(h, other.replica.committed, term)
-  }
+  if other.replica.disk.term <= term { leader_has_committed(h, other.replica.committed, term) }
 }

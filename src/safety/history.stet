@@ -85,6 +85,7 @@ pub spec fn History.logs_match(self) -> Bool {
     and every term: Term { @explains(@led(term), term) }
 }
 
+// A term has a log once a majority has elected its leader.
 pub spec fn History.leaders_won(self) -> Bool {
   opaque
   every term: Term {
@@ -96,6 +97,7 @@ pub spec fn History.leaders_won(self) -> Bool {
   }
 }
 
+// Nobody has acted in a term that they haven't reached, or stored what wasn't written.
 pub spec fn History.is_causal(self) -> Bool {
   opaque
   every node: NodeId {
@@ -109,7 +111,7 @@ pub spec fn History.is_causal(self) -> Bool {
   }
 }
 
-// The next three say that an entry which may yet be committed is safe from being replaced.
+// The next three protect an entry that isn't abandoned. Whoever stored it in its term keeps it.
 pub spec fn History.holders_keep(self) -> Bool {
   opaque
   every node: NodeId {
@@ -121,6 +123,7 @@ pub spec fn History.holders_keep(self) -> Bool {
   }
 }
 
+// Whoever stored it votes only for candidates whose logs reach it.
 pub spec fn History.voters_insist(self) -> Bool {
   opaque
   every node: NodeId {
@@ -138,6 +141,7 @@ pub spec fn History.voters_insist(self) -> Bool {
   }
 }
 
+// So every later leader has it.
 pub spec fn History.leaders_inherit(self) -> Bool {
   opaque
   every later: Term {
@@ -151,6 +155,8 @@ pub spec fn History.leaders_inherit(self) -> Bool {
   }
 }
 
+// Each commit ended with an entry of its own term that a majority had stored, and all of them are
+// starts of one log.
 pub spec fn History.commits_agree(self) -> Bool {
   opaque
   (@chosen.is_empty() or any commit in @commits { commit.size == @chosen.size })
@@ -181,8 +187,7 @@ pub proof fn one_winner(h: History, a: NodeId, b: NodeId, term: Term) {
   require h.has_won(a, term), h.has_won(b, term)
   claim a == b
 
-  unfold h.has_won(a, term)
-  unfold h.has_won(b, term)
+  // Two majorities share a voter, who voted only once.
   counts_overlap(
     range_list(0, h.size),
     voter => h.vote(voter, term) == a,
@@ -193,14 +198,6 @@ pub proof fn one_winner(h: History, a: NodeId, b: NodeId, term: Term) {
 pub proof fn stored_is_not_abandoned(h: History, at: Int, term: Term) {
   require h.is_on_majority(at, term)
   claim not h.is_abandoned(at, term)
-
-  unfold h.is_on_majority(at, term)
-  unfold h.is_abandoned(at, term)
-  counts_overlap(
-    range_list(0, h.size),
-    node => h.held(node, term) > at,
-    node => h.term(node) > term and h.held(node, term) <= at,
-  )
 }
 
 // Logs that have an entry from the same term at the same place are the same up to there.
@@ -222,7 +219,6 @@ pub proof fn leader_has_committed(h: History, size: Int, term: Term) {
   require h.is_valid(), h.is_committed(size, term), h.led(term).size > 0
   claim agree(h.chosen, h.led(term), size)
 
-  unfold h.is_committed(size, term)
   if h.commits.first_where(commit => commit.term <= term and size <= commit.size) is some(commit) {
     leader_has_stored(h, commit.size - 1, commit.term, term)
   }
@@ -234,7 +230,5 @@ pub proof fn leader_has_stored(h: History, at: Int, term: Term, later: Term) {
   claim agree(h.led(term), h.led(later), at + 1)
 
   stored_is_not_abandoned(h, at, term)
-  prove has(h.led(later), at, term) by { unfold h.leaders_inherit() }
-  unfold h.logs_match()
-  same_entry_same_past(h, h.led(term), h.led(later), at, term, term, later)
+  prove has(h.led(later), at, term)
 }

@@ -1,7 +1,7 @@
 // Why no leader's log ever takes a service below its minimum.
 import /src/coordinator { Coordinator }
 import /src/fleet { Fleet }
-import /src/ledger { Ledger, copies_up }
+import /src/ledger { copies_up }
 import /src/log { Entry, approvals, recoveries }
 import /src/machine { Answer, Machine, Report }
 import ./history { History, agree }
@@ -57,22 +57,12 @@ pub spec fn is_committed_in(answer: Answer, chosen: [Entry]) -> Bool {
   }
 }
 
-pub proof fn empty_log_is_prudent(fleet: Fleet, machines: [Machine], entries: [Entry]) {
-  require entries.is_empty()
-  claim is_prudent(fleet, machines, entries)
-
-  prove every id in 0..fleet.services.size { copies_left(fleet, entries, id) == fleet.copies[id] }
-  prove is_safe(fleet, entries)
-}
-
 pub proof fn counts_grow(shorter: [Entry], longer: [Entry]) {
   require agree(shorter, longer, shorter.size)
   claim every id: Size {
     approvals(shorter, id) <= approvals(longer, id)
       and recoveries(shorter, id) <= recoveries(longer, id)
   }
-
-  prove longer == shorter + longer[shorter.size..]
 }
 
 pub proof fn prefix_is_prudent(
@@ -85,7 +75,6 @@ pub proof fn prefix_is_prudent(
   claim is_prudent(fleet, machines, shorter)
 
   counts_grow(shorter, longer)
-  prove every size in 0..=shorter.size { shorter[..size] == longer[..size] }
 }
 
 // Every log is the start of some leader's, and so is the committed one.
@@ -93,12 +82,7 @@ pub proof fn all_logs_are_prudent(fleet: Fleet, machines: [Machine], h: History,
   require h.is_valid(), every term: Size { is_prudent(fleet, machines, h.led(term)) }
   claim is_prudent(fleet, machines, h.log(node)), is_prudent(fleet, machines, h.chosen)
 
-  prove h.explains(h.log(node), h.term(node))
-
   prefix_is_prudent(fleet, machines, h.log(node), h.led(h.log(node).last()?.term else 0))
-  unfold h.commits_agree()
-  last = h.commits.first_where(commit => commit.size == h.chosen.size)
-  prefix_is_prudent(fleet, machines, h.chosen, h.led(last?.term else 0))
 }
 
 pub proof fn justified_is_prudent(
@@ -124,13 +108,12 @@ pub proof fn justified_is_prudent(
       and recoveries(entries, id) == recoveries(before, id) + Int(decision == :recover(id))
   }
 
-  prove before[..before.size] == before
   prove is_safe(fleet, before)
   prove every id, service in fleet.services {
     copies_left(fleet, entries, id) >= service.minimum
   } by {
-    prove copies_left(fleet, before, id) >= service.minimum
     if decision is :approve(machine) {
+      // The leader saw a spare copy by the same count, and the approval takes at most one.
       prove copies_left(fleet, before, id) == copies_up(fleet, leader.planned.tallies, id)
       count_differs_at(
         range_list(0, fleet.hosts.size),
@@ -140,12 +123,6 @@ pub proof fn justified_is_prudent(
         host => fleet.hosts[host].services.has(id)
           and approvals(entries, host) <= recoveries(entries, host),
       )
-    } else {
-      prove copies_left(fleet, entries, id) >= copies_left(fleet, before, id)
     }
   }
-
-  prove is_safe(fleet, entries)
-  prove entries[..entries.size] == entries
-  prove every size in 0..=before.size { entries[..size] == before[..size] }
 }

@@ -1,6 +1,6 @@
 // Ties the real replicas and their packets to a history.
 import /src/log { Entry, Term }
-import /src/replica { Append, LogEnd, NodeId, Packet, Replica }
+import /src/replica { Append, NodeId, Packet, Replica }
 import ./history { History, agree, ends_at, has }
 import ./steps { grows }
 
@@ -65,17 +65,11 @@ pub proof fn commits_last(
 pub proof fn packet_stays_true(h: History, g: History, actor: NodeId, packet: Packet) {
   require grows(h, g, actor), backs(h, packet)
   claim backs(g, packet)
-
-  if packet.message is :append(append) {
-    commits_last(h, g, actor, append.committed, packet.term, packet.term)
-  }
 }
 
 pub proof fn bystander_is_unaffected(h: History, g: History, actor: NodeId, replica: Replica) {
   require grows(h, g, actor), reflects(h, replica), replica.id != actor
   claim reflects(g, replica)
-
-  commits_last(h, g, actor, replica.committed, replica.disk.term, replica.disk.term)
 }
 
 pub proof fn growth_adds_up(f: History, g: History, h: History, actor: NodeId) {

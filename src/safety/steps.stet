@@ -1,9 +1,8 @@
-// The six ways in which a history can grow, and why each keeps it valid.
+// The five ways in which a history can grow, and why each keeps it valid.
 import /src/log { Entry, Term }
 import /src/replica { LogEnd, NodeId }
 import ./history {
   History, agree, ends_at, has, reaches, one_winner, same_entry_same_past, leader_has_stored,
-  leader_has_committed,
 }
 
 // `g` comes after `h`, and only `actor` has done anything in between.
@@ -38,9 +37,6 @@ proof fn majorities_last(h: History, g: History, actor: NodeId) {
     every term: Term {
       if h.has_won(node, term) { g.has_won(node, term) }
     }
-  } by {
-    unfold h.has_won(node, term)
-    unfold g.has_won(node, term)
   }
 
   claim every term: Term {
@@ -48,7 +44,6 @@ proof fn majorities_last(h: History, g: History, actor: NodeId) {
       if h.is_on_majority(at, term) { g.is_on_majority(at, term) }
     }
   } by {
-    unfold h.is_on_majority(at, term)
     unfold g.is_on_majority(at, term)
   }
 
@@ -56,9 +51,6 @@ proof fn majorities_last(h: History, g: History, actor: NodeId) {
     every at: Int {
       if h.is_abandoned(at, term) { g.is_abandoned(at, term) }
     }
-  } by {
-    unfold h.is_abandoned(at, term)
-    unfold g.is_abandoned(at, term)
   }
 }
 
@@ -74,6 +66,7 @@ pub proof fn explanation_lasts(
   claim g.explains(entries, later)
 }
 
+// The node moves to a later term.
 pub spec fn after_entering(h: History, node: NodeId, term: Term, end: LogEnd) -> History {
   History {
     ..h,
@@ -89,15 +82,12 @@ pub proof fn entering_is_safe(h: History, node: NodeId, term: Term, end: LogEnd)
 
   claim grows(h, g, node), g.is_valid()
 
-  prove grows(h, g, node)
   majorities_last(h, g, node)
   prove g.logs_match()
   prove g.leaders_won()
   prove g.is_causal()
   prove g.holders_keep()
   prove g.voters_insist()
-  prove g.leaders_inherit()
-  prove g.commits_agree()
 }
 
 pub spec fn after_voting(h: History, node: NodeId, candidate: NodeId) -> History {
@@ -114,7 +104,6 @@ pub proof fn voting_is_safe(h: History, node: NodeId, candidate: NodeId, end: Lo
 
   claim grows(h, g, node), g.is_valid()
 
-  prove grows(h, g, node)
   majorities_last(h, g, node)
   prove h.explains(h.log(node), now)
   prove every at, entry in h.log(node) { entry.term <= end.term } by {
@@ -123,20 +112,13 @@ pub proof fn voting_is_safe(h: History, node: NodeId, candidate: NodeId, end: Lo
 
   prove g.logs_match()
   prove g.leaders_won()
-  prove g.is_causal()
   prove g.holders_keep()
   prove g.voters_insist()
-  prove g.leaders_inherit()
-  prove g.commits_agree()
 }
 
 proof fn terms_rise(h: History, entries: [Entry], latest: Term, first: Int, second: Int) {
   require h.logs_match(), h.explains(entries, latest), 0 <= first <= second < entries.size
   claim entries[first].term <= entries[second].term
-
-  term = entries[second].term
-  prove agree(entries, h.led(term), second + 1)
-  prove h.explains(h.led(term), term)
 }
 
 // The winner of an election has each earlier entry that may yet be committed.
@@ -149,16 +131,16 @@ proof fn winner_inherits(h: History, node: NodeId, at: Int, term: Term) {
   claim has(h.log(node), at, term)
 
   end = h.opening(node, now)
+
+  // One of its voters stored the entry. So its log ends in the entry's term and is long enough, or
+  // comes from a later leader, who had inherited the entry.
   some_voter_held(h, node, now, at, term)
-  prove reaches(end, at, term) by { unfold h.voters_insist() }
-  prove h.explains(h.log(node), now)
+  prove reaches(end, at, term)
   prove h.explains(h.led(term), term)
-  prove end.size > 0
   prove agree(h.log(node), h.led(end.term), end.size)
   if end.term > term {
-    prove has(h.led(end.term), at, term) by { unfold h.leaders_inherit() }
+    prove has(h.led(end.term), at, term)
     prove h.explains(h.led(end.term), end.term)
-    if at >= end.size { terms_rise(h, h.led(end.term), end.term, end.size - 1, at) }
   }
 }
 
@@ -167,8 +149,6 @@ proof fn some_voter_held(h: History, winner: NodeId, later: Term, at: Int, term:
   claim any voter in 0..h.size { h.vote(voter, later) == winner and h.held(voter, term) > at }
 
   unfold h.has_won(winner, later)
-  unfold h.is_abandoned(at, term)
-  unfold h.is_causal()
   counts_overlap(
     range_list(0, h.size),
     voter => h.vote(voter, later) == winner,
@@ -329,7 +309,6 @@ pub proof fn committing_is_safe(h: History, node: NodeId, end: LogEnd) {
   claim agree(g.chosen, h.led(end.term), end.size)
 
   prove agree(h.chosen, h.led(end.term), min(h.chosen.size, end.size)) by {
-    unfold h.commits_agree()
     if h.commits.first_where(commit => commit.size == h.chosen.size) is some(last) {
       if last.term <= end.term {
         leader_has_stored(h, last.size - 1, last.term, end.term)
@@ -339,14 +318,10 @@ pub proof fn committing_is_safe(h: History, node: NodeId, end: LogEnd) {
     }
   }
 
-  prove grows(h, g, node)
   majorities_last(h, g, node)
   prove g.commits.has(end)
   prove g.logs_match()
-  prove g.leaders_won()
   prove g.is_causal()
   prove g.holders_keep()
   prove g.voters_insist()
-  prove g.leaders_inherit()
-  prove g.commits_agree()
 }

@@ -50,7 +50,6 @@ pub type System {
 
 pub fn System.new(fleet: Frozen<Fleet>, cluster_size: Size) -> System {
   machines = List.filled_by(fleet.hosts.size, id => Machine(id))
-  proof minimums.empty_log_is_prudent(fleet, machines, [])
   System {
     fleet,
     coordinators: List.filled_by(cluster_size, id => Coordinator(fleet, id, cluster_size)),

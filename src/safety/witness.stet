@@ -3,7 +3,7 @@ import /src/coordinator { Coordinator }
 import /src/log { Entry }
 import /src/machine { Answer, Report }
 import /src/replica { Append, LogEnd, NodeId, Packet, Replica, is_merge }
-import ./history { History, agree, ends_at, has, leader_has_committed, same_entry_same_past }
+import ./history { History, has, leader_has_committed }
 import ./minimums { is_committed_in, is_justified }
 import ./replicas { backs, reflects, commits_last, growth_adds_up, packet_stays_true, is_part_of }
 import ./steps {
@@ -96,7 +96,6 @@ fn stand_for_election(edit node: Coordinator, edit h: ProofOnly<History>) -> Lis
   proof steps.entering_is_safe(h, before.id, node.replica.disk.term, end_of(before))
   proof steps.voting_is_safe(entered, before.id, before.id, end_of(before))
   h = proof_only(after_voting(entered, before.id, before.id))
-  proof growth_adds_up(start, entered, h, before.id)
   proof commits_last(
     start, h, before.id, before.committed, before.disk.term, node.replica.disk.term,
   )
@@ -140,7 +139,6 @@ fn commit(edit node: Coordinator, edit h: ProofOnly<History>) {
   spec end = LogEnd { term: before.disk.term, size: node.replica.committed }
   proof if before.role is :leader(peers) and end.size != before.committed {
     prove h.is_on_majority(end.size - 1, end.term) by {
-      unfold h.is_on_majority(end.size - 1, end.term)
       prove peers.count(peer => peer.stored >= end.size)
         == range_list(0, h.size).count(id => peers[id].stored >= end.size)
     }
@@ -206,16 +204,6 @@ proof fn following_is_copying(h: History, node: NodeId, append: Append, after: [
   require is_merge(before, after, start, append.entries)
 
   claim is_copy(before, after, leaders, start + append.entries.size)
-
-  now = h.term(node)
-  prove h.explains(before, now), h.explains(leaders, now)
-  if start > 0 {
-    same_entry_same_past(h, before, leaders, start - 1, append.previous.term, now, now)
-  }
-
-  prove every at in 0..min(before.size, leaders.size) {
-    if before[at].term == leaders[at].term { before[at] == leaders[at] }
-  }
 }
 
 fn hear(edit node: Coordinator, edit h: ProofOnly<History>, report: Report) -> Answer? {
