@@ -16,3 +16,17 @@
 3. A decision counts only once a majority has stored it, and is then never lost or changed.
 4. A new leader accounts for every approval that its predecessors left in flight.
 5. Once the network settles and a majority is running, every reboot that can safely happen does.
+
+## Other rules
+- A machine runs one copy of each of its services, and may run none. A service is declared above
+  the machines that run it.
+- A fleet with no machines, or with a service that starts under its minimum, is refused.
+- A machine whose service has no copy to spare waits for good. The run names it, and still passes.
+- Requests are in the log too, so their order survives a change of leader.
+- A crash keeps a coordinator's term, vote and log, and nothing else. Disks don't fail.
+- A split parts coordinators from each other. Machines reach both sides.
+- Half of the crashes wait for a leader with an uncommitted approval, so a run may have fewer than
+  `--crashes` suggests. `--dead` takes leaders first, and has to leave a majority.
+- A run ends as soon as no more reboots can safely happen, even if the network hasn't settled.
+- Rule 5 counts as broken if a settled cluster makes no progress for 1,000 ticks, plus 200 for each
+  coordinator and 1 for each committed entry.

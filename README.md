@@ -1,4 +1,103 @@
 # Quorum safe reboot coordinator
 
-A simulated cluster of coordinators that approves rolling reboots through a replicated log.
-SPEC.md has the brief, and NOTES.md the rules.
+A simulated cluster of coordinators that approves rolling reboots, and keeps every service at its
+minimum of healthy copies while messages are lost, delayed and repeated, and coordinators crash.
+
+The coordinators elect a leader and replicate a log by Raft. The leader approves the oldest request
+that is safe, counting every approval in its log whether or not it's committed yet. A machine only
+hears of an approval once a majority has stored it. NOTES.md has the rules and the open questions.
+
+## Running it
+
+    stet build
+    tmp/main examples/shop.fleet --dead 2         # draw one run, in which two coordinators die
+    tmp/main examples/shop.fleet --show events    # list all that happened
+    tmp/main examples/shop.fleet --broken oak     # one machine never comes back
+    tmp/main examples/shop.fleet --runs 1000 --lose 40 --crashes 30    # try many seeds
+    tmp/main --help
+
+A fleet file has lines of `service NAME MINIMUM` and `machine NAME SERVICE...`, and `#` starts a
+comment. Faults go on until the tick that `--settle` gives, and the same `--seed` gives the same
+run. The exit code is 0 if the rules held, 1 if one was broken, 2 for bad input, and 3 if the
+output couldn't be written. The first run above draws this:
+
+    network     ~~~~~~~~~~~~~~~~~~~~~~~~~~~~~~~~~~~~~~~~~~~~~~~~~~...................
+    c0          .......................................//////.xxxxxxxxxxxxxxxxxxxxxxx
+    c1          ..LLLLLLLLxxxxxx..../......xxx.......................................
+    c2          .................LLLLLLLLLLLLLLLLLLLLLxxxxxxxx..xx...................
+    c3          ............LLLxxxxx...................xxx///.....xxxxxxxxxxxxxxxxxxx
+    c4          .....................................................LLLLLLLLLLLLLLLL
+    ash         ......---------####......----######....---------------######.........
+    birch       ....-#####.........-###.....-------######............................
+    cedar       .....----####.......--------###....----------------------######......
+    elm         ...--###.......------######...------------------------###............
+    fir         ......------#####....---####.......-######...........................
+    hazel       ..-------------#####.........--######......................-----####.
+    larch       .-####........-------####........---------------------####...........
+    oak         ...---###.......---------####......-----------------------###........
+    web >= 3    555553334344344334454334333443344444333334555555555555333333444555555
+    api >= 2    333332223222233222223222222322222222233333333333333333222222222322223
+    db >= 2     332222222333333222223222222223322222233333333333333333222222233322223
+    cache >= 1  222221111122222111121112222221111111111112222222222222111111222222222
+
+    columns are 20 ticks apart
+    network       ~ faulty   . settled
+    coordinators  L leader   x crashed   / cut off   l leader, but cut off
+    machines      - waiting  # cleared, and not yet healthy again
+    services      healthy copies (+ is over 9, ! is under the minimum)
+
+    24 reboots in 1,358 ticks
+    6 leaders took office, and inherited 14 approvals in flight
+    8 crashes and 2 splits
+    3,768 messages: 490 lost, 270 delayed, 234 repeated
+
+    service  copies  minimum  fewest healthy
+    web           5        3               3
+    api           3        2               2
+    db            3        2               2
+    cache         2        1               1
+
+    held: no service goes below its minimum
+    held: a cleared machine counts as down until it reports healthy
+    held: a decision needs a majority, and is never lost or changed
+    held: a new leader accounts for approvals in flight
+    held: once things settle, every safe reboot happens
+
+The log is never compacted, and a restart replays all of it. So a run with both very many reboots
+and very many crashes is slow.
+
+## What's proved
+
+These hold of the coordinators' and machines' own code, for any fleet and cluster size, and any
+order of steps, restarts, and lost, late or repeated messages (src/safety/guarantees.stet).
+
+- No service goes below its minimum, even counting machines whose go-ahead is still on its way.
+- The committed log counts a cleared machine as down until it has come back from that reboot. A
+  machine never starts more reboots than that log has approved.
+- Coordinators never commit different decisions. A committed decision is on a majority of disks,
+  and is never lost or changed. No two coordinators lead in the same term at once.
+- A leader counts every approval in its log. That log has all that has been committed by any
+  coordinator who isn't in a later term.
+
+The proofs assume that disks keep what was written and that nobody forges a message. They cover
+steps that return, and don't rule out a panic. It's also proved that the ledger picks the first safe
+machine in its queue, and picks none only if none is safe (src/ledger.stet).
+
+## What's checked on every run, or only tested
+
+- **That every safe reboot eventually happens isn't proved.** Each run checks it, along with the
+  other four rules, by audits that watch from outside and keep their own counts. The tests run
+  thousands of seeds, generated fleets and faults, 10,000 machines, and 255 coordinators.
+- Reading the fleet file, the queue's order, the timers, the simulated network, the audits and all
+  that's printed are only tested.
+
+## Where things are
+
+| In src/ | |
+|-|-|
+| coordinator, replica, ledger, log | a coordinator's rules: deciding, Raft, and the count of who is down |
+| machine, node | a machine's rules, and a coordinator's timers |
+| simulation, trouble, network, outcome | the simulated world |
+| fleet_audit, log_audit, rules | the checks on each run |
+| main, fleet, report, totals, chart, journal | the command, its input and its output |
+| safety/ | the proofs, which aren't part of the built program |
