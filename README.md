@@ -80,8 +80,9 @@ order of steps, restarts, and lost, late or repeated messages (src/safety/guaran
   coordinator who isn't in a later term.
 
 The proofs assume that disks keep what was written and that nobody forges a message. They cover
-steps that return, and don't rule out a panic. It's also proved that the ledger picks the first safe
-machine in its queue, and picks none only if none is safe (src/ledger.stet).
+steps that return, so they don't rule out a panic, and a cluster that approved nothing would meet
+them. It's also proved that the ledger picks the first machine in its queue that is safe by its own
+count, and picks none only if none is (src/ledger.stet).
 
 ## What's checked on every run, or only tested
 
