@@ -76,13 +76,13 @@ fn scenario_for(fleet: Fleet, options: Options) -> Scenario {
 }
 
 // Returns whether the rules held. Of several runs, it shows only one that breaks a rule.
-fn run(options: Options) -> Bool {
+fn run(options: Options, simulate: fn(Frozen<Fleet>, Scenario, Int) -> Outcome) -> Bool {
   described = Frozen.of(read_fleet(options.file))
   scenario = scenario_for(described, options)
   var totals = Totals(described)
   for offset in 0..options.runs {
     seed = options.seed +% Int(offset)  // The seed after the largest is the smallest.
-    outcome = simulation.run(described, scenario, seed)
+    outcome = simulate(described, scenario, seed)
     if options.runs == 1 or outcome.ending != :finished {
       print(
         "seed {seed}\n\n{show(described, options, outcome)}{report.describe(described, outcome)}"
@@ -109,9 +109,10 @@ fn report_error(exit_code: u8, message: Str) -> u8 {
   io.report(exit_code, "reboots: {system.unquoted_line(message)}")
 }
 
-fn main() -> u8 {
+// The real coordinators break no rule, so tests pass a `simulate` that does.
+fn command(simulate: fn(Frozen<Fleet>, Scenario, Int) -> Outcome) -> u8 {
   options = cli.read<Options>("reboots") catch e { return cli.report(e) }
-  rules_held = run(options) catch failure {
+  rules_held = run(options, simulate) catch failure {
     return match failure {
       :bad_input(message) => report_error(2, message)
       :lost_output(message) => report_error(3, message)
@@ -119,4 +120,14 @@ fn main() -> u8 {
   }
 
   if rules_held { 0 } else { 1 }
+}
+
+fn main() -> u8 {
+  // If any run breaks a rule, the command doesn't exit with 0, or sum up as if all of them held.
+  claim every simulation.run returned outcome { outcome.ending == :finished or result != 0 }
+  claim before report.describe_all(_, _) {
+    every simulation.run returned outcome { outcome.ending == :finished }
+  }
+
+  command((described, scenario, seed) => simulation.run(described, scenario, seed))
 }

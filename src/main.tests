@@ -1,9 +1,12 @@
 // These tests run the real main on a simulated machine.
 import server/scenarios { CommandResult, run_command }
+import ./rules { Violation }
 
-fn with_tool(scene: fn()) {
+fn with_tool(scene: fn()) { with_program(main, scene) }
+
+fn with_program(program: concurrent fn() -> u8, scene: fn()) {
   files = [("pair", "service web 1\nmachine a web\nmachine b web\n"), ("typo", "machine a wbe\n")]
-  scenarios.run(main, autostart: false, files: files.map(x => (x.0, x.1.bytes)), scene)
+  scenarios.run(program, autostart: false, files: files.map(x => (x.0, x.1.bytes)), scene)
 }
 
 test "a run reboots each machine, and reports that the rules held" with scenarios {
@@ -77,5 +80,35 @@ test "several runs are added up, each with its own seed" with scenarios {
     result = run_command("pair --seed 7 --runs 3")
     expect result.exit_code == 0 and result.stdout.count("held: ") == 5
     expect result.stdout.starts_with("3 runs\n\n18 reboots in {ticks.with_commas()} ticks\n")
+  })
+}
+
+// The real command, except that seeds 8 and 9 break a rule.
+fn with_bad_seeds(scene: fn()) {
+  with_program(
+    () => command((described, scenario, seed) => {
+      outcome = simulation.run(described, scenario, seed)
+      violation = Violation { rule: :minimum, detail: "planted in {seed}" }
+      if seed is 8 | 9 { Outcome { ..outcome, ending: :violated(violation) } } else { outcome }
+    }),
+    scene,
+  )
+}
+
+test "the first seed that breaks a rule is shown, and exits with 1" with scenarios {
+  seeds = each("--seed 8", "--seed 8 --runs 5", "--seed 6 --runs 3", "--seed 6 --runs 9")
+  view = each("chart", "events", "nothing")
+  with_bad_seeds(() => {
+    result = run_command("pair {seeds} --show {view}")
+    expect result.exit_code == 1 and result.stderr == "" and not result.stdout.contains("held")
+    expect result.stdout.starts_with("seed 8\n")
+    expect result.stdout.ends_with("BROKEN: no service goes below its minimum\n  planted in 8\n")
+  })
+}
+
+test "the seeds on either side of those that were asked for aren't run" with scenarios {
+  with_bad_seeds(() => {
+    expect run_command("pair --seed 5 --runs 3").exit_code == 0
+    expect run_command("pair --seed 10 --runs 3").exit_code == 0
   })
 }

@@ -38,8 +38,7 @@ pub data Scenario {
 // The same fleet, scenario and seed always give the same run.
 pub fn run(fleet: Frozen<Fleet>, scenario: Scenario, seed: Int) -> Outcome {
   var world = World(fleet, scenario, seed)
-  ending = world.run_to_end() catch violation { Ending.violated(violation) }
-  world.outcome(ending)
+  world.play_out()
 }
 
 // A machine, and when it next acts by itself.
@@ -78,6 +77,12 @@ fn World.new(fleet: Frozen<Fleet>, scenario: Scenario, seed: Int) -> World {
     fleet_audit: FleetAudit(fleet),
     leading: List.filled(size, false),
   }
+}
+
+// The outcome tells of the first rule that an audit finds broken.
+fn World.play_out(edit self) -> Outcome {
+  ending = @run_to_end() catch violation { Ending.violated(violation) }
+  @outcome(ending)
 }
 
 fn World.run_to_end(edit self) -> Ending {

@@ -33,7 +33,7 @@ test "a cluster that makes no progress is caught" {
   var world = World(fleet_of(overlapping), Scenario { coordinators: 3, reboots: 1 }, 1)
   world.step()
   for edit node in world.nodes { node.crash() }
-  expect world.run_to_end() fails Violation { rule: :progress, .. }
+  expect world.play_out().ending is :violated(Violation { rule: :progress, .. })
 }
 
 fn stormy(coordinators: ClusterSize) -> Scenario {
