@@ -112,3 +112,48 @@ test "the seeds on either side of those that were asked for aren't run" with sce
     expect run_command("pair --seed 10 --runs 3").exit_code == 0
   })
 }
+
+test "each option reaches its own part of the scenario" with scenarios {
+  expected = Scenario {
+    coordinators: 7,
+    reboots: 2,
+    broken: [1],
+    faults: Faults { lost: 11, repeated: 12, delayed: 13, max_delay: 14 },
+    crashes: 15,
+    splits: 16,
+    settles_at: 17,
+    dead: 3,
+  }
+
+  options = [
+    "--seed 5 --coordinators 7 --reboots 2 --broken b --lose 11 --repeat 12 --delay 13",
+    "--max-delay 14 --crashes 15 --splits 16 --settle 17 --dead 3",
+  ]
+
+  with_program(
+    () => command((described, scenario, seed) => {
+      expect scenario == expected and seed == 5
+      simulation.run(described, scenario, seed)
+    }),
+    () => {
+      expect run_command("pair {options.join(" ")}").stdout.contains("b never came back")
+    },
+  )
+}
+
+test "a fault that's turned on alone is the only one that happens" with scenarios {
+  faults = [
+    ("lose", " 0 lost"),
+    ("repeat", " 0 repeated"),
+    ("delay", " 0 delayed"),
+    ("crashes", "\n0 crashes"),
+  ]
+
+  chosen = each(0..faults.size)
+  options =
+    List.filled_by(faults.size, at => "--{faults[at].0} {if at == chosen { 30 } else { 0 }}")
+  with_tool(() => {
+    output = run_command("pair --splits 0 {options.join(" ")}").stdout
+    for at, (_, none_happened) in faults { expect output.contains(none_happened) == (at != chosen) }
+  })
+}
