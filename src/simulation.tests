@@ -1,3 +1,5 @@
+import ./log
+import ./rules
 import ./samples { fleet_of, overlapping }
 
 const rough = Faults { lost: 25, repeated: 25, delayed: 10, max_delay: 300 }
@@ -113,4 +115,139 @@ test "in any fleet and any weather, just the machines that can be spared reboot"
     is_needed = [0, 1, 2].any(service => runs[service] and spares[service] == 0)
     expect outcome.machines[id].finished == if is_needed { 0 } else { 2 }
   }
+}
+
+// The real coordinators break no rule, so the tests below forge messages that make them. Each shows
+// that the simulation takes what happened to an audit, and that the run's outcome tells of it.
+
+// Every machine has asked, and the network has lost all that was ever sent, and will for a while.
+fn silent_world() -> World {
+  scenario = Scenario { coordinators: 3, reboots: 1, faults: Faults { lost: 100 }, settles_at: 500 }
+  var world = World(fleet_of(overlapping), scenario, 1)
+  world.wait(max_idle_time)
+  world
+}
+
+fn World.wait(edit self, ticks: Size) {
+  for _ in 0..ticks {
+    @step() catch e { panic("{e.detail}") }
+  }
+}
+
+fn World.forge(edit self, to: NodeId, term: Size, message: replica.Message) {
+  _ = @nodes[to].receive(@now, replica.Packet { from: (to + 1) % 3, to, term, message })
+}
+
+// Gives these coordinators a log from term 100, and says that its first entries are committed.
+fn World.dictate(edit self, ids: [NodeId], decisions: [log.Decision], committed: Size) {
+  entries = decisions.map(decision => log.Entry { term: 100, decision })
+  previous = replica.LogEnd { term: 0, size: 0 }
+  for id in ids {
+    @forge(id, 100, :append(replica.Append { previous, entries, committed }))
+  }
+}
+
+// The coordinator will take office in this term at the next tick, with a vote that nobody gave.
+fn World.rig_election(edit self, id: NodeId, term: Size) {
+  @forge(id, term - 1, :vote)
+  _ = @nodes[id].tick(@now + 1000)
+  @forge(id, term, :vote)
+}
+
+// The run ends with this violation, without finishing another tick.
+fn World.expect_caught(edit self, rule: rules.Rule, detail: Str) {
+  now = @now
+  outcome = @play_out()
+  expect outcome.ending == :violated(Violation { rule, detail }) and outcome.ticks == now
+}
+
+test "an approval that takes a service below its minimum is caught" {
+  var world = silent_world()
+  world.dictate([0, 1], [:approve(0), :approve(2)], 2)
+  world.expect_caught(:minimum, "clearing m2 left web with 1 healthy")
+}
+
+test "a machine that goes down without a committed approval is caught" {
+  var world = silent_world()
+  world.dictate([0, 1, 2], [:approve(0)], 0)
+  expect world.deliver(:answer(:go_ahead(machine.Reboot {
+    machine: 0,
+    number: 1,
+  }))) fails Violation { rule: :downtime, detail: "m0 rebooted without a committed approval" }
+}
+
+test "a recovery that comes before the machine is back is caught" {
+  var world = silent_world()
+  world.dictate([0, 1], [:approve(0), :recover(0)], 2)
+  world.expect_caught(:downtime, "m0 was logged as healthy before it said so")
+}
+
+test "an entry that's committed on a minority of disks is caught" {
+  var world = silent_world()
+  world.dictate([0, 1, 2], [:take_office], 1)
+  world.wait(1)
+  world.dictate([each(0, 1, 2)], [:take_office, :enqueue(0)], 2)
+  world.expect_caught(:agreement, "entry 2 is committed, but only 1 of 3 have it")
+}
+
+test "two different decisions at one place in the log are caught" {
+  var world = silent_world()
+  world.dictate([0, 1], [:enqueue(0)], 1)
+  world.dictate([2], [:enqueue(1)], 1)
+  world.expect_caught(:agreement, "two different decisions were committed as entry 1")
+}
+
+test "disks that lose a committed entry are caught by the end of the run" {
+  var world = silent_world()
+  expect world.play_out().ending == :finished
+  for id in [0, 1] {
+    world.nodes[id] = Node(fleet_of(overlapping), id, 3, random.new(id))
+  }
+
+  world.expect_caught(:agreement, "entry 1 is committed, but only 1 of 3 have it")
+}
+
+test "two leaders in one term are caught" {
+  var world = silent_world()
+  world.rig_election(0, 101)
+  world.rig_election(2, 101)
+  world.expect_caught(:agreement, "term 101 had two leaders")
+}
+
+test "a new leader that lacks a committed entry is caught" {
+  var world = silent_world()
+  world.dictate([0, 1], [:enqueue(0)], 1)
+  world.rig_election(2, 101)
+  world.expect_caught(:agreement, "the leader of term 101 lacks a committed entry")
+}
+
+test "a new leader that doesn't count a cleared machine as down is caught" {
+  var world = silent_world()
+  world.dictate([0, 1], [:approve(0), :recover(0)], 1)
+  world.rig_election(1, 101)
+  world.expect_caught(:handover, "a new leader doesn't count m0 as down")
+}
+
+test "a leader that late votes elect in an outdated term needn't know what came after" {
+  var world = silent_world()
+  world.dictate([0, 1], [:approve(0)], 1)
+  world.rig_election(2, 99)
+  expect world.step() succeeds
+  expect world.nodes[2].is_leader()
+}
+
+test "a machine that is stuck at any stage of its reboot is caught" {
+  phase = each(machine.Phase.all)
+  var world = World(fleet_of("machine only"), Scenario { coordinators: 1, reboots: 1 }, 1)
+  world.wait(1)
+  while world.machines[0].machine.phase != phase { world.wait(1) }
+  world.crash(0)
+  world.network = Network(random.new(1), Faults { lost: 100 })
+  world.machines[0].due = 1_000_000
+
+  outcome = world.play_out()
+  expect outcome.ending is :violated(Violation { rule: :progress, .. })
+
+  // NOTES.md gives this limit.
+  expect outcome.ticks == world.last_progress + 1000 + 200 + world.log_audit.chosen.size + 1
 }
