@@ -32,6 +32,10 @@ pub fn Coordinator.new(fleet: Frozen<Fleet>, id: NodeId, cluster_size: Size) -> 
 
 // Starts again after a crash, with only what's on the disk.
 pub fn Coordinator.restart(edit self) {
+  claim @replica.disk == old @replica.disk
+  claim @replica.role == :follower and @replica.committed == 0 and @applied == 0
+  claim @settled.summarizes([]) and @planned.summarizes([])
+
   self = start(@settled.fleet, Replica(@replica.id, @replica.cluster_size, @replica.disk))
 }
 

@@ -1,4 +1,5 @@
 import random
+import ./ledger
 import ./machine { Reboot }
 import ./samples { fleet_of, overlapping }
 
@@ -45,4 +46,35 @@ test "a follower stands for election only once its leader goes quiet" (seed: u32
   var sent = 0
   for now in 101..135 { sent += node.tick(now).size }
   expect sent == 2 and node.coordinator.replica.disk.term == 2
+}
+
+test "a crash keeps the term, the vote and the log, and nothing else" (seed: u32) {
+  var node = node_in_cluster_of(1, seed)
+  for now in 0..30 { _ = node.tick(now) }
+  _ = node.hear(:wants(first))
+  _ = node.tick(30)
+  before = node.coordinator
+  expect before.replica.is_leader() and before.applied == 3
+
+  node.crash()
+  blank = ledger.Ledger(fleet_of(overlapping))
+  after = node.coordinator
+  expect after.replica == replica.Replica(0, 1, before.replica.disk)
+  expect after.replica.role == :follower and after.replica.committed == 0
+  expect after.applied == 0 and after.settled == blank and after.planned == blank
+}
+
+test "a crashed node takes in no packets until it's restarted" (seed: u32) {
+  var node = node_in_cluster_of(3, seed)
+  request = Packet {
+    from: 1,
+    to: 0,
+    term: 1,
+    message: :ask_for_vote(replica.LogEnd { term: 0, size: 0 }),
+  }
+
+  node.crash()
+  expect node.receive(0, request) is none and node.coordinator.replica.disk.term == 0
+  node.restart(1)
+  expect node.receive(1, request) == :peer(Packet { from: 0, to: 1, term: 1, message: :vote })
 }

@@ -251,3 +251,79 @@ test "a machine that is stuck at any stage of its reboot is caught" {
   // NOTES.md gives this limit.
   expect outcome.ticks == world.last_progress + 1000 + 200 + world.log_audit.chosen.size + 1
 }
+
+// The tests below look at the coordinators and the network, and not just at what the run reports.
+
+fn World.ids_where(self, is_wanted: fn(Node) -> Bool) -> List<NodeId> {
+  ids: List<NodeId> = List.filled_by(@nodes.size, id => id)
+  ids.filter(id => is_wanted(@nodes[id]))
+}
+
+test "the dead include the leader, and stay down while the rest finish" (seed: u32) {
+  scenario = Scenario { coordinators: 5, reboots: 3, settles_at: 200, dead: each(1, 2) }
+  var world = World(fleet_of(overlapping), scenario, seed)
+  world.wait(200)
+  leaders = world.ids_where(node => node.is_leader())
+  world.wait(1)
+  dead = world.ids_where(node => not node.is_running)
+  expect dead.size == scenario.dead and (leaders.is_empty() or dead.any(id => leaders.has(id)))
+
+  remains = dead.map(id => world.nodes[id].coordinator)
+  outcome = world.play_out()
+  expect outcome.ending == :finished and outcome.reboots() == 12
+  expect world.ids_where(node => not node.is_running) == dead
+  expect dead.map(id => world.nodes[id].coordinator) == remains
+}
+
+test "the crashes and splits that a run reports are just those that happen" (seed: u32) {
+  scenario = stormy(5)
+  var world = World(fleet_of(overlapping), scenario, seed)
+  var crashed = List<NodeId>(), cut_off = List<NodeId>(), seen = 0
+  for _ in 0..=scenario.settles_at {
+    world.wait(1)
+    for event in world.events[seen..] {
+      match event.what {
+        :crashed(id) => crashed.push(id)
+        :restarted(id) => crashed.retain(other => other != id)
+        :split(ids) => {
+          expect 1 <= ids.size <= 2
+          cut_off = ids
+        }
+        :healed => cut_off = []
+        else => {}
+      }
+    }
+
+    seen = world.events.size
+    expect world.ids_where(node => not node.is_running) == crashed.sorted()
+    expect world.network.cut_off == cut_off
+  }
+
+  expect crashed.size == scenario.dead and cut_off == []
+}
+
+test "crashes and splits come at their own rates, and end by themselves" {
+  (crashes, splits) = each((4, 0), (0, 4))
+  scenario = Scenario { coordinators: 5, reboots: 1000, crashes, splits, settles_at: 20_000 }
+  var world = World(fleet_of(overlapping), scenario, 1)
+  world.wait(20_000)
+
+  // Of about 80, some find their coordinator already down or the network already split.
+  crashed = world.events.count(event => event.what is :crashed(_))
+  split = world.events.count(event => event.what is :split(_))
+  expect 10 * crashes <= crashed <= 25 * crashes and 10 * splits <= split <= 25 * splits
+  expect world.events.count(event => event.what is :restarted(_)) >= crashed - 5
+  expect world.events.count(event => event.what == :healed) >= split - 1
+}
+
+test "a crash that waits strikes a leader whose approval isn't committed yet" (seed: u32) {
+  scenario = Scenario { coordinators: 3, reboots: 1000, settles_at: 100_000 }
+  var world = World(fleet_of(overlapping), scenario, seed)
+  world.trouble.is_ambush_set = true
+  while world.nodes.all(node => node.is_running) and world.now < 10_000 { world.wait(1) }
+
+  [victim] = world.ids_where(node => not node.is_running) else panic("one crash was due")
+  in_flight = world.nodes[victim].coordinator.replica.disk.log[world.log_audit.chosen.size..]
+  expect in_flight.any(entry => entry.decision is :approve(_))
+  expect not world.trouble.is_ambush_set
+}
