@@ -2,7 +2,7 @@
 // and node.stet decides when to call them.
 import ./fleet { Fleet }
 import ./ledger { Ledger }
-import ./log { Decision }
+import ./log { Decision, Entry }
 import ./machine { Answer, Reboot, Report }
 import ./replica { NodeId, Packet, Replica, Storage }
 
@@ -24,6 +24,11 @@ pub spec fn Coordinator.keeps_books(self) -> Bool {
     and @planned.fleet == @settled.fleet
     and @settled.summarizes(@replica.disk.log[..@applied])
     and if @replica.is_leader() { @planned.summarizes(@replica.disk.log) }
+}
+
+// Its log is that of `before`, with this one decision added.
+pub spec fn Coordinator.has_logged(self, before: Coordinator, decision: Decision) -> Bool {
+  @replica.disk.log == before.replica.disk.log + [Entry { term: @replica.disk.term, decision }]
 }
 
 pub fn Coordinator.new(fleet: Frozen<Fleet>, id: NodeId, cluster_size: Size) -> Coordinator {
@@ -90,6 +95,12 @@ pub fn Coordinator.hear(edit self, report: Report) -> Answer? {
 
 // A leader approves one waiting machine, and returns false if none can safely reboot.
 pub fn Coordinator.approve_next(edit self) -> Bool {
+  claim if old @replica.is_leader() and (old @planned).next_to_approve() is some(machine) {
+    result and @has_logged(old self, :approve(machine))
+  } else {
+    not result and self == old self
+  }
+
   if not @replica.is_leader() { return false }
   machine = @planned.next_to_approve() else return false
   @decide(:approve(machine))

@@ -92,3 +92,17 @@ test "late reports about one reboot neither end the next nor start another" {
   trio.tell(0, :healthy_after(nth(1, 0)))
   expect trio.work(0, [1]) == []
 }
+
+test "requests keep their order through a change of leader, and a repeat doesn't move one" {
+  var trio = Trio.led_by(0)
+  for machine in [1, 2, 0, 2] { trio.tell(0, :wants(nth(1, machine))) }
+  expect trio.work(0, [1]) == [Answer.go_ahead(nth(1, 1))]
+
+  trio.members[1].restart()
+  trio.elect(1, [2])
+  for machine in [0, 2] { trio.tell(1, :wants(nth(1, machine))) }
+  expect trio.members[1].planned.queue == [2, 0]
+  _ = trio.work(1, [2])
+  trio.tell(1, :healthy_after(nth(1, 1)))
+  expect trio.work(1, [2]) == [Answer.noted(nth(1, 1)), :go_ahead(nth(1, 2))]
+}

@@ -1,6 +1,6 @@
 // What a log's decisions add up to: who is waiting, who is down, and who may go next.
 import ./fleet { Fleet, MachineId, ServiceId }
-import ./log { Decision, Entry, approvals, recoveries }
+import ./log { Decision, Entry, approvals, queue_after, recoveries, waiting }
 
 // One machine's reboots so far.
 pub data Tally { approved: Size = 0, recovered: Size = 0, is_waiting: Bool = false }
@@ -26,9 +26,9 @@ pub spec fn copies_up(fleet: Fleet, tallies: [Tally], service: Int) -> Int {
     .count(id => fleet.hosts[id].services.has(service) and not tallies[id].is_down())
 }
 
-// The ledger counts each approval and recovery in these entries, and no others.
+// The ledger has each open request, approval and recovery in these entries, and no others.
 pub spec fn Ledger.summarizes(self, entries: [Entry]) -> Bool {
-  every id, tally in @tallies {
+  @queue == waiting(entries) and every id, tally in @tallies {
     tally.approved == approvals(entries, id) and tally.recovered == recoveries(entries, id)
   }
 }
@@ -39,6 +39,7 @@ pub fn Ledger.new(fleet: Frozen<Fleet>) -> Ledger {
 
 pub fn Ledger.apply(edit self, decision: Decision) {
   claim @fleet == old @fleet
+  claim @queue == queue_after(old @queue, decision)
   claim every id, tally in @tallies {
     tally.approved == (old @tallies)[id].approved + Int(decision == :approve(id))
       and tally.recovered == (old @tallies)[id].recovered + Int(decision == :recover(id))
@@ -51,7 +52,7 @@ pub fn Ledger.apply(edit self, decision: Decision) {
       @tallies[machine].is_waiting = true
     }
     :approve(machine) => {
-      @queue.retain(waiting => waiting != machine)
+      @queue.retain(other => other != machine)
       @tallies[machine].is_waiting = false
       @count_reboots(machine, @tallies[machine].approved + 1, @tallies[machine].recovered)
     }

@@ -20,3 +20,24 @@ pub spec fn approvals(entries: [Entry], machine: MachineId) -> Int {
 pub spec fn recoveries(entries: [Entry], machine: MachineId) -> Int {
   entries.count(entry => entry.decision == :recover(machine))
 }
+
+// The entry at `at` is this machine's request, and no later entry approves it.
+pub spec fn is_open_request(entries: [Entry], at: Int, machine: MachineId) -> Bool {
+  0 <= at < entries.size
+    and entries[at].decision == :enqueue(machine)
+    and every later in at..entries.size { entries[later].decision != :approve(machine) }
+}
+
+// The machines whose requests are open. safety/order.stet shows that these are in the log's order.
+pub spec fn waiting(entries: [Entry]) -> [MachineId] {
+  last = entries.last() else return []
+  queue_after(waiting(entries[..entries.size - 1]), last.decision)
+}
+
+pub spec fn queue_after(queue: [MachineId], decision: Decision) -> [MachineId] {
+  match decision {
+    :enqueue(machine) => queue + [machine]
+    :approve(machine) => queue.filter(other => other != machine)
+    :take_office | :recover(_) => queue
+  }
+}

@@ -1,9 +1,10 @@
 // What holds after any sequence of a System's steps. Start reading the proofs here.
 import /src/coordinator { Coordinator }
 import /src/fleet { MachineId }
-import /src/log { approvals, recoveries }
-import ./minimums { all_logs_are_prudent, copies_left, is_safe }
+import /src/log { approvals, is_open_request, recoveries }
+import ./minimums { all_logs_are_prudent, can_spare, copies_left, is_safe }
 import ./history { agree, has, leader_has_committed, stored_is_not_abandoned }
+import ./order { asked_before }
 import ./system { System }
 
 // The machine is rebooting, or has been sent a go-ahead for a reboot that it hasn't come back from.
@@ -116,4 +117,30 @@ pub proof fn leader_counts_approvals_in_flight(
 
   spec (h, term) = (system.history, leader.replica.disk.term)
   if other.replica.disk.term <= term { leader_has_committed(h, other.replica.committed, term) }
+}
+
+// Of the open requests in its log that are safe, a leader picks the one that was logged first. It
+// picks none only if none is safe.
+pub proof fn oldest_safe_request_goes_first(system: System, leader: Coordinator, other: MachineId) {
+  spec entries = leader.replica.disk.log
+  spec could_go = can_spare(system.fleet, entries, other)
+    and any at in 0..entries.size { is_open_request(entries, at, other) }
+
+  require system.coordinators.has(leader), leader.replica.is_leader()
+
+  claim if leader.planned.next_to_approve() is some(machine) {
+    can_spare(system.fleet, entries, machine)
+      and (any at in 0..entries.size { is_open_request(entries, at, machine) })
+      and if could_go { asked_before(entries, machine, other) }
+  } else {
+    not could_go
+  }
+
+  minimums.ledger_sees_spare_copies(leader.planned, entries, other)
+  order.open_requests_are_queued(entries, other)
+  if leader.planned.next_to_approve() is some(machine) {
+    minimums.ledger_sees_spare_copies(leader.planned, entries, machine)
+    order.open_requests_are_queued(entries, machine)
+    if could_go { order.queue_is_in_log_order(entries, machine, other) }
+  }
 }

@@ -1,7 +1,7 @@
 // Why no leader's log ever takes a service below its minimum.
 import /src/coordinator { Coordinator }
 import /src/fleet { Fleet }
-import /src/ledger { copies_up }
+import /src/ledger { Ledger, copies_up }
 import /src/log { Entry, approvals, recoveries }
 import /src/machine { Answer, Machine, Report }
 import ./history { History, agree }
@@ -17,6 +17,22 @@ pub spec fn copies_left(fleet: Fleet, entries: [Entry], service: Int) -> Int {
     id => fleet.hosts[id].services.has(service)
       and approvals(entries, id) <= recoveries(entries, id)
   )
+}
+
+// By these entries, each of the machine's services has a copy to spare.
+pub spec fn can_spare(fleet: Fleet, entries: [Entry], machine: Int) -> Bool {
+  0 <= machine < fleet.hosts.size and every id in fleet.hosts[machine].services {
+    copies_left(fleet, entries, id) > fleet.services[id].minimum
+  }
+}
+
+pub proof fn ledger_sees_spare_copies(ledger: Ledger, entries: [Entry], machine: Int) {
+  require ledger.summarizes(entries)
+  claim ledger.has_room_for(machine) == can_spare(ledger.fleet, entries, machine)
+
+  prove every id in 0..ledger.fleet.services.size {
+    copies_left(ledger.fleet, entries, id) == copies_up(ledger.fleet, ledger.tallies, id)
+  }
 }
 
 // The log is safe however much of it gets committed, and has no recovery that didn't happen.
