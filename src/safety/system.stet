@@ -4,11 +4,13 @@
 import /src/coordinator { Coordinator }
 import /src/fleet { Fleet, MachineId }
 import /src/machine { Answer, Machine, Report }
+import /src/moves { Move, Run, Sent, Step }
+import /src/network { Mail }
 import /src/replica { NodeId, Packet }
 import ./history { History, agree }
 import ./minimums { is_committed_in, is_prudent, is_truthful }
 import ./replicas { backs, bystander_is_unaffected, packet_stays_true, reflects }
-import ./witness { Move }
+import ./witness
 
 pub type System {
   pub readonly fleet: Frozen<Fleet>,
@@ -59,13 +61,13 @@ pub fn System.new(fleet: Frozen<Fleet>, cluster_size: Size) -> System {
 }
 
 // One coordinator follows one rule.
-pub fn System.coordinator_moves(edit self, id: NodeId, move: Move) {
-  require id < @coordinators.size
-  require match move {
-    :receive(packet) => @packets.has(packet) and packet.to == id
-    :hear(report) => @reports.has(report)
-    else => true
-  }
+pub fn System.coordinator_moves(edit self, id: NodeId, move: Move) -> Sent {
+  proved require id < @coordinators.size, @allows(id, move)
+  claim moves.make((old @coordinators)[id], move)
+    == Step { move, after: @coordinators[id], sent: result }
+  claim @is_after_turn_of(id, old self)
+  claim @packets == old @packets + result.packets
+  claim @answers == old @answers + if result.answer is some(answer) { [answer] } else { [] }
 
   spec before = @history
   spec actor = @coordinators[id]
@@ -88,6 +90,56 @@ pub fn System.coordinator_moves(edit self, id: NodeId, move: Move) {
   proof minimums.counts_grow(before.chosen, @history.chosen)
   @packets.extend(sent.packets)
   if sent.answer is some(answer) { @answers.push(answer) }
+  sent
+}
+
+// A coordinator can only take in a message that was really sent.
+pub spec fn System.allows(self, id: NodeId, move: Move) -> Bool {
+  match move {
+    :receive(packet) => @packets.has(packet) and packet.to == id
+    :hear(report) => @reports.has(report)
+    else => true
+  }
+}
+
+// No other coordinator has changed since `before`, and no machine.
+pub spec fn System.is_after_turn_of(self, id: NodeId, before: System) -> Bool {
+  @fleet == before.fleet
+    and @machines == before.machines
+    and @reports == before.reports
+    and @coordinators.size == before.coordinators.size
+    and every other, node in @coordinators { other == id or node == before.coordinators[other] }
+}
+
+pub spec fn System.has_sent(self, mail: Mail) -> Bool {
+  match mail {
+    :peer(packet) => @packets.has(packet)
+    :report(_, report) => @reports.has(report)
+    :answer(answer) => @answers.has(answer)
+  }
+}
+
+// Each of a node's methods claims to make one move, or a run of them. A System can make the same
+// run, and ends with the same coordinator, having sent the same mail. So all that's guaranteed of a
+// System holds of nodes too, at whatever times they tick, crash and restart.
+pub fn System.follow(edit self, id: NodeId, steps: [Step]) {
+  spec run = Run { start: (old @coordinators)[id], steps }
+
+  proved require id < @coordinators.size
+  proved require Run { start: @coordinators[id], steps }.is_real()
+  proved require every step in steps { @allows(id, step.move) }
+  claim @coordinators[id] == run.end() and @is_after_turn_of(id, old self)
+  claim every mail in run.mail() { @has_sent(mail) }
+
+  for done, step in steps {
+    invariant @is_after_turn_of(id, old self) and @coordinators[id] == run.state_after(done)
+    invariant every packet in old @packets { @packets.has(packet) }
+    invariant every earlier in steps[..done] {
+      every mail in earlier.sent.mail() { @has_sent(mail) }
+    }
+
+    _ = @coordinator_moves(id, step.move)
+  }
 }
 
 pub type MachineMove = ask | come_back | report | hear(Answer)

@@ -11,21 +11,21 @@ fn System.move_at_random(edit self, edit rng: Rng) {
   node = rng.below(@coordinators.size)
   machine = rng.below(@machines.size)
   match rng.below(200) {
-    0 => @coordinator_moves(node, :restart)
-    1..=2 => @coordinator_moves(node, :stand_for_election)
+    0 => _ = @coordinator_moves(node, :restart)
+    1..=2 => _ = @coordinator_moves(node, :stand_for_election)
     3..=69 => if pick(edit rng, @packets) is some(packet) {
-      @coordinator_moves(packet.to, :receive(packet))
+      _ = @coordinator_moves(packet.to, :receive(packet))
     }
     70..=89 => if pick(edit rng, @reports) is some(report) {
-      @coordinator_moves(node, :hear(report))
+      _ = @coordinator_moves(node, :hear(report))
     }
     90..=99 => if pick(edit rng, @answers) is some(answer) {
       @machine_moves(answer.reboot().machine, :hear(answer))
     }
     100..=119 => @machine_moves(machine, [MachineMove.ask, :come_back, :report][rng.below(3)])
     else => {
-      moves = [Move.take_office, :replicate(rng.chance(0.5)), :commit, :approve_next, :apply_next]
-      @coordinator_moves(node, moves[rng.below(moves.size)])
+      chores = [Move.take_office, :replicate(rng.chance(0.5)), :commit, :approve_next, :apply_next]
+      _ = @coordinator_moves(node, chores[rng.below(chores.size)])
     }
   }
 }

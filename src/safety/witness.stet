@@ -2,6 +2,7 @@
 import /src/coordinator { Coordinator }
 import /src/log { Entry }
 import /src/machine { Answer, Report }
+import /src/moves { Move, Sent, Step }
 import /src/replica { Append, LogEnd, NodeId, Packet, Replica, is_merge }
 import ./history { History, has, leader_has_committed }
 import ./minimums { is_committed_in, is_justified }
@@ -34,28 +35,11 @@ spec fn end_of(replica: Replica) -> LogEnd {
   LogEnd { term: replica.disk.log.last()?.term else 0, size: replica.disk.log.size }
 }
 
-// Each of a coordinator's public methods that changes it.
-pub type Move =
-  | restart
-  | stand_for_election
-  | take_office
-  | replicate(is_heartbeat: Bool)
-  | commit
-  | receive(Packet)
-  | hear(Report)
-  | approve_next
-  | apply_next
-
-pub spec fn Move.heard(self) -> Report? {
-  if self is :hear(report) { report } else { none }
-}
-
-pub data Sent { packets: List<Packet> = [], answer: Answer? = none }
-
 pub fn make(edit node: Coordinator, edit h: ProofOnly<History>, move: Move) -> Sent {
   proved require is_sound(h, node)
   proved require if move is :receive(packet) { backs(h, packet) and packet.to == node.replica.id }
   claim is_step(old h, old node, h, node, move.heard())
+  claim moves.make(old node, move) == Step { move, after: node, sent: result }
   claim every packet in result.packets { backs(h, packet) }
   claim if result.answer is some(answer) { is_committed_in(answer, h.chosen) }
 
