@@ -2,7 +2,7 @@
 // and node.stet decides when to call them.
 import ./fleet { Fleet }
 import ./ledger { Ledger }
-import ./log { Decision, Entry }
+import ./log { Decision, Entry, approvals, recoveries, waiting }
 import ./machine { Answer, Reboot, Report }
 import ./replica { NodeId, Packet, Replica, Storage }
 
@@ -75,6 +75,18 @@ pub fn Coordinator.take_office(edit self) {
 // A leader logs what's new in a report. If that was committed already, the machine must have
 // missed its answer, and gets it again.
 pub fn Coordinator.hear(edit self, report: Report) -> Answer? {
+  spec entries = (old @replica).disk.log
+  spec is_leader = (old self).keeps_books() and old @replica.is_leader()
+
+  claim if is_leader {
+    result == answer_due(entries[..old @applied], report)
+      and if news_in(entries, report) is some(decision) {
+        @has_logged(old self, decision)
+      } else {
+        self == old self
+      }
+  }
+
   if not @replica.is_leader() { return none }
   match report {
     :wants(reboot) => {
@@ -91,6 +103,30 @@ pub fn Coordinator.hear(edit self, report: Report) -> Answer? {
   }
 
   none
+}
+
+// What a report adds to a log that has these entries: the request for a machine's next reboot, or
+// the end of the one that it was cleared for.
+pub spec fn news_in(entries: [Entry], report: Report) -> Decision? {
+  match report {
+    :wants(Reboot { machine, number }) => {
+      is_next = approvals(entries, machine) == number - 1 <= recoveries(entries, machine)
+      if is_next and not waiting(entries).has(machine) { :enqueue(machine) } else { none }
+    }
+    :healthy_after(Reboot { machine, number }) => {
+      is_down = recoveries(entries, machine) < number == approvals(entries, machine)
+      if is_down { :recover(machine) } else { none }
+    }
+  }
+}
+
+// The answer that a report has earned, once these entries are committed.
+pub spec fn answer_due(entries: [Entry], report: Report) -> Answer? {
+  match report {
+    :wants(reboot) if approvals(entries, reboot.machine) == reboot.number => :go_ahead(reboot)
+    :healthy_after(reboot) if recoveries(entries, reboot.machine) == reboot.number => :noted(reboot)
+    else => none
+  }
 }
 
 // A leader approves one waiting machine, and returns false if none can safely reboot.
@@ -119,6 +155,19 @@ pub fn Coordinator.has_unapplied(self) -> Bool { @applied < @replica.committed }
 // Applies one committed entry. A leader also returns the news for the machine that it's about.
 pub fn Coordinator.apply_next(edit self) -> Answer? {
   claim if (old self).keeps_books() { @keeps_books() }
+  claim @applied == old @applied + Int((old self).has_unapplied())
+  claim if (old self).keeps_books() and (old self).has_unapplied() and @replica.is_leader() {
+    entries = @replica.disk.log[..@applied]
+    match entries[@applied - 1].decision {
+      :approve(id) => result is some(:go_ahead(reboot))
+        and reboot.machine == id
+        and reboot.number == approvals(entries, id)
+      :recover(id) => result is some(:noted(reboot))
+        and reboot.machine == id
+        and reboot.number == recoveries(entries, id)
+      :take_office | :enqueue(_) => result is none
+    }
+  }
 
   if not @has_unapplied() { return none }
   decision = @replica.disk.log[@applied].decision

@@ -88,6 +88,15 @@ pub spec fn Node.handled(self, before: Node, move: moves.Move, reply: Mail?) -> 
 pub fn Node.tick(edit self, now: Tick) -> List<Mail> {
   claim any run: Run { run.explains(old @coordinator, @coordinator, result) }
 
+  // A running node leaves nothing undone: it approves all that's safe, and applies all that's
+  // committed. If its wait is over, it leads or stands for election.
+  claim @is_running == old @is_running
+  claim if @is_running { not @coordinator.has_unapplied() }
+  claim if @is_running and @is_leader() { @coordinator.planned.next_to_approve() is none }
+  claim if @is_running and now >= old @election_due {
+    @is_leader() or @coordinator.replica.disk.term > old @coordinator.replica.disk.term
+  }
+
   spec var run = Run { start: @coordinator }
   var mail = List<Mail>()
   if not @is_running { return mail }
@@ -102,8 +111,11 @@ pub fn Node.tick(edit self, now: Tick) -> List<Mail> {
     spec run = run.then(:stand_for_election)
   }
 
+  spec (term, leads) = (@coordinator.replica.disk.term, @is_leader())
+  prove now < old @election_due or leads or term > old @coordinator.replica.disk.term
   while @coordinator.approve_next() {
     invariant run.explains(old @coordinator, @coordinator, mail)
+    invariant @coordinator.replica.disk.term == term and @is_leader() == leads
 
     spec run = run.then(:approve_next)
   }
@@ -114,6 +126,7 @@ pub fn Node.tick(edit self, now: Tick) -> List<Mail> {
   spec run = run.then(:replicate(is_heartbeat)).then(:commit)
   while @coordinator.has_unapplied() {
     invariant run.explains(old @coordinator, @coordinator, mail)
+    invariant @coordinator.replica.disk.term == term and @is_leader() == leads
 
     if @coordinator.apply_next() is some(answer) { mail.push(:answer(answer)) }
     spec run = run.then(:apply_next)

@@ -51,6 +51,10 @@ pub fn Replica.is_leader(self) -> Bool { @role is :leader(_) }
 
 // Starts a new term, votes for itself, and asks the others for their votes.
 pub fn Replica.stand_for_election(edit self) -> List<Packet> {
+  claim every peer in 0..@cluster_size {
+    peer == @id or result.has(@packet(peer, :ask_for_vote(end_of(@disk.log))))
+  }
+
   @disk.term += 1
   @disk.voted_for = @id
   @role = :candidate(List.filled_by(@cluster_size, voter => voter == @id))
@@ -67,6 +71,9 @@ pub fn Replica.stand_for_election(edit self) -> List<Packet> {
 
 // Becomes the leader if a majority has voted for it, and returns whether it just did.
 pub fn Replica.take_office(edit self) -> Bool {
+  claim result == (old @role is :candidate(votes) and 2 * votes.count_of(true) > @cluster_size)
+  claim if result { @is_leader() }
+
   :candidate(votes) = @role else return false
   if not @is_majority(votes.count(has_voted => has_voted)) { return false }
   @role = :leader(List.filled(@cluster_size, Peer { sent: @disk.log.size }))
@@ -85,14 +92,51 @@ pub fn Replica.propose(edit self, decision: Decision) {
 // A leader sends each follower the entries that it hasn't been sent. A heartbeat also goes to
 // those who should have them all, and so finds out about any that were lost.
 pub fn Replica.replicate(edit self, is_heartbeat: Bool) -> List<Packet> {
+  claim @disk == old @disk and @committed == old @committed and @is_leader() == old @is_leader()
+  claim @has_replicated(old @role, @cluster_size, is_heartbeat, result)
+
   var packets = List<Packet>()
   for peer in 0..@cluster_size {
+    invariant @has_replicated(old @role, peer, is_heartbeat, packets)
+
     if peer != @id and @next_append(peer, is_heartbeat) is some(append) {
       packets.push(@packet(peer, :append(append)))
     }
   }
 
   packets
+}
+
+// Each follower of the first `count` that was due an append has its next batch in these packets.
+pub spec fn Replica.has_replicated(
+  self,
+  earlier: Role,
+  count: Int,
+  is_heartbeat: Bool,
+  packets: [Packet],
+) -> Bool {
+  :leader(before) = earlier else return @role == earlier
+  @role is :leader(peers) and peers.size == before.size and every id, peer in peers {
+    start = before[id].sent
+    is_due = id < count and id != @id and (is_heartbeat or start != @disk.log.size)
+    peer.stored == before[id].stored
+      and if is_due {
+        peer.sent == min(start + batch_size, @disk.log.size)
+          and any packet in packets { packet.to == id and @sends(packet, start, peer.sent) }
+      } else {
+        peer.sent == start
+      }
+  }
+}
+
+// The packet carries this part of the leader's log.
+pub spec fn Replica.sends(self, packet: Packet, start: Int, end: Int) -> Bool {
+  packet.from == @id
+    and packet.term == @disk.term
+    and 0 <= start <= end <= @disk.log.size
+    and packet.message is :append(append)
+    and append.previous == end_of(@disk.log[..start])
+    and append.entries == @disk.log[start..end]
 }
 
 fn Replica.next_append(edit self, peer: NodeId, is_heartbeat: Bool) -> Append? {
@@ -111,6 +155,13 @@ fn Replica.next_append(edit self, peer: NodeId, is_heartbeat: Bool) -> Append? {
 // A leader commits its log up to the last entry of its own term that a majority has stored. An
 // entry from an earlier term could still be replaced, however many have stored it.
 pub fn Replica.commit(edit self) {
+  // Once a majority has all that a leader has written, all of it is committed.
+  claim if @role is :leader(peers)
+      and @disk.log.last()?.term == @disk.term
+      and 2 * peers.count(peer => peer.stored >= @disk.log.size) > @cluster_size {
+    @committed >= @disk.log.size
+  }
+
   :leader(peers) = @role else return
   for last in reverse @committed..@disk.log.size {
     if @disk.log[last].term != @disk.term { return }
