@@ -2,7 +2,7 @@
 import /src/coordinator { Coordinator }
 import /src/fleet { MachineId }
 import /src/log { approvals, is_open_request, recoveries }
-import ./minimums { all_logs_are_prudent, can_spare, copies_left, is_safe }
+import ./minimums { all_logs_are_prudent, asked, can_spare, copies_left, is_safe }
 import ./history { agree, has, leader_has_committed, stored_is_not_abandoned }
 import ./order { asked_before }
 import ./system { System }
@@ -47,6 +47,15 @@ pub proof fn cleared_machine_counts_as_down(system: System, id: MachineId) {
     <= approvals(chosen, id)
 
   all_logs_are_prudent(system.fleet, system.machines, system.history, 0)
+}
+
+// No log, committed or not, approves a reboot that the machine hasn't asked for. Such an approval
+// would hold a spare copy for good.
+pub proof fn approvals_were_asked_for(system: System, node: Coordinator, id: MachineId) {
+  require system.coordinators.has(node), id < system.machines.size
+  claim approvals(node.replica.disk.log, id) <= asked(system.machines[id])
+
+  all_logs_are_prudent(system.fleet, system.machines, system.history, node.replica.id)
 }
 
 // No two coordinators ever commit different decisions at the same place in the log.

@@ -1,8 +1,8 @@
 // Why no leader's log ever takes a service below its minimum.
 import /src/coordinator { Coordinator }
-import /src/fleet { Fleet }
+import /src/fleet { Fleet, MachineId }
 import /src/ledger { Ledger, copies_up }
-import /src/log { Entry, approvals, recoveries }
+import /src/log { Entry, approvals, recoveries, waiting }
 import /src/machine { Answer, Machine, Report }
 import ./history { History, agree }
 
@@ -35,11 +35,24 @@ pub proof fn ledger_sees_spare_copies(ledger: Ledger, entries: [Entry], machine:
   }
 }
 
-// The log is safe however much of it gets committed, and has no recovery that didn't happen.
+// How many reboots the machine has asked for.
+pub spec fn asked(machine: Machine) -> Int {
+  machine.finished + Int(machine.phase is :asking | :rebooting)
+}
+
+// How many of the machine's reboots these entries have approved or queued.
+pub spec fn accepted(entries: [Entry], id: MachineId) -> Int {
+  approvals(entries, id) + Int(waiting(entries).has(id))
+}
+
+// The log is safe however much of it gets committed, and has no request or recovery that didn't
+// happen.
 pub spec fn is_prudent(fleet: Fleet, machines: [Machine], entries: [Entry]) -> Bool {
   opaque
   (every size in 0..=entries.size { is_safe(fleet, entries[..size]) })
-    and every id, machine in machines { recoveries(entries, id) <= machine.finished }
+    and every id, machine in machines {
+      recoveries(entries, id) <= machine.finished and accepted(entries, id) <= asked(machine)
+    }
 }
 
 // The leader had good reason to add the last of these entries, given any report that it just heard.
@@ -48,29 +61,41 @@ pub spec fn is_justified(leader: Coordinator, heard: Report?, entries: [Entry]) 
   entries.size == before.size + 1
     and agree(before, entries, before.size)
     and match entries[before.size].decision {
-      :approve(machine) => leader.replica.is_leader() and leader.planned.has_room_for(machine)
+      :approve(machine) => leader.replica.is_leader()
+        and leader.planned.has_room_for(machine)
+        and waiting(before).has(machine)
+      :enqueue(machine) => heard is some(:wants(reboot))
+        and reboot.machine == machine
+        and approvals(before, machine) < reboot.number
       :recover(machine) => leader.replica.is_leader()
         and heard is some(:healthy_after(reboot))
         and reboot.machine == machine
         and recoveries(before, machine) < reboot.number
-      :take_office | :enqueue(_) => true
+      :take_office => true
     }
 }
 
 pub spec fn is_truthful(report: Report, machines: [Machine]) -> Bool {
-  if report is :healthy_after(reboot) {
-    reboot.machine < machines.size and reboot.number <= machines[reboot.machine].finished
-  } else {
-    true
+  match report {
+    :wants(reboot) =>
+      reboot.machine < machines.size and reboot.number <= asked(machines[reboot.machine])
+    :healthy_after(reboot) =>
+      reboot.machine < machines.size and reboot.number <= machines[reboot.machine].finished
   }
 }
 
 pub spec fn is_committed_in(answer: Answer, chosen: [Entry]) -> Bool {
-  if answer is :go_ahead(reboot) {
-    reboot.number <= approvals(chosen, reboot.machine)
-  } else {
-    true
+  match answer {
+    :go_ahead(reboot) => reboot.number <= approvals(chosen, reboot.machine)
+    :noted(reboot) => reboot.number <= recoveries(chosen, reboot.machine)
   }
+}
+
+proof fn accepted_grows(entries: [Entry], size: Int, id: MachineId) {
+  require 0 <= size <= entries.size
+  claim accepted(entries[..size], id) <= accepted(entries, id)
+
+  if size < entries.size { accepted_grows(entries[..entries.size - 1], size, id) }
 }
 
 pub proof fn counts_grow(shorter: [Entry], longer: [Entry]) {
@@ -91,6 +116,9 @@ pub proof fn prefix_is_prudent(
   claim is_prudent(fleet, machines, shorter)
 
   counts_grow(shorter, longer)
+  prove every id: Size { accepted(shorter, id) <= accepted(longer, id) } by {
+    accepted_grows(longer, shorter.size, id)
+  }
 }
 
 // Every log is the start of some leader's, and so is the committed one.
@@ -124,6 +152,8 @@ pub proof fn justified_is_prudent(
       and recoveries(entries, id) == recoveries(before, id) + Int(decision == :recover(id))
   }
 
+  prove waiting(entries) == log.queue_after(waiting(before), decision)
+  prove every id, machine in machines { accepted(entries, id) <= asked(machine) }
   prove is_safe(fleet, before)
   prove every id, service in fleet.services {
     copies_left(fleet, entries, id) >= service.minimum

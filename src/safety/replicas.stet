@@ -25,7 +25,11 @@ pub spec fn reflects(h: History, replica: Replica) -> Bool {
       :leader(peers) => peers.size == h.size
         and h.leader(term) == id
         and h.led(term) == entries
-        and every peer in 0..h.size { peers[peer].stored <= h.held(peer, term) }
+        and peers[id].stored == entries.size
+        and every peer in 0..h.size {
+          peers[peer].stored <= h.held(peer, term)
+            and peers[peer].stored <= peers[peer].sent <= entries.size
+        }
     }
 }
 

@@ -3,6 +3,7 @@
 // is claimed of a System holds after every such sequence of steps.
 import /src/coordinator { Coordinator }
 import /src/fleet { Fleet, MachineId }
+import /src/log { recoveries }
 import /src/machine { Answer, Machine, Report }
 import /src/moves { Move, Run, Sent, Step }
 import /src/network { Mail }
@@ -43,6 +44,11 @@ pub type System {
       and (started == 0 or any answer in @answers {
         answer is :go_ahead(reboot) and reboot.machine == id and reboot.number == started
       })
+  }
+
+  // It keeps reporting that it's healthy until that has been committed.
+  claim every id, machine in @machines {
+    machine.finished - Int(machine.phase == :reporting) <= recoveries(@history.chosen, id)
   }
 
   // What has been committed is never changed or taken back.
