@@ -62,6 +62,7 @@ pub fn Coordinator.commit(edit self) { @replica.commit() }
 // approval that isn't in its log was never committed, and so never reached a machine.
 pub fn Coordinator.take_office(edit self) {
   claim if (old self).keeps_books() { @keeps_books() }
+  claim if (old @replica).has_won() { @replica.is_new_leader() }
 
   if not @replica.take_office() { return }
   @planned = @settled

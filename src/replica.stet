@@ -49,10 +49,25 @@ pub fn Replica.new(id: NodeId, cluster_size: Size, take disk: Storage) -> Replic
 
 pub fn Replica.is_leader(self) -> Bool { @role is :leader(_) }
 
+// It leads, and no follower has confirmed anything yet.
+pub spec fn Replica.is_new_leader(self) -> Bool {
+  @role is :leader(peers) and every id, peer in peers { id == @id or peer.stored == 0 }
+}
+
+pub spec fn Replica.has_won(self) -> Bool {
+  @role is :candidate(votes) and 2 * votes.count_of(true) > @cluster_size
+}
+
 // Starts a new term, votes for itself, and asks the others for their votes.
 pub fn Replica.stand_for_election(edit self) -> List<Packet> {
+  claim @disk.term == old @disk.term + 1 and @disk.log == old @disk.log
+  claim @role is :candidate(votes) and (@id >= @cluster_size or votes[@id])
   claim every peer in 0..@cluster_size {
-    peer == @id or result.has(@packet(peer, :ask_for_vote(end_of(@disk.log))))
+    peer == @id or any packet in result { packet.to == peer }
+  }
+
+  claim every packet in result {
+    packet == @packet(packet.to, :ask_for_vote(end_of(@disk.log)))
   }
 
   @disk.term += 1
@@ -71,8 +86,8 @@ pub fn Replica.stand_for_election(edit self) -> List<Packet> {
 
 // Becomes the leader if a majority has voted for it, and returns whether it just did.
 pub fn Replica.take_office(edit self) -> Bool {
-  claim result == (old @role is :candidate(votes) and 2 * votes.count_of(true) > @cluster_size)
-  claim if result { @is_leader() }
+  claim result == (old self).has_won()
+  claim if result { @is_new_leader() }
 
   :candidate(votes) = @role else return false
   if not @is_majority(votes.count(has_voted => has_voted)) { return false }
@@ -98,6 +113,7 @@ pub fn Replica.replicate(edit self, is_heartbeat: Bool) -> List<Packet> {
   var packets = List<Packet>()
   for peer in 0..@cluster_size {
     invariant @has_replicated(old @role, peer, is_heartbeat, packets)
+    invariant every packet in packets { packet.to < peer }
 
     if peer != @id and @next_append(peer, is_heartbeat) is some(append) {
       packets.push(@packet(peer, :append(append)))
@@ -122,7 +138,8 @@ pub spec fn Replica.has_replicated(
     peer.stored == before[id].stored
       and if is_due {
         peer.sent == min(start + batch_size, @disk.log.size)
-          and any packet in packets { packet.to == id and @sends(packet, start, peer.sent) }
+          and (any packet in packets { packet.to == id })
+          and every packet in packets { packet.to != id or @sends(packet, start, peer.sent) }
       } else {
         peer.sent == start
       }

@@ -121,6 +121,19 @@ proof fn terms_rise(h: History, entries: [Entry], latest: Term, first: Int, seco
   claim entries[first].term <= entries[second].term
 }
 
+pub proof fn log_is_sorted(h: History, node: NodeId) {
+  spec entries = h.log(node)
+
+  require h.logs_match()
+
+  claim every second in 0..entries.size {
+    every first in 0..=second { entries[first].term <= entries[second].term }
+  } by {
+    prove h.explains(entries, h.term(node))
+    terms_rise(h, entries, h.term(node), first, second)
+  }
+}
+
 // The winner of an election has each earlier entry that may yet be committed.
 proof fn winner_inherits(h: History, node: NodeId, at: Int, term: Term) {
   spec now = h.term(node)

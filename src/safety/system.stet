@@ -7,7 +7,7 @@ import /src/log { recoveries }
 import /src/machine { Answer, Machine, Report }
 import /src/moves { Move, Run, Sent, Step }
 import /src/network { Mail }
-import /src/replica { NodeId, Packet }
+import /src/replica { NodeId, Packet, Replica }
 import ./history { History, agree }
 import ./minimums { is_committed_in, is_prudent, is_truthful }
 import ./replicas { backs, bystander_is_unaffected, packet_stays_true, reflects }
@@ -65,6 +65,8 @@ pub fn System.new(fleet: Frozen<Fleet>, cluster_size: Size) -> System {
     history: proof_only(History { size: cluster_size }),
   }
 }
+
+pub spec fn System.replica(self, id: Int) -> Replica { @coordinators[id].replica }
 
 // One coordinator follows one rule.
 pub fn System.coordinator_moves(edit self, id: NodeId, move: Move) -> Sent {
