@@ -153,7 +153,7 @@ pub fn System.follow(edit self, id: NodeId, steps: [Step]) {
 pub type MachineMove = ask | come_back | report | hear(Answer)
 
 pub fn System.machine_moves(edit self, id: MachineId, move: MachineMove) {
-  require if move is :hear(answer) { @answers.has(answer) }
+  proved require if move is :hear(answer) { @answers.has(answer) }
 
   match move {
     :ask => @machines[id].ask()

@@ -1,0 +1,268 @@
+// Rule 5: no faults can leave the cluster stuck. `settle` is one order in which a settled network
+// could deliver messages and the timers could fire. It only chooses which step comes next, and the
+// real coordinators and machines do the rest.
+import /src/fleet { MachineId }
+import /src/ledger { Tally, copies_up }
+import /src/machine { Machine, Report }
+import /src/replica { NodeId }
+import ./election { is_in_charge, is_majority, leaves_out_the_rest }
+import ./minimums { asked }
+import ./system { System }
+import ./catch_up
+import ./guarantees
+
+// One of the machine's services has no copy to spare, counting just the machines that really are
+// rebooting as down.
+pub spec fn is_needed(system: System, id: MachineId) -> Bool {
+  any service in system.fleet.hosts[id].services {
+    copies_running(system, service) <= system.fleet.services[service].minimum
+  }
+}
+
+pub spec fn copies_running(system: System, service: Int) -> Int {
+  range_list(0, system.machines.size).count(
+    id => system.fleet.hosts[id].services.has(service) and system.machines[id].phase != :rebooting
+  )
+}
+
+// From any state, with any majority running, every machine that has asked gets to reboot unless
+// that would be unsafe, and every machine that has come back is free to ask again.
+pub fn settle(edit system: System, running: [Bool]) {
+  proved require is_majority(system, running)
+  claim terminates
+  claim leaves_out_the_rest(system, old system, running)
+  claim every id, machine in system.machines {
+    before = (old system).machines[id]
+    machine.finished == before.finished and match before.phase {
+      :asking => machine.phase == :rebooting or (machine.phase == :asking and is_needed(system, id))
+      :rebooting => machine.phase == :rebooting
+      :reporting | :idle => machine.phase == :idle
+    }
+  }
+
+  leader = election.elect(edit system, running)
+  log_reports(edit system, running, leader)
+  approve_all(edit system, running, leader)
+  spec decided = system
+  catch_up.commit_all(edit system, running, leader)
+  proof ledger_is_unchanged(decided, system, leader)
+  answer_reports(edit system, running, leader)
+  prove every id, machine in system.machines {
+    machine.phase != :asking or is_needed(system, id)
+  } by {
+    if machine.phase == :asking { waiting_machine_is_needed(system, running, leader, id) }
+  }
+}
+
+spec fn tally(system: System, leader: NodeId, id: Int) -> Tally {
+  system.coordinators[leader].planned.tallies[id]
+}
+
+// The leader's log has all that this machine has to say.
+spec fn is_logged(system: System, leader: NodeId, id: Int) -> Bool {
+  (machine, counts) = (system.machines[id], tally(system, leader, id))
+  match machine.phase {
+    :asking => counts.is_waiting or counts.approved > machine.finished
+    :reporting => counts.recovered == machine.finished
+    :idle | :rebooting => true
+  }
+}
+
+spec fn is_all_logged(system: System, leader: NodeId) -> Bool {
+  every id in 0..system.machines.size { is_logged(system, leader, id) }
+}
+
+// The machine has had every answer that the leader's log has for it.
+spec fn is_answered(system: System, leader: NodeId, id: Int) -> Bool {
+  phase = system.machines[id].phase
+  phase != :reporting and (phase != :asking or tally(system, leader, id).is_waiting)
+}
+
+// The leader's count of this machine is at most one step away from the truth.
+spec fn is_close(counts: Tally, machine: Machine) -> Bool {
+  machine.finished + Int(machine.phase == :rebooting) <= counts.approved
+    and counts.approved + Int(counts.is_waiting) <= asked(machine)
+    and machine.finished - Int(machine.phase == :reporting) <= counts.recovered <= machine.finished
+}
+
+proof fn leader_is_close(system: System, running: [Bool], leader: NodeId, id: MachineId) {
+  spec entries = system.replica(leader).disk.log
+
+  require is_in_charge(system, running, leader), id < system.machines.size
+
+  claim is_close(tally(system, leader, id), system.machines[id])
+
+  election.leader_in_charge_has_all(system, running, leader)
+  minimums.counts_grow(system.history.chosen, entries)
+  minimums.all_logs_are_prudent(system.fleet, system.machines, system.history, leader)
+  guarantees.cleared_machine_counts_as_down(system, id)
+  unfold minimums.is_prudent(system.fleet, system.machines, entries)
+}
+
+// Two ledgers of one log are the same.
+proof fn ledger_is_unchanged(before: System, after: System, leader: NodeId) {
+  require leader < before.coordinators.size,
+    leader < after.coordinators.size,
+    before.fleet == after.fleet
+  require before.replica(leader).is_leader(), after.replica(leader).is_leader()
+  require before.replica(leader).disk.log == after.replica(leader).disk.log
+  claim every id in 0..after.machines.size { tally(after, leader, id) == tally(before, leader, id) }
+}
+
+// Since `before`, the leader alone has acted, and it's still in charge.
+spec fn only_leader_acts(system: System, before: System, running: [Bool], leader: NodeId) -> Bool {
+  is_in_charge(system, running, leader)
+    and leaves_out_the_rest(system, before, running)
+    and system.machines == before.machines
+    and system.replica(leader).is_new_leader()
+}
+
+// Each machine's report reaches the leader. The answers are left for later.
+fn log_reports(edit system: System, running: [Bool], leader: NodeId) {
+  proved require is_in_charge(system, running, leader), system.replica(leader).is_new_leader()
+  claim only_leader_acts(system, old system, running, leader) and is_all_logged(system, leader)
+
+  for id in 0..system.machines.size {
+    invariant only_leader_acts(system, old system, running, leader)
+    invariant every earlier in 0..id { is_logged(system, leader, earlier) }
+
+    log_report(edit system, running, leader, id)
+  }
+}
+
+fn log_report(edit system: System, running: [Bool], leader: NodeId, id: MachineId) {
+  proved require is_in_charge(system, running, leader),
+    system.replica(leader).is_new_leader(),
+    id < system.machines.size
+  claim only_leader_acts(system, old system, running, leader) and is_logged(system, leader, id)
+  claim every other in 0..system.machines.size {
+    other == id or tally(system, leader, other) == tally(old system, leader, other)
+  }
+
+  proof leader_is_close(system, running, leader, id)
+  report = send_report(edit system, id) else return
+  _ = system.coordinator_moves(leader, :hear(report))
+}
+
+fn send_report(edit system: System, id: MachineId) -> Report? {
+  proved require id < system.machines.size
+  claim system.fleet == old system.fleet
+    and system.coordinators == old system.coordinators
+    and system.machines == old system.machines
+  claim result == system.machines[id].report()
+  claim if result is some(report) { system.reports.has(report) }
+
+  system.machine_moves(id, :report)
+  system.machines[id].report()
+}
+
+fn approve_all(edit system: System, running: [Bool], leader: NodeId) {
+  proved require is_in_charge(system, running, leader),
+    system.replica(leader).is_new_leader(),
+    is_all_logged(system, leader)
+  claim terminates
+  claim only_leader_acts(system, old system, running, leader) and is_all_logged(system, leader)
+  claim is_all_approved(system, leader)
+
+  while system.coordinators[leader].planned.next_to_approve() is some(id) {
+    invariant only_leader_acts(system, old system, running, leader)
+      and is_all_logged(system, leader)
+    decreases system.coordinators[leader].planned.queue.size
+
+    approve(edit system, running, leader, id)
+  }
+}
+
+spec fn is_all_approved(system: System, leader: NodeId) -> Bool {
+  planned = system.coordinators[leader].planned
+  every id, counts in planned.tallies { not (counts.is_waiting and planned.has_room_for(id)) }
+}
+
+fn approve(edit system: System, running: [Bool], leader: NodeId, id: MachineId) {
+  proved require is_in_charge(system, running, leader), system.replica(leader).is_new_leader()
+  proved require system.coordinators[leader].planned.next_to_approve() == id
+  claim only_leader_acts(system, old system, running, leader)
+  claim tally(system, leader, id).approved > system.machines[id].finished
+    and tally(system, leader, id).recovered == tally(old system, leader, id).recovered
+  claim every other in 0..system.machines.size {
+    other == id or tally(system, leader, other) == tally(old system, leader, other)
+  }
+
+  claim system.coordinators[leader].planned.queue.size
+    < (old system).coordinators[leader].planned.queue.size
+
+  proof leader_is_close(system, running, leader, id)
+  _ = system.coordinator_moves(leader, :approve_next)
+}
+
+// An answer has moved the machine on, or nothing has happened to it.
+spec fn has_moved_on(machine: Machine, before: Machine) -> Bool {
+  machine.finished == before.finished
+    and (machine.phase == before.phase
+      or (before.phase, machine.phase) is (:asking, :rebooting) | (:reporting, :idle))
+}
+
+spec fn has_applied_all(system: System, leader: NodeId) -> Bool {
+  system.coordinators[leader].applied == system.replica(leader).disk.log.size
+}
+
+// Each machine reports again, and hears the answer.
+fn answer_reports(edit system: System, running: [Bool], leader: NodeId) {
+  proved require is_in_charge(system, running, leader),
+    has_applied_all(system, leader),
+    is_all_logged(system, leader)
+  claim system.fleet == old system.fleet and system.coordinators == old system.coordinators
+  claim every id, machine in system.machines {
+    has_moved_on(machine, (old system).machines[id]) and is_answered(system, leader, id)
+  }
+
+  for id in 0..system.machines.size {
+    invariant system.fleet == old system.fleet and system.coordinators == old system.coordinators
+    invariant every other, machine in system.machines {
+      if other < id {
+        has_moved_on(machine, (old system).machines[other]) and is_answered(system, leader, other)
+      } else {
+        machine == (old system).machines[other]
+      }
+    }
+
+    answer_report(edit system, running, leader, id)
+  }
+}
+
+fn answer_report(edit system: System, running: [Bool], leader: NodeId, id: MachineId) {
+  proved require is_in_charge(system, running, leader), has_applied_all(system, leader)
+  proved require id < system.machines.size, is_logged(system, leader, id)
+  claim system.fleet == old system.fleet and system.coordinators == old system.coordinators
+  claim has_moved_on(system.machines[id], (old system).machines[id])
+    and is_answered(system, leader, id)
+  claim every other, machine in system.machines {
+    other == id or machine == (old system).machines[other]
+  }
+
+  proof leader_is_close(system, running, leader, id)
+  report = send_report(edit system, id) else return
+  answer = system.coordinator_moves(leader, :hear(report)).answer else return
+  system.machine_moves(id, :hear(answer))
+}
+
+// With every answer delivered, the leader counts as down just the machines that are rebooting.
+proof fn waiting_machine_is_needed(system: System, running: [Bool], leader: NodeId, id: MachineId) {
+  spec planned = system.coordinators[leader].planned
+
+  require is_in_charge(system, running, leader), is_all_approved(system, leader)
+  require every other in 0..system.machines.size { is_answered(system, leader, other) }
+  require id < system.machines.size, system.machines[id].phase == :asking
+
+  claim is_needed(system, id)
+
+  prove every other, machine in system.machines {
+    planned.tallies[other].is_down() == (machine.phase == :rebooting)
+  } by {
+    leader_is_close(system, running, leader, other)
+  }
+
+  prove every service in 0..system.fleet.services.size {
+    copies_running(system, service) == copies_up(system.fleet, planned.tallies, service)
+  }
+}
