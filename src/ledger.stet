@@ -78,12 +78,20 @@ fn Ledger.count_reboots(edit self, machine: MachineId, approved: Size, recovered
 }
 
 fn add_to_each(edit counts: [Int], services: [ServiceId], change: Int) {
-  proved require services.all_distinct(id => id)
+  proved require services.all_distinct(id => id), every id in services { id < counts.size }
+  proved require -1 <= change <= 1, every count in counts { 0 <= count <= 1 << 56 }
+  claim never panics
   claim every id, count in counts {
     count == (old counts)[id] + if services.has(id) { change } else { 0 }
   }
 
-  for service in services { counts[service] += change }
+  for done, service in services {
+    invariant every id, count in counts {
+      count == (old counts)[id] + if services[..done].has(id) { change } else { 0 }
+    }
+
+    counts[service] += change
+  }
 }
 
 // Every service on this machine would still have its minimum with one copy fewer.

@@ -8,6 +8,12 @@ pub data Reboot { machine: MachineId, number: Size }
 // From a machine to the coordinators.
 pub type Report = wants(Reboot) | healthy_after(Reboot)
 
+pub spec fn Report.reboot(self) -> Reboot {
+  match self {
+    :wants(reboot) | :healthy_after(reboot) => reboot
+  }
+}
+
 // From a coordinator to a machine.
 pub type Answer = go_ahead(Reboot) | noted(Reboot)
 

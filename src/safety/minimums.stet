@@ -45,11 +45,22 @@ pub spec fn accepted(entries: [Entry], id: MachineId) -> Int {
   approvals(entries, id) + Int(waiting(entries).has(id))
 }
 
+// Each decision is about a machine that's in the fleet.
+pub spec fn is_about(fleet: Fleet, entries: [Entry]) -> Bool {
+  every entry in entries {
+    match entry.decision {
+      :enqueue(machine) | :approve(machine) | :recover(machine) => machine < fleet.hosts.size
+      :take_office => true
+    }
+  }
+}
+
 // The log is safe however much of it gets committed, and has no request or recovery that didn't
 // happen.
 pub spec fn is_prudent(fleet: Fleet, machines: [Machine], entries: [Entry]) -> Bool {
   opaque
-  (every size in 0..=entries.size { is_safe(fleet, entries[..size]) })
+  is_about(fleet, entries)
+    and (every size in 0..=entries.size { is_safe(fleet, entries[..size]) })
     and every id, machine in machines {
       recoveries(entries, id) <= machine.finished and accepted(entries, id) <= asked(machine)
     }
@@ -141,6 +152,7 @@ pub proof fn justified_is_prudent(
   require leader.keeps_books(),
     is_justified(leader, heard, entries),
     is_prudent(fleet, machines, before)
+  require machines.size == fleet.hosts.size
   require if heard is some(report) { is_truthful(report, machines) }
 
   claim is_prudent(fleet, machines, entries)

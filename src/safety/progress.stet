@@ -4,7 +4,7 @@
 import /src/fleet { MachineId }
 import /src/ledger { Tally, copies_up }
 import /src/machine { Machine, Report }
-import /src/replica { NodeId }
+import /src/replica { NodeId, Replica }
 import ./election { is_in_charge, is_majority, leaves_out_the_rest }
 import ./minimums { asked }
 import ./system { System }
@@ -30,6 +30,10 @@ pub spec fn copies_running(system: System, service: Int) -> Int {
 pub fn settle(edit system: System, running: [Bool]) {
   proved require is_majority(system, running)
   claim terminates
+
+  // These add 1 to a term or a count of reboots, which could overflow.
+  claim never panics except [Replica.stand_for_election, Machine.come_back, Machine.next_reboot]
+
   claim leaves_out_the_rest(system, old system, running)
   claim every id, machine in system.machines {
     before = (old system).machines[id]

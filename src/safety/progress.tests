@@ -1,4 +1,3 @@
-// The proofs say nothing of a step that panics, so this runs the same steps.
 import ./wild { wreck }
 
 test "after any wild schedule, a bare majority gives each machine another reboot" (seed: u32) {

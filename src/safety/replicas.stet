@@ -36,7 +36,7 @@ pub spec fn reflects(h: History, replica: Replica) -> Bool {
 // What the packet says is true, and will be however late it arrives.
 pub spec fn backs(h: History, packet: Packet) -> Bool {
   opaque
-  packet.term <= h.term(packet.from) and match packet.message {
+  packet.from < h.size and packet.term <= h.term(packet.from) and match packet.message {
     :ask_for_vote(end) => h.opening(packet.from, packet.term) == end
     :vote => h.vote(packet.from, packet.term) == packet.to
     :append(append) => is_part_of(append, h.led(packet.term))

@@ -73,6 +73,7 @@ pub fn System.coordinator_moves(edit self, id: NodeId, move: Move) -> Sent {
   proved require id < @coordinators.size, @allows(id, move)
   claim moves.make((old @coordinators)[id], move)
     == Step { move, after: @coordinators[id], sent: result }
+  claim never panics except [Replica.stand_for_election]
   claim @is_after_turn_of(id, old self)
   claim @packets == old @packets + result.packets
   claim @answers == old @answers + if result.answer is some(answer) { [answer] } else { [] }
@@ -153,7 +154,8 @@ pub fn System.follow(edit self, id: NodeId, steps: [Step]) {
 pub type MachineMove = ask | come_back | report | hear(Answer)
 
 pub fn System.machine_moves(edit self, id: MachineId, move: MachineMove) {
-  proved require if move is :hear(answer) { @answers.has(answer) }
+  proved require id < @machines.size, if move is :hear(answer) { @answers.has(answer) }
+  claim never panics except [Machine.come_back, Machine.next_reboot]
 
   match move {
     :ask => @machines[id].ask()

@@ -1,4 +1,4 @@
-// The proofs say nothing of a step that panics, so these tests try wild schedules too.
+// Runs the System that the proofs are about, with a check that shares nothing with them.
 import random
 import /src/samples { fleet_of, overlapping }
 import ./wild { move_at_random }

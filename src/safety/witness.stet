@@ -5,7 +5,7 @@ import /src/machine { Answer, Report }
 import /src/moves { Move, Sent, Step }
 import /src/replica { Append, LogEnd, NodeId, Packet, Replica, is_merge }
 import ./history { History, has, leader_has_committed }
-import ./minimums { is_committed_in, is_justified }
+import ./minimums { is_about, is_committed_in, is_justified }
 import ./replicas { backs, reflects, commits_last, growth_adds_up, packet_stays_true, is_part_of }
 import ./steps {
   grows, is_copy, after_entering, after_voting, after_writing, after_copying, after_committing,
@@ -38,7 +38,10 @@ spec fn end_of(replica: Replica) -> LogEnd {
 pub fn make(edit node: Coordinator, edit h: ProofOnly<History>, move: Move) -> Sent {
   proved require is_sound(h, node)
   proved require if move is :receive(packet) { backs(h, packet) and packet.to == node.replica.id }
+  proved require is_about(node.settled.fleet, node.replica.disk.log)
+  proved require if move is :hear(report) { report.reboot().machine < node.settled.tallies.size }
   claim is_step(old h, old node, h, node, move.heard())
+  claim never panics except [Replica.stand_for_election]
   claim moves.make(old node, move) == Step { move, after: node, sent: result }
   claim every packet in result.packets { backs(h, packet) }
   claim if result.answer is some(answer) { is_committed_in(answer, h.chosen) }
@@ -63,6 +66,7 @@ pub fn make(edit node: Coordinator, edit h: ProofOnly<History>, move: Move) -> S
 
 fn restart(edit node: Coordinator, h: ProofOnly<History>) {
   proved require is_sound(h, node)
+  claim never panics
   claim is_step(h, old node, h, node, none)
 
   node.restart()
@@ -88,6 +92,8 @@ fn stand_for_election(edit node: Coordinator, edit h: ProofOnly<History>) -> Lis
 
 fn take_office(edit node: Coordinator, edit h: ProofOnly<History>) {
   proved require is_sound(h, node)
+  proved require is_about(node.settled.fleet, node.replica.disk.log)
+  claim never panics
   claim is_step(old h, old node, h, node, none)
 
   spec before = node.replica
@@ -108,6 +114,7 @@ fn take_office(edit node: Coordinator, edit h: ProofOnly<History>) {
 
 fn replicate(edit node: Coordinator, h: ProofOnly<History>, is_heartbeat: Bool) -> List<Packet> {
   proved require is_sound(h, node)
+  claim never panics
   claim is_step(h, old node, h, node, none)
   claim every packet in result { backs(h, packet) }
 
@@ -116,6 +123,7 @@ fn replicate(edit node: Coordinator, h: ProofOnly<History>, is_heartbeat: Bool) 
 
 fn commit(edit node: Coordinator, edit h: ProofOnly<History>) {
   proved require is_sound(h, node)
+  claim never panics
   claim is_step(old h, old node, h, node, none)
 
   spec before = node.replica
@@ -135,6 +143,7 @@ fn commit(edit node: Coordinator, edit h: ProofOnly<History>) {
 
 fn receive(edit node: Coordinator, edit h: ProofOnly<History>, packet: Packet) -> Packet? {
   proved require is_sound(h, node), backs(h, packet), packet.to == node.replica.id
+  claim never panics
   claim is_step(old h, old node, h, node, none)
   claim if result is some(reply) { backs(h, reply) }
 
@@ -192,6 +201,8 @@ proof fn following_is_copying(h: History, node: NodeId, append: Append, after: [
 
 fn hear(edit node: Coordinator, edit h: ProofOnly<History>, report: Report) -> Answer? {
   proved require is_sound(h, node)
+  proved require report.reboot().machine < node.settled.tallies.size
+  claim never panics
   claim is_step(old h, old node, h, node, report)
   claim if result is some(answer) { is_committed_in(answer, h.chosen) }
 
@@ -208,6 +219,7 @@ fn hear(edit node: Coordinator, edit h: ProofOnly<History>, report: Report) -> A
 
 fn approve_next(edit node: Coordinator, edit h: ProofOnly<History>) {
   proved require is_sound(h, node)
+  claim never panics
   claim is_step(old h, old node, h, node, none)
 
   spec before = node.replica
@@ -230,6 +242,8 @@ spec fn after_deciding(h: History, before: Replica, after: Replica) -> History {
 
 fn apply_next(edit node: Coordinator, h: ProofOnly<History>) -> Answer? {
   proved require is_sound(h, node)
+  proved require is_about(node.settled.fleet, node.replica.disk.log)
+  claim never panics
   claim is_step(h, old node, h, node, none)
   claim if result is some(answer) { is_committed_in(answer, h.chosen) }
 
