@@ -42,3 +42,7 @@ test "a term has one leader, who has all that was committed before it" {
   expect audit.elected(disk(3, [opening, first])) fails Violation { rule: :agreement, .. }
   expect audit.elected(disk(4, [opening])) fails Violation { rule: :agreement, .. }
 }
+
+test "only a term before that of the latest commit is outdated" {
+  expect after_a_commit().is_outdated(1) and not after_a_commit().is_outdated(2)
+}

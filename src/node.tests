@@ -78,3 +78,17 @@ test "a crashed node takes in no packets until it's restarted" (seed: u32) {
   node.restart(1)
   expect node.receive(1, request) == :peer(Packet { from: 0, to: 1, term: 1, message: :vote })
 }
+
+test "a candidate that is refused doesn't keep a node from standing" (seed: u32) {
+  var node = node_in_cluster_of(3, seed)
+  start = replica.LogEnd { term: 0, size: 0 }
+  expect node.receive(0, Packet { from: 1, to: 0, term: 1, message: :ask_for_vote(start) })
+    is not none
+  for now in 0..35 {
+    expect node.receive(now, Packet { from: 2, to: 0, term: 1, message: :ask_for_vote(start) })
+      is none
+    _ = node.tick(now)
+  }
+
+  expect node.coordinator.replica.disk.term == 2
+}

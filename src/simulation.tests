@@ -252,6 +252,16 @@ test "a machine that is stuck at any stage of its reboot is caught" {
   expect outcome.ticks == world.last_progress + 1000 + 200 + world.log_audit.chosen.size + 1
 }
 
+test "elections that get nothing else done aren't progress" {
+  var world = silent_world()
+  world.dictate([0, 1], [:take_office], 1)
+  world.wait(1)
+  expect world.log_audit.chosen.size == 1 and world.last_progress == 0
+  world.dictate([0, 1], [:take_office, :enqueue(0)], 2)
+  world.wait(1)
+  expect world.last_progress == world.now - 1
+}
+
 // The tests below look at the coordinators and the network, and not just at what the run reports.
 
 fn World.ids_where(self, is_wanted: fn(Node) -> Bool) -> List<NodeId> {
@@ -275,15 +285,23 @@ test "the dead include the leader, and stay down while the rest finish" (seed: u
   expect dead.map(id => world.nodes[id].coordinator) == remains
 }
 
-test "the crashes and splits that a run reports are just those that happen" (seed: u32) {
+test "the leaders, crashes and splits that a run reports are just those that happen" (seed: u32) {
   scenario = stormy(5)
   var world = World(fleet_of(overlapping), scenario, seed)
-  var crashed = List<NodeId>(), cut_off = List<NodeId>(), seen = 0
+  var leaders = List<NodeId>(), crashed = List<NodeId>(), cut_off = List<NodeId>(), seen = 0
   for _ in 0..=scenario.settles_at {
     world.wait(1)
     for event in world.events[seen..] {
       match event.what {
-        :crashed(id) => crashed.push(id)
+        :elected(election) => leaders.push(election.leader)
+        :deposed(id) => {
+          expect leaders.has(id)
+          leaders.retain(other => other != id)
+        }
+        :crashed(id) => {
+          leaders.retain(other => other != id)
+          crashed.push(id)
+        }
         :restarted(id) => crashed.retain(other => other != id)
         :split(ids) => {
           expect 1 <= ids.size <= 2
@@ -296,6 +314,7 @@ test "the crashes and splits that a run reports are just those that happen" (see
 
     seen = world.events.size
     expect world.ids_where(node => not node.is_running) == crashed.sorted()
+    expect world.ids_where(node => node.is_leader()) == leaders.sorted()
     expect world.network.cut_off == cut_off
   }
 
@@ -326,4 +345,19 @@ test "a crash that waits strikes a leader whose approval isn't committed yet" (s
   in_flight = world.nodes[victim].coordinator.replica.disk.log[world.log_audit.chosen.size..]
   expect in_flight.any(entry => entry.decision is :approve(_))
   expect not world.trouble.is_ambush_set
+}
+
+test "crashes strike every coordinator, even when nobody is approving" {
+  scenario = Scenario { coordinators: 5, reboots: 0, crashes: 100, settles_at: 2000 }
+  var world = World(fleet_of(overlapping), scenario, 1)
+  world.wait(2000)
+  for id in 0..5 { expect world.events.any(event => event.what == :crashed(id)) }
+}
+
+test "a cluster with no faults keeps its leader" (seed: u32) {
+  var world = World(fleet_of(overlapping), Scenario { coordinators: 5, reboots: 0 }, seed)
+  world.wait(500)
+  elections = world.outcome(:finished).elections()
+  world.wait(1000)
+  expect elections.size > 0 and world.outcome(:finished).elections() == elections
 }
