@@ -75,6 +75,10 @@ pub spec fn Run.is_unprompted(self) -> Bool {
   every step in @steps { not step.move.is_delivery() }
 }
 
+pub spec fn Run.has(self, move: Move) -> Bool {
+  any step in @steps { step.move == move }
+}
+
 pub spec fn Run.then(self, move: Move) -> Run {
   step = make(@end(), move) else return self
   Run { ..self, steps: @steps + [step] }

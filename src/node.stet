@@ -4,7 +4,7 @@ import random { Rng }
 import ./coordinator { Coordinator }
 import ./fleet { Fleet }
 import ./machine { Report }
-import ./moves { Run, can_become, makes }
+import ./moves { Move, Run, can_become, makes }
 import ./network { Mail, Tick }
 import ./replica { NodeId, Packet }
 
@@ -74,7 +74,7 @@ pub fn Node.hear(edit self, report: Report) -> Mail? {
 
 // A running node gives its coordinator the message, and sends its reply. A crashed one does
 // nothing.
-pub spec fn Node.handled(self, before: Node, move: moves.Move, reply: Mail?) -> Bool {
+pub spec fn Node.handled(self, before: Node, move: Move, reply: Mail?) -> Bool {
   mail = if reply is some(sent) { [sent] } else { [] }
   @is_running == before.is_running
     and if @is_running {
@@ -86,7 +86,17 @@ pub spec fn Node.handled(self, before: Node, move: moves.Move, reply: Mail?) -> 
 
 // Does all that's due, and returns the mail to send.
 pub fn Node.tick(edit self, now: Tick) -> List<Mail> {
-  claim any run: Run { run.explains(old @coordinator, @coordinator, result) }
+  spec chores = [Move.take_office, :replicate(now % heartbeat_interval == 0), :commit]
+
+  // It makes just the coordinator's own moves, which include the chores, and sends just their mail.
+  claim any run: Run {
+    run.explains(old @coordinator, @coordinator, result)
+      and if @is_running {
+        every move in chores { run.has(move) }
+      } else {
+        run.steps.is_empty()
+      }
+  }
 
   // A running node leaves nothing undone: it approves all that's safe, and applies all that's
   // committed. If its wait is over, it leads or stands for election.
@@ -114,7 +124,7 @@ pub fn Node.tick(edit self, now: Tick) -> List<Mail> {
   spec (term, leads) = (@coordinator.replica.disk.term, @is_leader())
   prove now < old @election_due or leads or term > old @coordinator.replica.disk.term
   while @coordinator.approve_next() {
-    invariant run.explains(old @coordinator, @coordinator, mail)
+    invariant run.explains(old @coordinator, @coordinator, mail) and run.has(:take_office)
     invariant @coordinator.replica.disk.term == term and @is_leader() == leads
 
     spec run = run.then(:approve_next)
@@ -127,6 +137,7 @@ pub fn Node.tick(edit self, now: Tick) -> List<Mail> {
   while @coordinator.has_unapplied() {
     invariant run.explains(old @coordinator, @coordinator, mail)
     invariant @coordinator.replica.disk.term == term and @is_leader() == leads
+    invariant run.has(:take_office) and run.has(:replicate(is_heartbeat)) and run.has(:commit)
 
     if @coordinator.apply_next() is some(answer) { mail.push(:answer(answer)) }
     spec run = run.then(:apply_next)
