@@ -20,6 +20,7 @@ spec fn has_same_log(system: System, before: System, leader: NodeId) -> Bool {
   system.replica(leader).is_leader() and system.replica(leader).disk == before.replica(leader).disk
 }
 
+// The leader copies its log to each running follower, and then commits and applies all of it.
 pub fn commit_all(edit system: System, running: [Bool], leader: NodeId) {
   proved require is_in_charge(system, running, leader), system.replica(leader).is_new_leader()
   claim is_in_charge(system, running, leader) and leaves_out_the_rest(system, old system, running)
@@ -64,13 +65,12 @@ fn commit(edit system: System, running: [Bool], leader: NodeId) {
   claim system.replica(leader).committed == before.disk.log.size
 
   prove before.disk.log.last()?.term == before.disk.term by { unfold system.history.leaders_won() }
-  prove before.role is :leader(peers)
-      and 2 * peers.count(each => each.stored >= before.disk.log.size) > before.cluster_size by {
-    if before.role is :leader(peers) {
-      prove peers.count(each => each.stored >= before.disk.log.size)
-        == range_list(0, running.size).count(id => peers[id].stored >= before.disk.log.size)
-      prove running.count_of(true) == range_list(0, running.size).count(id => running[id])
-    }
+  proof if before.role is :leader(peers) {
+    size = before.disk.log.size
+    prove peers.count(each => each.stored >= size)
+      == range_list(0, running.size).count(id => peers[id].stored >= size)
+    prove running.count_of(true) == range_list(0, running.size).count(id => running[id])
+    prove 2 * peers.count(each => each.stored >= size) > before.cluster_size
   }
 
   _ = system.coordinator_moves(leader, :commit)
@@ -155,10 +155,10 @@ fn heartbeat(edit system: System, leader: NodeId, follower: NodeId) -> Packet {
     .sends(result, before.sent, peer(system.replica(leader), follower).sent)
 
   packets = system.coordinator_moves(leader, :replicate(true)).packets
-  prove any packet in packets { packet.to == follower }
   packets.first_where(packet => packet.to == follower) else panic("a heartbeat goes to everyone")
 }
 
+// The follower stores the entries from `start` to `end` if they fit, or else asks for earlier ones.
 fn answer(
   edit system: System,
   append: Packet,
@@ -184,9 +184,9 @@ fn answer(
       and system.replica(append.to).disk.log == before
   }
 
+  // Terms only rise along a log, so the term that differs begins before `start`.
   proof steps.log_is_sorted(system.history, append.to)
   replies = system.coordinator_moves(append.to, :receive(append)).packets
-  prove replies.size == 1
   replies[0]
 }
 

@@ -133,9 +133,6 @@ fn outbid(edit system: System, running: [Bool], candidate: NodeId) -> List<Packe
 
   var requests = stand(edit system, candidate)
   while system.coordinators[candidate].replica.disk.term <= latest {
-    invariant system.is_after_turn_of(candidate, old system)
-      and is_standing(system, candidate, requests)
-    invariant system.replica(candidate).disk.log == (old system).replica(candidate).disk.log
     decreases latest - system.replica(candidate).disk.term + 1
 
     requests = stand(edit system, candidate)
@@ -155,7 +152,6 @@ fn take_office(edit system: System, running: [Bool], id: NodeId) {
 
   prove system.replica(id).role is :candidate(votes)
     and votes.count_of(true) >= running.count_of(true)
-  prove system.replica(id).has_won()
   _ = system.coordinator_moves(id, :take_office)
 }
 
@@ -202,15 +198,14 @@ pub proof fn leader_in_charge_has_all(system: System, running: [Bool], leader: N
 
   unfold h.commits_agree()
   if h.commits.first_where(commit => commit.size == h.chosen.size) is some(last) {
-    unfold h.is_on_majority(last.size - 1, last.term)
-    prove running.count_of(true) == range_list(0, h.size).count(id => running[id])
+    // One of the running majority stored that commit, and so has reached its term.
     counts_overlap(
       range_list(0, h.size),
       id => running[id],
       id => h.held(id, last.term) > last.size - 1,
     )
     prove any id in 0..h.size { running[id] and h.held(id, last.term) > 0 }
-    prove last.term <= disk.term by { unfold h.is_causal() }
+    prove last.term <= disk.term
     leader_has_committed(h, h.chosen.size, disk.term)
   }
 }

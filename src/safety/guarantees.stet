@@ -1,4 +1,5 @@
-// What holds after any sequence of a System's steps. Start reading the proofs here.
+// What holds after any sequence of a System's steps. Start reading the proofs here, and see
+// progress.stet for rule 5.
 import /src/coordinator { Coordinator }
 import /src/fleet { MachineId }
 import /src/log { approvals, is_open_request, recoveries }
@@ -28,7 +29,6 @@ pub proof fn no_service_goes_below_its_minimum(system: System, service: Size) {
   chosen = system.history.chosen
   all_logs_are_prudent(system.fleet, system.machines, system.history, 0)
   prove is_safe(system.fleet, chosen)
-  prove copies_left(system.fleet, chosen, service) >= system.fleet.services[service].minimum
   prove every id in 0..hosts.size {
     if may_be_down(system, id) { approvals(chosen, id) > recoveries(chosen, id) }
   }

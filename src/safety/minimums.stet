@@ -29,10 +29,6 @@ pub spec fn can_spare(fleet: Fleet, entries: [Entry], machine: Int) -> Bool {
 pub proof fn ledger_sees_spare_copies(ledger: Ledger, entries: [Entry], machine: Int) {
   require ledger.summarizes(entries)
   claim ledger.has_room_for(machine) == can_spare(ledger.fleet, entries, machine)
-
-  prove every id in 0..ledger.fleet.services.size {
-    copies_left(ledger.fleet, entries, id) == copies_up(ledger.fleet, ledger.tallies, id)
-  }
 }
 
 // How many reboots the machine has asked for.
@@ -126,7 +122,6 @@ pub proof fn prefix_is_prudent(
   require agree(shorter, longer, shorter.size), is_prudent(fleet, machines, longer)
   claim is_prudent(fleet, machines, shorter)
 
-  counts_grow(shorter, longer)
   prove every id: Size { accepted(shorter, id) <= accepted(longer, id) } by {
     accepted_grows(longer, shorter.size, id)
   }
@@ -165,7 +160,6 @@ pub proof fn justified_is_prudent(
   }
 
   prove waiting(entries) == log.queue_after(waiting(before), decision)
-  prove every id, machine in machines { accepted(entries, id) <= asked(machine) }
   prove is_safe(fleet, before)
   prove every id, service in fleet.services {
     copies_left(fleet, entries, id) >= service.minimum

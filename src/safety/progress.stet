@@ -5,11 +5,10 @@ import /src/fleet { MachineId }
 import /src/ledger { Tally, copies_up }
 import /src/machine { Machine, Report }
 import /src/replica { NodeId, Replica }
+import ./catch_up
 import ./election { is_in_charge, is_majority, leaves_out_the_rest }
 import ./minimums { asked }
 import ./system { System }
-import ./catch_up
-import ./guarantees
 
 // One of the machine's services has no copy to spare, counting just the machines that really are
 // rebooting as down.
@@ -96,11 +95,10 @@ proof fn leader_is_close(system: System, running: [Bool], leader: NodeId, id: Ma
 
   claim is_close(tally(system, leader, id), system.machines[id])
 
+  // Its log has all that the machine was ever told, and nothing that the machine hasn't said.
   election.leader_in_charge_has_all(system, running, leader)
   minimums.counts_grow(system.history.chosen, entries)
   minimums.all_logs_are_prudent(system.fleet, system.machines, system.history, leader)
-  guarantees.cleared_machine_counts_as_down(system, id)
-  unfold minimums.is_prudent(system.fleet, system.machines, entries)
 }
 
 // Two ledgers of one log are the same.
@@ -127,6 +125,7 @@ fn log_reports(edit system: System, running: [Bool], leader: NodeId) {
   claim only_leader_acts(system, old system, running, leader) and is_all_logged(system, leader)
 
   for id in 0..system.machines.size {
+    // Hearing one machine undoes nothing that was logged for another.
     invariant only_leader_acts(system, old system, running, leader)
     invariant every earlier in 0..id { is_logged(system, leader, earlier) }
 
@@ -169,8 +168,6 @@ fn approve_all(edit system: System, running: [Bool], leader: NodeId) {
   claim is_all_approved(system, leader)
 
   while system.coordinators[leader].planned.next_to_approve() is some(id) {
-    invariant only_leader_acts(system, old system, running, leader)
-      and is_all_logged(system, leader)
     decreases system.coordinators[leader].planned.queue.size
 
     approve(edit system, running, leader, id)
@@ -264,9 +261,5 @@ proof fn waiting_machine_is_needed(system: System, running: [Bool], leader: Node
     planned.tallies[other].is_down() == (machine.phase == :rebooting)
   } by {
     leader_is_close(system, running, leader, other)
-  }
-
-  prove every service in 0..system.fleet.services.size {
-    copies_running(system, service) == copies_up(system.fleet, planned.tallies, service)
   }
 }

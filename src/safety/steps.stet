@@ -43,8 +43,6 @@ proof fn majorities_last(h: History, g: History, actor: NodeId) {
     every at: Int {
       if h.is_on_majority(at, term) { g.is_on_majority(at, term) }
     }
-  } by {
-    unfold g.is_on_majority(at, term)
   }
 
   claim every term: Term {
@@ -128,9 +126,6 @@ pub proof fn log_is_sorted(h: History, node: NodeId) {
 
   claim every second in 0..entries.size {
     every first in 0..=second { entries[first].term <= entries[second].term }
-  } by {
-    prove h.explains(entries, h.term(node))
-    terms_rise(h, entries, h.term(node), first, second)
   }
 }
 

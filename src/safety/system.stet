@@ -142,7 +142,6 @@ pub fn System.follow(edit self, id: NodeId, steps: [Step]) {
 
   for done, step in steps {
     invariant @is_after_turn_of(id, old self) and @coordinators[id] == run.state_after(done)
-    invariant every packet in old @packets { @packets.has(packet) }
     invariant every earlier in steps[..done] {
       every mail in earlier.sent.mail() { @has_sent(mail) }
     }
