@@ -28,5 +28,6 @@
 - Half of the crashes wait for a leader with an uncommitted approval, so a run may have fewer than
   `--crashes` suggests. `--dead` takes leaders first, and has to leave a majority.
 - A run ends as soon as no more reboots can safely happen, even if the network hasn't settled.
+  `--dead` then kills nobody.
 - Rule 5 counts as broken if a settled cluster makes no progress for 1,000 ticks, plus 200 for each
   coordinator and 1 for each committed entry.

@@ -68,29 +68,66 @@ and very many crashes is slow.
 
 ## What's proved
 
+### Safety
+
 These hold of the coordinators' and machines' own code, for any fleet and cluster size, and any
 order of steps, restarts, and lost, late or repeated messages (src/safety/guarantees.stet).
 
 - No service goes below its minimum, even counting machines whose go-ahead is still on its way.
 - The committed log counts a cleared machine as down until it has come back from that reboot. A
-  machine never starts more reboots than that log has approved.
+  machine never starts more reboots than that log has approved, and no log approves more than the
+  machine has asked for.
 - Coordinators never commit different decisions. A committed decision is on a majority of disks,
   and is never lost or changed. No two coordinators lead in the same term at once.
 - A leader counts every approval in its log. That log has all that has been committed by any
   coordinator who isn't in a later term.
+- Of the requests in its log that are safe, a leader approves the one that was logged first. It
+  approves none only if none is safe.
+- No step of a coordinator panics, except that standing for election could overflow its term. The
+  proof leaves out that one function (src/safety/system.stet).
 
-The proofs assume that disks keep what was written and that nobody forges a message. They cover
-steps that return, so they don't rule out a panic, and a cluster that approved nothing would meet
-them. It's also proved that the ledger picks the first machine in its queue that is safe by its own
-count, and picks none only if none is (src/ledger.stet).
+The simulation calls a node, which is a coordinator with timers. A node changes its coordinator only
+by those same steps, and sends just the messages that they make (src/node.stet). A crash keeps the
+disk, and forgets the role, what was committed and the ledgers.
+
+### Progress
+
+- **No faults can leave the cluster stuck** (src/safety/progress.stet). From any state that those
+  steps can reach, any majority can elect a leader and finish the job without the others. Then
+  every machine that had asked is rebooting, unless one of its services really has no copy to
+  spare, and every machine that had come back is free to ask again.
+- A leader logs each new request and recovery that it hears, and answers a report whose decision it
+  has committed and applied (src/coordinator.stet).
+- At every tick, a running node takes office if it has won, and stands for election if it doesn't
+  lead and its wait is over. A leader approves all that's safe, replicates, commits what it can,
+  and applies what's committed (src/node.stet).
+
+**That stops short of "eventually".** It shows that one order of timeouts and deliveries always gets
+there, and not that the random timers and the network will find such an order, or how soon. Nor does
+it stop a machine from being overtaken while others keep asking (NOTES.md).
+
+### The command
+
+If a run ends with a broken rule, the command doesn't exit with 0, or print the summary of many runs
+in which the rules held (src/main.stet).
+
+### What the proofs assume
+
+Disks keep what was written, and nobody forges a message. The claims about a node cover the calls
+that return. They name each step by `moves.make`, which makes the same call on a copy of the
+coordinator, and `stet prove` lists as assumed that this returns too.
 
 ## What's checked on every run, or only tested
 
-- **That every safe reboot eventually happens isn't proved.** Each run checks it, along with the
+- **That every safe reboot does happen, in good time, is checked on each run,** along with the
   other four rules, by audits that watch from outside and keep their own counts. The tests run
   thousands of seeds, generated fleets and faults, 10,000 machines, and 255 coordinators.
-- Reading the fleet file, the queue's order, the timers, the simulated network, the audits and all
-  that's printed are only tested.
+- The audits are only tested. Tests forge messages that break each rule in a running simulation,
+  and expect the run to stop and name it. Others plant a broken rule in one seed, and expect the
+  command to show it and exit with 1.
+- The simulated world is only tested: that it delivers just what was sent, that machines ask, retry
+  and come back, and that each option's faults really happen.
+- Reading the fleet file, the lengths of the timers and all that's printed are only tested.
 
 ## Where things are
 
@@ -101,4 +138,5 @@ count, and picks none only if none is (src/ledger.stet).
 | simulation, trouble, network, outcome | the simulated world |
 | fleet_audit, log_audit, rules | the checks on each run |
 | main, fleet, report, totals, chart, journal | the command, its input and its output |
-| safety/ | the proofs, which aren't part of the built program |
+| moves | a coordinator's rules as data, which ties a node to the proofs |
+| safety/ | the proofs, which aren't part of the built program. election, catch_up and progress are for rule 5 |
