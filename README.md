@@ -96,11 +96,11 @@ disk, and forgets the role, what was committed and the ledgers.
   steps can reach, any majority can elect a leader and finish the job without the others. Then
   every machine that had asked is rebooting, unless one of its services really has no copy to
   spare, and every machine that had come back is free to ask again.
-- A leader logs each new request and recovery that it hears, and answers a report whose decision it
-  has committed and applied (src/coordinator.stet).
-- At every tick, a running node takes office if it has won, and stands for election if it doesn't
-  lead and its wait is over. A leader approves all that's safe, replicates, commits what it can,
-  and applies what's committed (src/node.stet).
+- A leader logs each new request and recovery that it hears, and answers a report about a machine's
+  latest approval or recovery once it has applied that (src/coordinator.stet).
+- At every tick, a running node tries to take office, replicate and commit, and stands for election
+  if it doesn't lead and its wait is over. It ends the tick with all that's committed applied, and
+  if it leads, with no safe request left unapproved (src/node.stet).
 
 **That stops short of "eventually".** It shows that one order of timeouts and deliveries always gets
 there, and not that the random timers and the network will find such an order, or how soon. Nor does
