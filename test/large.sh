@@ -23,3 +23,7 @@ awk 'BEGIN {
   for (m = 0; m < 10000; m++) print "machine m" m, "s" m % 100, "s" (7 * m + 3) % 100
 }' > large
 expect_reboots 30,000 large --dead 2
+
+# The network settles with 80,000 entries uncommitted, which take nearly 3,000 ticks to copy.
+awk 'BEGIN { for (m = 0; m < 40000; m++) print "machine m" m }' > backlog
+expect_reboots 40,000 backlog --reboots 1 --coordinators 2 --lose 75 --seed 7 --show nothing
