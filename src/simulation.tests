@@ -252,6 +252,32 @@ test "a machine that is stuck at any stage of its reboot is caught" {
   expect outcome.ticks == world.last_progress + 1000 + 200 + world.log_audit.chosen.size + 1
 }
 
+type FleetSize = Int where 1 <= it <= 40
+type FaultyTicks = u32 where it <= 600
+
+// However few of its entries are committed, a log may have to be copied before any more can be.
+test "a cluster isn't called stuck until it has had time to elect a leader and copy any log" (
+  machines: FleetSize,
+  lost: network.Percent,
+  settles_at: FaultyTicks,
+  seed: u32,
+) {
+  coordinators: ClusterSize = each(2, 3)
+  fleet = fleet_of(List.filled_by(machines, id => "machine m{id}\n").join(""))
+  faults = Faults { lost }
+  scenario = Scenario { ..stormy(coordinators), reboots: 100, faults, settles_at, dead: 0 }
+  var world = World(fleet, scenario, seed)
+  world.wait(settles_at + 1)
+  for id in 0..world.nodes.size { world.crash(id) }
+
+  outcome = world.play_out()
+  expect outcome.ending is :violated(Violation { rule: :progress, .. })
+  waited = outcome.ticks - max(world.last_progress, settles_at)
+  for node in world.nodes {
+    expect waited > 1000 + 200 * world.nodes.size + node.coordinator.replica.disk.log.size
+  }
+}
+
 test "elections that get nothing else done aren't progress" {
   var world = silent_world()
   world.dictate([0, 1], [:take_office], 1)
