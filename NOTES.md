@@ -30,4 +30,4 @@
 - A run ends as soon as no more reboots can safely happen, even if the network hasn't settled.
   `--dead` then kills nobody.
 - Rule 5 counts as broken if a settled cluster makes no progress for 1,000 ticks, plus 200 for each
-  coordinator and 1 for each committed entry.
+  coordinator, 2 for each machine, and 1 for each committed entry and each leader so far.

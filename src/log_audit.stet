@@ -8,7 +8,7 @@ pub type LogAudit {
   pub readonly chosen: List<Entry> = [],
   pub readonly chosen_in: Term = 0,
   compared: Map<NodeId, Size> = Map(),  // how far each one's committed entries have been checked
-  leaders: Set<Term> = Set(),
+  pub readonly leaders: Set<Term> = Set(),  // the terms that have had one
 }
 
 pub fn LogAudit.new() -> LogAudit { LogAudit {} }

@@ -101,8 +101,14 @@ fn World.run_to_end(edit self) -> Ending {
 }
 
 // How long a settled cluster may go without progress. That's time for dozens of elections, and to
-// copy the whole log to a follower.
-fn World.patience(self) -> Int { 1000 + 200 * @nodes.size + @log_audit.chosen.size }
+// copy the whole log to a follower, which a new leader has to do before it can commit anything.
+fn World.patience(self) -> Int { 1000 + 200 * @nodes.size + @max_log_size() }
+
+// Beyond what's committed, a log has at most a request and an approval for each machine, and an
+// entry for each leader. The logs aren't measured, or one that kept growing would never be stuck.
+fn World.max_log_size(self) -> Int {
+  @log_audit.chosen.size + 2 * @machines.size + @log_audit.leaders.size
+}
 
 // A machine that has more to do, and could safely do it.
 fn World.first_unfinished(self) -> MachineId? {

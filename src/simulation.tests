@@ -249,7 +249,8 @@ test "a machine that is stuck at any stage of its reboot is caught" {
   expect outcome.ending is :violated(Violation { rule: :progress, .. })
 
   // NOTES.md gives this limit.
-  expect outcome.ticks == world.last_progress + 1000 + 200 + world.log_audit.chosen.size + 1
+  limit = 1000 + 200 + 2 + world.log_audit.chosen.size + outcome.elections().size
+  expect outcome.ticks == world.last_progress + limit + 1
 }
 
 type FleetSize = Int where 1 <= it <= 40
