@@ -228,6 +228,22 @@ test "a new leader that doesn't count a cleared machine as down is caught" {
   world.expect_caught(:handover, "a new leader doesn't count m0 as down")
 }
 
+test "an approval that a leader makes as it takes office isn't one that it inherited" {
+  var world = silent_world()
+  world.dictate([0, 1], [:enqueue(0), :approve(0), :enqueue(3)], 2)
+  world.rig_election(1, 101)
+  world.wait(1)
+  expect world.nodes[1].coordinator.replica.disk.log.last()?.decision == :approve(3)
+  expect world.outcome(:finished).elections() == [Election { leader: 1, term: 101, in_flight: 1 }]
+}
+
+test "approving a machine again doesn't hide that a new leader had lost count of it" {
+  var world = silent_world()
+  world.dictate([0, 1], [:approve(0), :recover(0), :enqueue(0)], 1)
+  world.rig_election(1, 101)
+  world.expect_caught(:handover, "a new leader doesn't count m0 as down")
+}
+
 test "a leader that late votes elect in an outdated term needn't know what came after" {
   var world = silent_world()
   world.dictate([0, 1], [:approve(0)], 1)
