@@ -237,6 +237,25 @@ test "an approval that a leader makes as it takes office isn't one that it inher
   expect world.outcome(:finished).elections() == [Election { leader: 1, term: 101, in_flight: 1 }]
 }
 
+// How many of each machine's three entries, from its request to its recovery, a log has.
+type Logged = Int where 0 <= it <= 3
+
+test "a leader inherits just the approvals that its log had open before it took office" (
+  logged: [Logged; 4],
+) {
+  var decisions = List<log.Decision>()
+  for id, count in logged {
+    decisions.extend([log.Decision.enqueue(id), :approve(id), :recover(id)][..count])
+  }
+
+  var world = silent_world()
+  world.dictate([1], decisions, 0)
+  world.rig_election(1, 101)
+  world.wait(1)
+  in_flight = logged.count(count => count == 2)
+  expect world.outcome(:finished).elections() == [Election { leader: 1, term: 101, in_flight }]
+}
+
 test "approving a machine again doesn't hide that a new leader had lost count of it" {
   var world = silent_world()
   world.dictate([0, 1], [:approve(0), :recover(0), :enqueue(0)], 1)
