@@ -2,6 +2,7 @@
 part trouble
 
 import random { Rng }
+import ./coordinator { Coordinator }
 import ./fleet { Fleet, MachineId }
 import ./fleet_audit { FleetAudit }
 import ./log_audit { LogAudit }
@@ -212,12 +213,21 @@ fn World.inspect_new_leader(edit self, id: NodeId) {
   leader = @nodes[id].coordinator
   term = leader.replica.disk.term
   @log_audit.elected(leader.replica.disk)
-  if not @log_audit.is_outdated(term) {
-    @fleet_audit.handed_over(machine => leader.planned.tallies[machine].is_down())
+  was_down = down_at_handover(leader)
+  if not @log_audit.is_outdated(term) { @fleet_audit.handed_over(machine => was_down[machine]) }
+  @record(:elected(Election { leader: id, term, in_flight: was_down.count(is_down => is_down) }))
+}
+
+// Whether a new leader counted each machine as down when it took office. It has made approvals of
+// its own since, in the same tick.
+fn down_at_handover(leader: Coordinator) -> List<Bool> {
+  disk = leader.replica.disk
+  var was_down = leader.planned.tallies.map(tally => tally.is_down())
+  for entry in disk.log[disk.log.partition_point(entry => entry.term < disk.term)..] {
+    if entry.decision is :approve(machine) { was_down[machine] = false }
   }
 
-  in_flight = leader.planned.tallies.count(tally => tally.is_down())
-  @record(:elected(Election { leader: id, term, in_flight }))
+  was_down
 }
 
 fn World.check_stored(self, start: Size) {
