@@ -176,6 +176,19 @@ test "a machine that goes down without a committed approval is caught" {
   }))) fails Violation { rule: :downtime, detail: "m0 rebooted without a committed approval" }
 }
 
+test "a machine that stops reporting before its recovery is committed is caught" {
+  var world = silent_world()
+  reboot = machine.Reboot { machine: 0, number: 1 }
+  world.dictate([0, 1], [:approve(0)], 1)
+  world.wait(1)
+  world.deliver(:answer(:go_ahead(reboot)))
+  world.wait(max_reboot_time + 1)
+  expect world.deliver(:answer(:noted(reboot))) fails Violation {
+    rule: :agreement,
+    detail: "m0 stopped reporting before its recovery was committed",
+  }
+}
+
 test "a recovery that comes before the machine is back is caught" {
   var world = silent_world()
   world.dictate([0, 1], [:approve(0), :recover(0)], 2)
