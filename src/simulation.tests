@@ -189,6 +189,26 @@ test "a machine that stops reporting before its recovery is committed is caught"
   }
 }
 
+test "at any point in a run, an answer is caught unless its decision is committed" (seed: u32) {
+  var world = World(fleet_of(overlapping), stormy(3), seed)
+  for _ in 0..100 {
+    world.wait(10)
+    for report in world.machines.filter_map(timed => timed.machine.report()) {
+      (reboot, decision, answer) = match report {
+        :wants(it) => (it, log.Decision.approve(it.machine), machine.Answer.go_ahead(it))
+        :healthy_after(it) => (it, log.Decision.recover(it.machine), machine.Answer.noted(it))
+      }
+
+      var forged = copy world
+      if world.log_audit.chosen.count(entry => entry.decision == decision) >= reboot.number {
+        expect forged.deliver(:answer(answer)) succeeds
+      } else {
+        expect forged.deliver(:answer(answer)) fails Violation { .. }
+      }
+    }
+  }
+}
+
 test "a recovery that comes before the machine is back is caught" {
   var world = silent_world()
   world.dictate([0, 1], [:approve(0), :recover(0)], 2)
