@@ -91,6 +91,13 @@ pub fn FleetAudit.came_back(edit self, machine: MachineId) {
   for id in @fleet.hosts[machine].services { @healthy[id] += 1 }
 }
 
+pub fn FleetAudit.stopped_reporting(self, machine: MachineId) {
+  if @machines[machine].noted < @machines[machine].ended {
+    detail = "{@name_of(machine)} stopped reporting before its recovery was committed"
+    fail Violation { rule: :agreement, detail }
+  }
+}
+
 // Checks that a new leader counts as down all who are.
 pub fn FleetAudit.handed_over(self, counts_as_down: fn(MachineId) -> Bool) {
   for machine, host in @fleet.hosts {

@@ -163,6 +163,7 @@ fn World.deliver_answer(edit self, answer: machine.Answer) {
     @fleet_audit.went_down(id)
   } else {
     @machines[id].due = @now + @rng.below(max_idle_time)
+    @fleet_audit.stopped_reporting(id)
   }
 }
 
