@@ -9,7 +9,7 @@ import /src/moves { Move, Run, Sent, Step }
 import /src/network { Mail }
 import /src/replica { NodeId, Packet, Replica }
 import ./history { History, agree }
-import ./minimums { is_committed_in, is_prudent, is_truthful }
+import ./minimums { asked, is_committed_in, is_prudent, is_truthful }
 import ./replicas { backs, bystander_is_unaffected, packet_stays_true, reflects }
 import ./witness
 
@@ -155,6 +155,17 @@ pub type MachineMove = ask | come_back | report | hear(Answer)
 pub fn System.machine_moves(edit self, id: MachineId, move: MachineMove) {
   proved require id < @machines.size, if move is :hear(answer) { @answers.has(answer) }
   claim never panics except [Machine.come_back, Machine.next_reboot]
+
+  // The guarantees go by a machine's own count of its reboots. No message can change that count,
+  // end a reboot or make the machine ask for another.
+  claim every other, machine in @machines {
+    before = (old @machines)[other]
+    comes_back = other == id and move == :come_back and before.phase == :rebooting
+    asks = other == id and move == :ask and before.phase == :idle
+    machine.finished == before.finished + Int(comes_back)
+      and asked(machine) == asked(before) + Int(asks)
+      and if before.phase == :rebooting { comes_back or machine.phase == :rebooting }
+  }
 
   match move {
     :ask => @machines[id].ask()
