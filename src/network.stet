@@ -30,19 +30,39 @@ pub type Network {
   pub readonly traffic: Traffic = Traffic {},
 }
 
-pub fn Network.new(rng: Rng, faults: Faults) -> Network { Network { rng, faults } }
+// This mail is on its way.
+pub spec fn Network.carries(self, mail: Mail) -> Bool {
+  any _, batch in @arrivals { batch.has(mail) }
+}
+
+pub fn Network.new(rng: Rng, faults: Faults) -> Network {
+  claim every mail: Mail { not result.carries(mail) }
+
+  Network { rng, faults }
+}
 
 // Parts these coordinators from the others. Machines still reach both sides, so a leader that has
 // been cut off goes on getting requests.
-pub fn Network.split(edit self, cut_off: [NodeId]) { @cut_off = cut_off }
+pub fn Network.split(edit self, cut_off: [NodeId]) {
+  claim @arrivals == old @arrivals
+
+  @cut_off = cut_off
+}
 
 // Ends all faults. Messages that are already delayed still arrive late.
 pub fn Network.settle(edit self) {
+  claim @arrivals == old @arrivals
+
   @faults = Faults {}
   @cut_off = []
 }
 
 pub fn Network.send(edit self, now: Tick, mail: Mail) {
+  // The safety proofs assume that no message is forged or altered.
+  claim every other: Mail {
+    if @carries(other) { other == mail or (old self).carries(other) }
+  }
+
   @traffic.sent += 1
   is_parted = mail is :peer(packet) and @cut_off.has(packet.from) != @cut_off.has(packet.to)
   if is_parted or @happens(@faults.lost) {
@@ -58,7 +78,13 @@ pub fn Network.send(edit self, now: Tick, mail: Mail) {
 }
 
 // Removes and returns the mail that arrives at this tick.
-pub fn Network.deliver(edit self, now: Tick) -> List<Mail> { @arrivals.swap_remove(now) else [] }
+pub fn Network.deliver(edit self, now: Tick) -> List<Mail> {
+  claim every mail: Mail {
+    if result.has(mail) or @carries(mail) { (old self).carries(mail) }
+  }
+
+  @arrivals.swap_remove(now) else []
+}
 
 fn Network.schedule(edit self, now: Tick, mail: Mail) {
   var arrival = now + @rng.between(1, usual_latency)
