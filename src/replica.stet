@@ -70,7 +70,7 @@ pub fn Replica.stand_for_election(edit self) -> List<Packet> {
     packet == @packet(packet.to, :ask_for_vote(end_of(@disk.log)))
   }
 
-  @disk.term += 1
+  @disk.term = next_term(@disk.term)
   @disk.voted_for = @id
   @role = :candidate(List.filled_by(@cluster_size, voter => voter == @id))
 
@@ -83,6 +83,9 @@ pub fn Replica.stand_for_election(edit self) -> List<Packet> {
 
   packets
 }
+
+// This could overflow after 2^56 elections, and is all that the proofs against panics leave out.
+pub fn next_term(term: Term) -> Term { term + 1 }
 
 // Becomes the leader if a majority has voted for it, and returns whether it just did.
 pub fn Replica.take_office(edit self) -> Bool {

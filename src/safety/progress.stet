@@ -31,7 +31,7 @@ pub fn settle(edit system: System, running: [Bool]) {
   claim terminates
 
   // These add 1 to a term or a count of reboots, which could overflow.
-  claim never panics except [Replica.stand_for_election, Machine.come_back, Machine.next_reboot]
+  claim never panics except [replica.next_term, Machine.come_back, Machine.next_reboot]
 
   claim leaves_out_the_rest(system, old system, running)
   claim every id, machine in system.machines {

@@ -73,7 +73,7 @@ pub fn System.coordinator_moves(edit self, id: NodeId, move: Move) -> Sent {
   proved require id < @coordinators.size, @allows(id, move)
   claim moves.make((old @coordinators)[id], move)
     == Step { move, after: @coordinators[id], sent: result }
-  claim never panics except [Replica.stand_for_election]
+  claim never panics except [replica.next_term]
   claim @is_after_turn_of(id, old self)
   claim @packets == old @packets + result.packets
   claim @answers == old @answers + if result.answer is some(answer) { [answer] } else { [] }

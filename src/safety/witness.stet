@@ -41,7 +41,7 @@ pub fn make(edit node: Coordinator, edit h: ProofOnly<History>, move: Move) -> S
   proved require is_about(node.settled.fleet, node.replica.disk.log)
   proved require if move is :hear(report) { report.reboot().machine < node.settled.tallies.size }
   claim is_step(old h, old node, h, node, move.heard())
-  claim never panics except [Replica.stand_for_election]
+  claim never panics except [replica.next_term]
   claim moves.make(old node, move) == Step { move, after: node, sent: result }
   claim every packet in result.packets { backs(h, packet) }
   claim if result.answer is some(answer) { is_committed_in(answer, h.chosen) }
