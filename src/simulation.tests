@@ -31,6 +31,24 @@ test "a seed repeats its run" {
   expect run(fleet_of(overlapping), scenario, 1) != run(fleet_of(overlapping), scenario, 2)
 }
 
+// When mail arrives, when a lone node stands for election, and when each machine first asks.
+fn timings(seed: Int) -> [List<Int>; 3] {
+  var world = World(fleet_of(overlapping), stormy(3), seed)
+  var arrivals = List<Int>(), elections = List<Int>()
+  for now in 0..500 {
+    world.network.send(now, :report(0, :wants(machine.Reboot { machine: 0, number: 1 })))
+    if not world.network.deliver(now).is_empty() { arrivals.push(now) }
+    if not world.nodes[0].tick(now).is_empty() { elections.push(now) }
+  }
+
+  [arrivals, elections, world.machines.map(timed => Int(timed.due))]
+}
+
+test "the network, the coordinators and the machines each follow the seed" {
+  part = each(0..3)
+  expect timings(1)[part] != timings(2)[part]
+}
+
 test "a cluster that makes no progress is caught" {
   var world = World(fleet_of(overlapping), Scenario { coordinators: 3, reboots: 1 }, 1)
   world.step()
