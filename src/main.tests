@@ -17,6 +17,23 @@ test "a run reboots each machine, and reports that the rules held" with scenario
   })
 }
 
+const shop: [u8] = embed "../examples/shop.fleet"
+
+test "the example fleet is rebooted, and each service goes down to its minimum" with scenarios {
+  with_tool(() => {
+    scenarios.write_file("shop", shop)
+    result = run_command("shop --dead 2")
+    expect result.exit_code == 0 and result.stdout.contains("\n24 reboots in")
+    expect result.stdout.contains("""
+      service  copies  minimum  fewest healthy
+      web           5        3               3
+      api           3        2               2
+      db            3        2               2
+      cache         2        1               1
+      """)
+  })
+}
+
 test "with every fault turned off, there are none" with scenarios {
   with_tool(() => {
     output = run_command("pair --lose 0 --repeat 0 --delay 0 --crashes 0 --splits 0").stdout
