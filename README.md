@@ -64,7 +64,8 @@ output couldn't be written. The first run above draws this:
     held: once things settle, every safe reboot happens
 
 The log is never compacted, and a restart replays all of it. So a run with both very many reboots
-and very many crashes is slow.
+and very many crashes is slow. Waiting machines keep asking, so a run's time also grows with the
+square of the number that wait at once.
 
 ## What's proved
 
@@ -83,12 +84,15 @@ order of steps, restarts, and lost, late or repeated messages (src/safety/guaran
   coordinator who isn't in a later term.
 - Of the requests in its log that are safe, a leader approves the one that was logged first. It
   approves none only if none is safe.
-- No step of a coordinator panics, except that standing for election could overflow its term. The
-  proof leaves out that one function (src/safety/system.stet).
+- No message, however late or repeated, ends a machine's reboot or makes it ask for another
+  (src/safety/system.stet).
+- No step of a coordinator panics, except that its term could overflow after 2^56 elections
+  (src/safety/system.stet).
 
 The simulation calls a node, which is a coordinator with timers. A node changes its coordinator only
 by those same steps, and sends just the messages that they make (src/node.stet). A crash keeps the
-disk, and forgets the role, what was committed and the ledgers.
+disk, and forgets the role, what was committed and the ledgers. The simulated network gives out only
+messages that were sent, unaltered (src/network.stet).
 
 ### Progress
 
@@ -102,9 +106,10 @@ disk, and forgets the role, what was committed and the ledgers.
   if it doesn't lead and its wait is over. It ends the tick with all that's committed applied, and
   if it leads, with no safe request left unapproved (src/node.stet).
 
-**That stops short of "eventually".** It shows that one order of timeouts and deliveries always gets
-there, and not that the random timers and the network will find such an order, or how soon. Nor does
-it stop a machine from being overtaken while others keep asking (NOTES.md).
+**That stops short of "eventually".** It shows that one order of the coordinators' steps always gets
+there. That needn't be an order that nodes would follow: it may have a sitting leader stand for
+election again, which no timer does. So it isn't proved that the timers and the network get there,
+or how soon. Nor does it stop a machine from being overtaken while others keep asking (NOTES.md).
 
 ### The command
 
@@ -121,12 +126,12 @@ coordinator, and `stet prove` lists as assumed that this returns too.
 
 - **That every safe reboot does happen, in good time, is checked on each run,** along with the
   other four rules, by audits that watch from outside and keep their own counts. The tests run
-  thousands of seeds, generated fleets and faults, 10,000 machines, and 255 coordinators.
+  thousands of seeds, generated fleets and faults, 40,000 machines, and 255 coordinators.
 - The audits are only tested. Tests forge messages that break each rule in a running simulation,
   and expect the run to stop and name it. Others plant a broken rule in one seed, and expect the
   command to show it and exit with 1.
-- The simulated world is only tested: that it delivers just what was sent, that machines ask, retry
-  and come back, and that each option's faults really happen.
+- The rest of the simulated world is only tested: that each message goes to its addressee, that
+  machines ask, retry and come back, and that each option's faults really happen.
 - Reading the fleet file, the lengths of the timers and all that's printed are only tested.
 
 ## Where things are

@@ -1,6 +1,6 @@
-// Rule 5: no faults can leave the cluster stuck. `settle` is one order in which a settled network
-// could deliver messages and the timers could fire. It only chooses which step comes next, and the
-// real coordinators and machines do the rest.
+// Rule 5: no faults can leave the cluster stuck. `settle` is one order of steps that finishes the
+// job. It only chooses which step comes next, and the real coordinators and machines do the rest.
+// A node's timers needn't allow that order, since a sitting leader may stand for election in it.
 import /src/fleet { MachineId }
 import /src/ledger { Tally, copies_up }
 import /src/machine { Machine, Report }
