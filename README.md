@@ -5,7 +5,7 @@ minimum of healthy copies while messages are lost, delayed and repeated, and coo
 
 The coordinators elect a leader and replicate a log by Raft. The leader approves the oldest request
 that is safe, counting every approval in its log whether or not it's committed yet. A machine only
-hears of an approval once a majority has stored it. NOTES.md has the rules and the open questions.
+hears of an approval once a majority has stored it. NOTES.md has the rules.
 
 ## Running it
 
