@@ -174,3 +174,51 @@ test "a fault that's turned on alone is the only one that happens" with scenario
     for at, (_, none_happened) in faults { expect output.contains(none_happened) == (at != chosen) }
   })
 }
+
+const all_held = """
+  held: no service goes below its minimum
+  held: a cleared machine counts as down until it reports healthy
+  held: a decision needs a majority, and is never lost or changed
+  held: a new leader accounts for approvals in flight
+  held: once things settle, every safe reboot happens
+
+  """
+
+const stalled = """
+  service db 2
+  service queue 1
+  machine pine db
+  machine alder db
+  machine yew db
+  machine maple queue
+  machine spare
+  """
+
+test "several runs name the machines that any of them left waiting or down" with scenarios {
+  with_tool(() => {
+    scenarios.write_file("stalled", stalled)
+    options = "--broken pine --broken alder --reboots 1 --dead 1 --settle 150 --seed=-2 --runs 4"
+    expect run_command("stalled {options}") == CommandResult {
+      stdout: """
+        4 runs
+
+        8 reboots in 895 ticks
+        8 leaders took office, and inherited 7 approvals in flight
+        8 crashes and 1 split
+        1,890 messages: 217 lost, 111 delayed, 91 repeated
+
+        service  copies  minimum  fewest healthy
+        db            3        2               2
+        queue         1        1               1
+
+        pine was left waiting in 1 run, first with seed 1
+        pine never came back in 3 runs, first with seed -2
+        alder was left waiting in 3 runs, first with seed -2
+        alder never came back in 1 run, first with seed 1
+        maple was left waiting in 4 runs, first with seed -2
+
+        {all_held}
+        """,
+    }
+  })
+}
