@@ -222,3 +222,78 @@ test "several runs name the machines that any of them left waiting or down" with
     }
   })
 }
+
+// A machine in a generated fleet, whose two services each need one healthy copy.
+data Member { runs_web: Bool, runs_db: Bool, is_broken: Bool }
+type Members = List<Member> where it.size <= 4
+type FewRuns = Int where 2 <= it <= 4
+
+// The fleet's order isn't the alphabet's. Its first two machines give each service a copy.
+const names = ["web_host", "db_host", "yew", "ash", "oak", "elm"]
+
+// Writes the fleet, and returns the arguments that run it.
+fn install_fleet(members: Members) -> Text {
+  var text = "service web 1\nservice db 1\nmachine web_host web\nmachine db_host db\n"
+  var arguments = "drawn --coordinators 3 --reboots 2 --settle 150"
+  for at, member in members {
+    name = names[2 + at]
+    text += "machine {name}"
+    if member.runs_web { text += " web" }
+    if member.runs_db { text += " db" }
+    text += "\n"
+    if member.is_broken { arguments += " --broken {name}" }
+  }
+
+  scenarios.write_file("drawn", text)
+  arguments
+}
+
+// Whether this is the last thing that the machine did, in what `--show events` printed.
+fn did_last(output: Str, name: Str, action: Str) -> Bool {
+  output.lines().last_where(line => line.contains("  {name} ")) is some(last)
+    and last.ends_with(action)
+}
+
+test "a summary names just the machines that its runs left waiting or down" (
+  members: Members,
+  first_seed: Int,
+  runs: FewRuns,
+) with scenarios {
+  with_tool(() => {
+    arguments = install_fleet(members)
+    seeds = List.filled_by(runs, at => first_seed +% at)
+    alone = seeds.map(seed => run_command("{arguments} --seed={seed} --show events").stdout)
+
+    var expected = ""
+    for name in names {
+      for (action, of_one, of_several) in [
+        ("asks to reboot", "is still waiting", "was left waiting"),
+        ("goes down", "never came back", "never came back"),
+      ] {
+        var found = List<Int>()
+        for at, output in alone {
+          is_left = did_last(output, name, action)
+          expect output.contains("\n{name} {of_one}") == is_left
+          if is_left { found.push(seeds[at]) }
+        }
+
+        if found.first() is some(seed) {
+          count = found.size.with_noun("run", "runs")
+          expected += "{name} {of_several} in {count}, first with seed {seed}\n"
+        }
+      }
+    }
+
+    // What follows the number of runs, the counts and the services.
+    summary = run_command("{arguments} --seed={first_seed} --runs {runs}").stdout
+    rest = summary.split_text("\n\n").list()[3..].join("\n\n")
+    expect rest == if expected.is_empty() { all_held } else { "{expected}\n{all_held}" }
+  })
+}
+
+test "the first seed is the first one tried, even if a later one is smaller" with scenarios {
+  with_tool(() => {
+    output = run_command("pair --broken b --seed {Int.max_value()} --runs 2").stdout
+    expect output.contains("\nb never came back in 2 runs, first with seed {Int.max_value()}\n")
+  })
+}
