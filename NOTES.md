@@ -10,13 +10,16 @@ None.
 3. A decision counts only once a majority has stored it, and is then never lost or changed.
 4. A new leader accounts for every approval that its predecessors left in flight.
 5. Once the network settles and a majority is running, every reboot that can safely happen does.
+6. A summary in which the rules held names every machine that any of its runs left waiting or down,
+   and no other machine.
 
 ## Other rules
 - A machine runs one copy of each of its services, and may run none. A service is declared above
   the machines that run it.
 - A fleet with no machines, or with a service that starts under its minimum, is refused.
-- A machine whose service has no copy to spare waits for good, and the run still passes. A single
-  run names it, but the summary of `--runs` doesn't.
+- A machine whose service has no copy to spare waits for good, and the run still passes.
+- The summary of several runs lists machines in the fleet file's order, with "left waiting" before
+  "never came back". Each line gives the first such seed that was tried.
 - Requests are in the log too, so their order survives a change of leader.
 - A request that isn't safe yet may be overtaken without limit. No safe reboot is held back for it.
 - A machine fails only by never coming back from its reboot, and then it counts as down for good.

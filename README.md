@@ -63,6 +63,13 @@ output couldn't be written. The first run above draws this:
     held: a new leader accounts for approvals in flight
     held: once things settle, every safe reboot happens
 
+The rules can hold although some machines never finish, so the summary names each one that was left
+waiting or down. With `--broken oak --runs 50`, it has these lines below the services:
+
+    hazel was left waiting in 50 runs, first with seed 1
+    larch was left waiting in 50 runs, first with seed 1
+    oak never came back in 50 runs, first with seed 1
+
 The log is never compacted, and a restart replays all of it. So a run with both very many reboots
 and very many crashes is slow. Waiting machines keep asking, so a run's time also grows with the
 square of the number that wait at once.

@@ -84,13 +84,12 @@ fn run(options: Options, simulate: fn(Frozen<Fleet>, Scenario, Int) -> Outcome) 
     seed = options.seed +% Int(offset)  // The seed after the largest is the smallest.
     outcome = simulate(described, scenario, seed)
     if options.runs == 1 or outcome.ending != :finished {
-      print(
-        "seed {seed}\n\n{show(described, options, outcome)}{report.describe(described, outcome)}"
-      )
+      summary = report.describe(described, seed, outcome)
+      print("seed {seed}\n\n{show(described, options, outcome)}{summary}")
       return outcome.ending == :finished
     }
 
-    totals.add(outcome)
+    totals.add(seed, outcome)
   }
 
   print(report.describe_all(described, totals))

@@ -22,6 +22,17 @@ pub type Ending =
 // Where a machine was at the end. If it's still waiting, `blocker` couldn't spare its copy.
 pub data Standing { finished: Size, phase: Phase, blocker: ServiceId? }
 
+// Why a machine didn't have all its reboots, in a run that finished.
+pub type Holdup = waiting_for(ServiceId) | never_back
+
+pub fn Standing.holdup(self) -> Holdup? {
+  match @phase {
+    :asking => :waiting_for(try @blocker)
+    :rebooting => :never_back
+    :idle | :reporting => none
+  }
+}
+
 pub data Event { tick: Tick, what: Happening }
 
 pub type Happening =

@@ -3,11 +3,11 @@ import unicode
 import ./fleet { Fleet }
 import ./outcome { Ending, Outcome }
 import ./rules { Rule }
-import ./totals { Totals }
+import ./totals { Occurrences, Totals }
 
-pub fn describe(fleet: Fleet, outcome: Outcome) -> Text {
+pub fn describe(fleet: Fleet, seed: Int, outcome: Outcome) -> Text {
   var totals = Totals(fleet)
-  totals.add(outcome)
+  totals.add(seed, outcome)
   paragraphs([
     counts(totals),
     services(fleet, totals),
@@ -22,6 +22,7 @@ pub fn describe_all(fleet: Fleet, totals: Totals) -> Text {
     "{totals.runs.with_noun("run", "runs")}\n",
     counts(totals),
     services(fleet, totals),
+    left_over_in_any(fleet, totals),
     verdict(:finished),
   ])
 }
@@ -62,13 +63,35 @@ fn left_over(fleet: Fleet, outcome: Outcome) -> Text {
   var text = ""
   for id, machine in outcome.machines {
     name = fleet.hosts[id].name
-    if machine.phase == :rebooting { text += "{name} never came back, and still counts as down\n" }
-    if machine.phase == :asking and machine.blocker is some(service) {
-      text += "{name} is still waiting: {fleet.services[service].name} has no copy to spare\n"
+    holdup = machine.holdup() else continue
+    text += match holdup {
+      :waiting_for(service) =>
+        "{name} is still waiting: {fleet.services[service].name} has no copy to spare\n"
+      :never_back => "{name} never came back, and still counts as down\n"
     }
   }
 
   text
+}
+
+// The machines that didn't finish in one or more of the runs.
+fn left_over_in_any(fleet: Fleet, totals: Totals) -> Text {
+  var text = ""
+  for id, host in fleet.hosts {
+    if totals.left_waiting.get(id) is some(occurrences) {
+      text += "{host.name} was left waiting {in_runs(occurrences)}\n"
+    }
+
+    if totals.never_back.get(id) is some(occurrences) {
+      text += "{host.name} never came back {in_runs(occurrences)}\n"
+    }
+  }
+
+  text
+}
+
+fn in_runs(occurrences: Occurrences) -> Text {
+  "in {occurrences.runs.with_noun("run", "runs")}, first with seed {occurrences.first_seed}"
 }
 
 // A run stops at its first violation, so it says nothing then of the other rules.

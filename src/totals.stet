@@ -1,5 +1,5 @@
 // Adds up the outcomes of one or more runs.
-import ./fleet { Fleet }
+import ./fleet { Fleet, MachineId }
 import ./network { Traffic }
 import ./outcome { Outcome }
 
@@ -13,11 +13,16 @@ pub data Totals {
   splits: Size = 0,
   traffic: Traffic = Traffic {},
   lowest: List<Int>,  // each service's fewest healthy copies, in any run
+  left_waiting: Map<MachineId, Occurrences> = Map(),
+  never_back: Map<MachineId, Occurrences> = Map(),
 }
+
+// The runs in which something happened.
+pub data Occurrences { runs: Size = 0, first_seed: Int }
 
 pub fn Totals.new(fleet: Fleet) -> Totals { Totals { lowest: fleet.copies } }
 
-pub fn Totals.add(edit self, outcome: Outcome) {
+pub fn Totals.add(edit self, seed: Int, outcome: Outcome) {
   elections = outcome.elections()
   @runs += 1
   @ticks += outcome.ticks
@@ -31,4 +36,13 @@ pub fn Totals.add(edit self, outcome: Outcome) {
   @traffic.repeated += outcome.traffic.repeated
   @traffic.delayed += outcome.traffic.delayed
   for id, copies in outcome.lowest { @lowest[id] = min(@lowest[id], copies) }
+  for id, machine in outcome.machines {
+    holdup = machine.holdup() else continue
+    edit by_machine = match holdup {
+      :waiting_for(_) => @left_waiting
+      :never_back => @never_back
+    }
+
+    by_machine.get_or_insert(id, Occurrences { first_seed: seed }).runs += 1
+  }
 }

@@ -19,8 +19,8 @@ fn outcome_of(scale: Size, lowest: [Int]) -> Outcome {
 
 test "counts are added up, and each service keeps its worst moment in any run" {
   var totals = Totals(fleet_of(overlapping))
-  totals.add(outcome_of(1, [2, 2]))
-  totals.add(outcome_of(9, [3, 1]))
+  totals.add(1, outcome_of(1, [2, 2]))
+  totals.add(2, outcome_of(9, [3, 1]))
   expect totals == Totals {
     runs: 2,
     ticks: 1000,
