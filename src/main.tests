@@ -297,3 +297,32 @@ test "the first seed is the first one tried, even if a later one is smaller" wit
     expect output.contains("\nb never came back in 2 runs, first with seed {Int.max_value()}\n")
   })
 }
+
+// The last reboot is over in tick 449, so the network has to settle by then for anybody to die.
+test "a run says that --dead had no effect if it ends just before the network settles"
+    with scenarios {
+  no_effect = "--dead had no effect: the run ended before the network settled\n"
+  (settle, crashes, warning) = each((450, "1 crash", no_effect), (449, "3 crashes", ""))
+  with_tool(() => {
+    scenarios.write_file("shop", shop)
+    expect run_command("shop --dead 2 --reboots 1 --settle {settle} --show nothing")
+      == CommandResult {
+        stdout: """
+          seed 1
+
+          8 reboots in 450 ticks
+          2 leaders took office, and inherited 2 approvals in flight
+          {crashes} and 1 split
+          1,166 messages: 211 lost, 102 delayed, 89 repeated
+          {warning}
+          service  copies  minimum  fewest healthy
+          web           5        3               3
+          api           3        2               2
+          db            3        2               2
+          cache         2        1               1
+
+          {all_held}
+          """,
+      }
+  })
+}

@@ -53,3 +53,36 @@ api           3        2               2
 db            3        2               2
 cache         2        1               1
 END
+
+expect_summary "$shop" --dead 2 --reboots 1 --runs 200 <<'END'
+200 runs
+
+1,600 reboots in 122,718 ticks
+742 leaders took office, and inherited 1,167 approvals in flight
+921 crashes and 290 splits
+289,871 messages: 53,896 lost, 25,858 delayed, 23,441 repeated
+--dead had no effect in 191 runs, which ended before the network settled
+
+service  copies  minimum  fewest healthy
+web           5        3               3
+api           3        2               2
+db            3        2               2
+cache         2        1               1
+END
+
+printf 'service mail 1\nmachine post mail\nmachine spare\n' > solo
+expect_summary solo --reboots 1 --coordinators 3 --dead 1 --settle 5000 \
+  --seed=2000 --runs 1000 <<'END'
+1,000 runs
+
+1,000 reboots in 292,254 ticks
+2,045 leaders took office, and inherited 803 approvals in flight
+1,728 crashes and 704 splits
+239,971 messages: 48,961 lost, 20,894 delayed, 19,146 repeated
+--dead had no effect in 1,000 runs, which ended before the network settled
+
+service  copies  minimum  fewest healthy
+mail          1        1               1
+
+post was left waiting in 1,000 runs, first with seed 2000
+END
