@@ -326,3 +326,61 @@ test "a run says that --dead had no effect if it ends just before the network se
       }
   })
 }
+
+// Some runs of the pair end before such a tick, and some after it.
+type SettleTick = Int where 0 <= it <= 600
+type Dead = Int where 0 <= it <= 2
+
+// The lines between the count of messages and the next paragraph.
+fn below_counts(output: Str) -> Text {
+  (_, some(counts)) = output.cut_text(" repeated\n") else panic("no count of messages")
+  (lines, _) = counts.cut_text("\nservice ")
+  lines
+}
+
+fn events_of(arguments: Str) -> Text {
+  output = run_command("{arguments} --show events").stdout
+  output.split_text("\n\n").get(1) else panic("no list of events")
+}
+
+test "a summary says that --dead had no effect just when leaving it out changes nothing" (
+  dead: Dead,
+  settle: SettleTick,
+  view: View,
+  first_seed: Int,
+  runs: FewRuns,
+) with scenarios {
+  arguments = "pair --reboots 1 --settle {settle}"
+  options = "--dead {dead} --show {view.name}"
+  with_tool(() => {
+    var untried = 0
+    for at in 0..runs {
+      one = "{arguments} --seed={first_seed +% at}"
+      warning = below_counts(run_command("{one} {options}").stdout)
+      if dead > 0 and events_of("{one} --dead {dead}") == events_of(one) {
+        untried += 1
+        expect warning == "--dead had no effect: the run ended before the network settled\n"
+      } else {
+        expect warning == ""
+      }
+    }
+
+    all = "{arguments} --seed={first_seed} --runs {runs}"
+    warning = below_counts(run_command("{all} {options}").stdout)
+    if untried > 0 {
+      count = untried.with_noun("run", "runs")
+      expect warning == "--dead had no effect in {count}, which ended before the network settled\n"
+    } else {
+      expect warning == ""
+    }
+  })
+}
+
+test "a run that breaks a rule says nothing of --dead, or of who was left" with scenarios {
+  seeds = each("--seed 8", "--seed 6 --runs 3")
+  with_bad_seeds(() => {
+    output = run_command("pair {seeds} --dead 1 --settle 100000 --broken b --show nothing").stdout
+    expect below_counts(output) == ""
+    expect output.ends_with(" 1\n\nBROKEN: no service goes below its minimum\n  planted in 8\n")
+  })
+}
