@@ -12,6 +12,7 @@ None.
 5. Once the network settles and a majority is running, every reboot that can safely happen does.
 6. A summary in which the rules held names every machine that any of its runs left waiting or down,
    and no other machine.
+7. If `--dead` killed nobody in a run in which the rules held, the summary says so.
 
 ## Other rules
 - A machine runs one copy of each of its services, and may run none. A service is declared above
@@ -20,6 +21,7 @@ None.
 - A machine whose service has no copy to spare waits for good, and the run still passes.
 - The summary of several runs lists machines in the fleet file's order, with "left waiting" before
   "never came back". Each line gives the first such seed that was tried.
+- A run that breaks a rule says nothing of machines that were left over, or of `--dead`.
 - Requests are in the log too, so their order survives a change of leader.
 - A request that isn't safe yet may be overtaken without limit. No safe reboot is held back for it.
 - A machine fails only by never coming back from its reboot, and then it counts as down for good.

@@ -70,6 +70,11 @@ waiting or down. With `--broken oak --runs 50`, it has these lines below the ser
     larch was left waiting in 50 runs, first with seed 1
     oak never came back in 50 runs, first with seed 1
 
+The coordinators of `--dead` die when the network settles, and a run may be over by then. The summary
+then has a line like this one, from `--dead 2 --reboots 1 --runs 200`. A lower `--settle` cures it.
+
+    --dead had no effect in 191 runs, which ended before the network settled
+
 The log is never compacted, and a restart replays all of it. So a run with both very many reboots
 and very many crashes is slow. Waiting machines keep asking, so a run's time also grows with the
 square of the number that wait at once.

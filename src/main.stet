@@ -84,7 +84,7 @@ fn run(options: Options, simulate: fn(Frozen<Fleet>, Scenario, Int) -> Outcome) 
     seed = options.seed +% Int(offset)  // The seed after the largest is the smallest.
     outcome = simulate(described, scenario, seed)
     if options.runs == 1 or outcome.ending != :finished {
-      summary = report.describe(described, seed, outcome)
+      summary = report.describe(described, scenario.dead, seed, outcome)
       print("seed {seed}\n\n{show(described, options, outcome)}{summary}")
       return outcome.ending == :finished
     }
@@ -92,7 +92,7 @@ fn run(options: Options, simulate: fn(Frozen<Fleet>, Scenario, Int) -> Outcome) 
     totals.add(seed, outcome)
   }
 
-  print(report.describe_all(described, totals))
+  print(report.describe_all(described, scenario.dead, totals))
   true
 }
 
@@ -124,7 +124,7 @@ fn command(simulate: fn(Frozen<Fleet>, Scenario, Int) -> Outcome) -> u8 {
 fn main() -> u8 {
   // If any run breaks a rule, the command doesn't exit with 0, or sum up as if all of them held.
   claim every simulation.run returned outcome { outcome.ending == :finished or result != 0 }
-  claim before report.describe_all(_, _) {
+  claim before report.describe_all(_, _, _) {
     every simulation.run returned outcome { outcome.ending == :finished }
   }
 

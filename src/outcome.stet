@@ -54,6 +54,8 @@ pub data Election { leader: NodeId, term: Term, in_flight: Size }
 
 pub fn Outcome.reboots(self) -> Int { @machines.sum(machine => machine.finished) }
 
+pub fn Outcome.has_settled(self) -> Bool { @events.any(event => event.what == :settled) }
+
 pub fn Outcome.elections(self) -> List<Election> {
   @events.filter_map(event => if event.what is :elected(election) { election } else { none })
 }

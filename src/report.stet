@@ -5,11 +5,12 @@ import ./outcome { Ending, Outcome }
 import ./rules { Rule }
 import ./totals { Occurrences, Totals }
 
-pub fn describe(fleet: Fleet, seed: Int, outcome: Outcome) -> Text {
+// `dead` is how many coordinators were to die when the network settled.
+pub fn describe(fleet: Fleet, dead: u8, seed: Int, outcome: Outcome) -> Text {
   var totals = Totals(fleet)
   totals.add(seed, outcome)
   paragraphs([
-    counts(totals),
+    counts(totals) + deaths_untried(dead, outcome),
     services(fleet, totals),
     left_over(fleet, outcome),
     verdict(outcome.ending),
@@ -17,10 +18,10 @@ pub fn describe(fleet: Fleet, seed: Int, outcome: Outcome) -> Text {
 }
 
 // For several runs, in all of which the rules held.
-pub fn describe_all(fleet: Fleet, totals: Totals) -> Text {
+pub fn describe_all(fleet: Fleet, dead: u8, totals: Totals) -> Text {
   paragraphs([
     "{totals.runs.with_noun("run", "runs")}\n",
-    counts(totals),
+    counts(totals) + deaths_untried_in_any(dead, totals),
     services(fleet, totals),
     left_over_in_any(fleet, totals),
     verdict(:finished),
@@ -45,6 +46,17 @@ fn counts(totals: Totals) -> Text {
     {traffic.sent.with_noun("message", "messages")}: {faults.join(", ")}
 
     """
+}
+
+fn deaths_untried(dead: u8, outcome: Outcome) -> Text {
+  if dead == 0 or outcome.has_settled() or outcome.ending != :finished { return "" }
+  "--dead had no effect: the run ended before the network settled\n"
+}
+
+fn deaths_untried_in_any(dead: u8, totals: Totals) -> Text {
+  if dead == 0 or totals.unsettled == 0 { return "" }
+  runs = totals.unsettled.with_noun("run", "runs")
+  "--dead had no effect in {runs}, which ended before the network settled\n"
 }
 
 fn services(fleet: Fleet, totals: Totals) -> Text {

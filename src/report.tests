@@ -23,7 +23,7 @@ fn stuck(ending: Ending) -> Outcome {
 }
 
 test "a report has the totals, the services, who is left and the rules" {
-  expect describe(fleet_of(pair), 1, stuck(:finished)) == """
+  expect describe(fleet_of(pair), 0, 1, stuck(:finished)) == """
     1 reboot in 1,200 ticks
     1 leader took office, and inherited 1 approval in flight
     1 crash and 0 splits
@@ -45,7 +45,8 @@ test "a report has the totals, the services, who is left and the rules" {
 }
 
 test "a run that broke a rule claims no other" {
-  text = describe(fleet_of(pair), 1, stuck(:violated(Violation { rule: :minimum, detail: "why" })))
+  text =
+    describe(fleet_of(pair), 0, 1, stuck(:violated(Violation { rule: :minimum, detail: "why" })))
   expect text.ends_with("\n\nBROKEN: no service goes below its minimum\n  why\n")
   expect not text.contains("held")
 }

@@ -5,6 +5,7 @@ import ./outcome { Outcome }
 
 pub data Totals {
   runs: Size = 0,
+  unsettled: Size = 0,  // runs that ended before the network settled
   ticks: Size = 0,
   reboots: Int = 0,
   leaders: Size = 0,
@@ -25,6 +26,7 @@ pub fn Totals.new(fleet: Fleet) -> Totals { Totals { lowest: fleet.copies } }
 pub fn Totals.add(edit self, seed: Int, outcome: Outcome) {
   elections = outcome.elections()
   @runs += 1
+  if not outcome.has_settled() { @unsettled += 1 }
   @ticks += outcome.ticks
   @reboots += outcome.reboots()
   @leaders += elections.size

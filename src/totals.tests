@@ -23,6 +23,7 @@ test "counts are added up, and each service keeps its worst moment in any run" {
   totals.add(2, outcome_of(9, [3, 1]))
   expect totals == Totals {
     runs: 2,
+    unsettled: 2,
     ticks: 1000,
     reboots: 80,
     leaders: 10,
