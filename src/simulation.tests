@@ -460,6 +460,43 @@ test "a crash that waits strikes a leader whose approval isn't committed yet" (s
   expect not world.trouble.is_ambush_set
 }
 
+// The leaders that have an approval beyond what the audit has seen committed.
+fn World.approvers(self) -> List<NodeId> {
+  @ids_where(node => {
+    entries = node.coordinator.replica.disk.log
+    node.is_leader() and entries[@log_audit.chosen.size..].any(it => it.decision is :approve(_))
+  })
+}
+
+fn World.crashed(self) -> List<NodeId> { @ids_where(node => not node.is_running) }
+
+// In each seed just one crash comes due, at a moment when it can't find such a leader at once.
+test "half of the crashes wait for a leader with an uncommitted approval" {
+  scenario = Scenario { coordinators: 3, reboots: 1000, settles_at: 100_000 }
+  var waited = 0
+  for seed in 0..1000 {
+    var world = World(fleet_of(overlapping), scenario, seed)
+    world.wait(seed % 200)
+    while not world.approvers().is_empty() { world.wait(1) }
+    world.scenario.crashes = 1000
+    world.wait(1)
+    world.scenario.crashes = 0
+    if not world.crashed().is_empty() { continue }
+
+    waited += 1
+    var targets = List<NodeId>()
+    while world.crashed().is_empty() and world.now < 10_000 {
+      targets = world.approvers()
+      world.wait(1)
+    }
+
+    expect world.crashed() is [victim] and targets.has(victim)
+  }
+
+  // That's three standard deviations on either side of 500.
+  expect 452 <= waited <= 548
+}
+
 test "crashes strike every coordinator, even when nobody is approving" {
   scenario = Scenario { coordinators: 5, reboots: 0, crashes: 100, settles_at: 2000 }
   var world = World(fleet_of(overlapping), scenario, 1)

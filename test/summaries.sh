@@ -86,3 +86,19 @@ mail          1        1               1
 
 post was left waiting in 1,000 runs, first with seed 2000
 END
+
+# With no other faults, most inherited approvals come from the crashes that wait for a leader.
+expect_summary "$shop" --lose 0 --delay 0 --splits 0 --runs 200 <<'END'
+200 runs
+
+4,800 reboots in 224,445 ticks
+1,140 leaders took office, and inherited 2,403 approvals in flight
+1,608 crashes and 0 splits
+613,233 messages: 0 lost, 0 delayed, 55,546 repeated
+
+service  copies  minimum  fewest healthy
+web           5        3               3
+api           3        2               2
+db            3        2               2
+cache         2        1               1
+END
