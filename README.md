@@ -128,6 +128,10 @@ or how soon. Nor does it stop a machine from being overtaken while others keep a
 If a run ends with a broken rule, the command doesn't exit with 0, or print the summary of many runs
 in which the rules held (src/main.stet).
 
+A run in which the rules held marks as left over just the machines that aren't done with all their
+reboots (src/simulation.stet). Telling "waiting" from "down", adding up several runs and printing the
+names are only tested.
+
 ### What the proofs assume
 
 Disks keep what was written, and nobody forges a message. The claims about a node cover the calls
@@ -143,7 +147,9 @@ coordinator, and `stet prove` lists as assumed that this returns too.
   and expect the run to stop and name it. Others plant a broken rule in one seed, and expect the
   command to show it and exit with 1.
 - The rest of the simulated world is only tested: that each message goes to its addressee, that
-  machines ask, retry and come back, and that each option's faults really happen.
+  machines ask, retry and come back, that each option's faults really happen, and that half of the
+  crashes wait for a leader with an uncommitted approval.
+- That the summary says when `--dead` had no effect is only tested, against the same run without it.
 - Reading the fleet file, the lengths of the timers and all that's printed are only tested.
 
 ## Where things are

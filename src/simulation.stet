@@ -38,6 +38,14 @@ pub data Scenario {
 
 // The same fleet, scenario and seed always give the same run.
 pub fn run(fleet: Frozen<Fleet>, scenario: Scenario, seed: Int) -> Outcome {
+  // No machine is left over unnoticed: it has had all its reboots, or has a holdup to report.
+  claim if result.ending == :finished {
+    every machine in result.machines {
+      (machine.holdup() is none)
+        == (machine.phase == :idle and machine.finished >= scenario.reboots)
+    }
+  }
+
   var world = World(fleet, scenario, seed)
   world.play_out()
 }
