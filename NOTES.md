@@ -1,7 +1,9 @@
 # Notes
 
 ## Open questions
-None.
+- **Should the summary also say when `--dead` came too late to matter?** Here it speaks only if
+  nobody died. With `examples/shop.fleet --dead 2 --reboots 1 --settle 449`, two coordinators die in
+  the run's last tick, and the survivors commit nothing. The summary has no line about that.
 
 ## Rules that must always hold
 1. No approved reboot takes a service below its minimum of healthy copies.

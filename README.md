@@ -5,7 +5,7 @@ minimum of healthy copies while messages are lost, delayed and repeated, and coo
 
 The coordinators elect a leader and replicate a log by Raft. The leader approves the oldest request
 that is safe, counting every approval in its log whether or not it's committed yet. A machine only
-hears of an approval once a majority has stored it. NOTES.md has the rules.
+hears of an approval once a majority has stored it. NOTES.md has the rules and the open questions.
 
 ## Running it
 
@@ -129,8 +129,8 @@ If a run ends with a broken rule, the command doesn't exit with 0, or print the 
 in which the rules held (src/main.stet).
 
 A run in which the rules held marks as left over just the machines that aren't done with all their
-reboots (src/simulation.stet). Telling "waiting" from "down", adding up several runs and printing the
-names are only tested.
+reboots (src/simulation.stet). Telling "waiting" from "down", adding up several runs and printing
+the names are only tested.
 
 ### What the proofs assume
 
