@@ -1,20 +1,23 @@
 # Notes
 
 ## Open questions
-- **Should the summary also say when `--dead` came too late to matter?** Here it speaks only if
-  nobody died. With `examples/shop.fleet --dead 2 --reboots 1 --settle 449`, two coordinators die in
-  the run's last tick, and the survivors commit nothing. The summary has no line about that.
+None.
 
 ## Rules that must always hold
-1. No approved reboot takes a service below its minimum of healthy copies.
+1. No reboot is approved without a spare copy, counting logged outages. An approval is judged by the
+   log before it, and then stands, so only an outage can take a service below its minimum.
 2. A machine that was cleared to reboot counts as down until it reports healthy after that reboot.
    A late or repeated message about an earlier reboot neither frees its place nor reboots it again.
 3. A decision counts only once a majority has stored it, and is then never lost or changed.
 4. A new leader accounts for every approval that its predecessors left in flight.
-5. Once the network settles and a majority is running, every reboot that can safely happen does.
+5. Once faults and outages stop and a majority is running, every reboot that is then safe happens.
 6. A summary in which the rules held names every machine that any of its runs left waiting or down,
    and no other machine.
 7. If `--dead` killed nobody in a run in which the rules held, the summary says so.
+8. Once an outage is in the log, its machine counts as down until that outage has really ended,
+   whoever leads and whatever is lost, late or repeated. It isn't approved in that time.
+9. A repair never frees the place of an unfinished reboot, and a finished reboot never clears an
+   outage. A machine that is both marked failed and cleared counts as down once.
 
 ## Other rules
 - A machine runs one copy of each of its services, and may run none. A service is declared above
@@ -23,14 +26,37 @@
 - A machine whose service has no copy to spare waits for good, and the run still passes.
 - The summary of several runs lists machines in the fleet file's order, with "left waiting" before
   "never came back". Each line gives the first such seed that was tried.
-- A run that breaks a rule says nothing of machines that were left over, or of `--dead`.
+- A run that breaks a rule says nothing of machines that were left over, of services that dipped, or
+  of `--dead`. Nor does `--dead` get a line for deaths that come too late to matter.
 - Requests are in the log too, so their order survives a change of leader.
 - A request that isn't safe yet may be overtaken without limit. No safe reboot is held back for it.
-- A machine fails only by never coming back from its reboot, and then it counts as down for good.
-- A run ends as soon as no more reboots can safely happen. It doesn't wait for `--settle`.
+  That includes the request of a machine that is marked failed, which keeps its place.
+- A `--broken` machine never comes back from its reboot, and then it counts as down for good, even
+  after a repair.
+- A run ends as soon as no more reboots can safely happen, no repair is due, and the committed marks
+  match the machines that are failed. It doesn't wait for `--settle`, or for an outage to begin.
 - A crash keeps a coordinator's term, vote and log, and nothing else. Disks don't fail.
-- A split parts coordinators from each other. Machines reach both sides.
+- A split parts coordinators from each other. Machines and the monitor reach both sides.
 - Half of the crashes wait for a leader with an uncommitted approval, so a run may have fewer than
   `--crashes` suggests. `--dead` takes leaders first, and has to leave a majority.
-- Rule 5 counts as broken if a settled cluster makes no progress for 1,000 ticks, plus 200 for each
-  coordinator, 2 for each machine, and 1 for each committed entry and each leader so far.
+- Rule 5 counts as broken if a settled cluster has work to do and makes no progress for 1,000 ticks,
+  plus 200 for each coordinator, 2 for each machine and each outage so far, and 1 for each committed
+  entry and each leader so far. Waiting for a repair isn't work, and a failure or a repair starts
+  the count again.
+
+### Outages
+- One machine's outages count as one if they overlap or touch, whether they're random or from
+  `--fail`. If one of them is for good, no repair is due.
+- A tick begins with its repairs, and then its failures. So `oak@100-400` and `elm@400-500` are never
+  failed together. A random outage spares a machine that was repaired in the same tick, and is
+  skipped if that leaves none to strike.
+- A failed machine sends and hears nothing, and its timers stand still. A reboot with 30 ticks to go
+  ends 30 ticks after the repair.
+- The monitor retries only a machine's latest failure or repair, and the leader logs any that is
+  later than the last in its log. So a short outage may leave no mark, or just `mark oak repaired`,
+  and two close outages may leave `mark oak failed` twice in a row.
+- "Fewest healthy" counts every moment, but "under its minimum" counts only the ends of ticks.
+- A machine that is still failed at the end "never came back", even if it had all its reboots. That
+  goes run by run, so a summary of several may also say that other runs left it waiting.
+- A mark that is false or out of date is reported as breaking rule 2, a new leader that forgets one
+  as breaking rule 4, and the approval of a marked machine as breaking rule 1.
