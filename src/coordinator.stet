@@ -92,13 +92,16 @@ pub fn Coordinator.hear(edit self, report: Report) -> Answer? {
   match report {
     :wants(reboot) => {
       tally = @planned.tallies[reboot.machine]
-      is_next = reboot.number == tally.approved + 1 and not tally.is_down()
+      is_next = reboot.number == tally.approved + 1 and not tally.is_cleared()
       if is_next and not tally.is_waiting { @decide(:enqueue(reboot.machine)) }
       if @settled.tallies[reboot.machine].approved == reboot.number { return :go_ahead(reboot) }
     }
     :healthy_after(reboot) => {
       tally = @planned.tallies[reboot.machine]
-      if tally.is_down() and reboot.number == tally.approved { @decide(:recover(reboot.machine)) }
+      if tally.is_cleared() and reboot.number == tally.approved {
+        @decide(:recover(reboot.machine))
+      }
+
       if @settled.tallies[reboot.machine].recovered == reboot.number { return :noted(reboot) }
     }
   }
@@ -166,7 +169,7 @@ pub fn Coordinator.apply_next(edit self) -> Answer? {
       :recover(id) => result is some(:noted(reboot))
         and reboot.machine == id
         and reboot.number == recoveries(entries, id)
-      :take_office | :enqueue(_) => result is none
+      :take_office | :enqueue(_) | :mark(_) => result is none
     }
   }
 
@@ -179,6 +182,6 @@ pub fn Coordinator.apply_next(edit self) -> Answer? {
   match decision {
     :approve(machine) => :go_ahead(Reboot { machine, number: @settled.tallies[machine].approved })
     :recover(machine) => :noted(Reboot { machine, number: @settled.tallies[machine].recovered })
-    :take_office | :enqueue(_) => none
+    :take_office | :enqueue(_) | :mark(_) => none
   }
 }

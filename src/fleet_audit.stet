@@ -53,7 +53,7 @@ pub fn FleetAudit.committed(edit self, decision: Decision) {
 
       @machines[machine].noted += 1
     }
-    :take_office | :enqueue(_) => {}
+    :take_office | :enqueue(_) | :mark(_) => {}
   }
 }
 

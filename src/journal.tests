@@ -1,6 +1,6 @@
 import ./log { Entry }
 import ./outcome { Election }
-import ./samples { fleet_of }
+import ./samples { failure, fleet_of, repair }
 
 test "events are listed with their ticks and names" {
   events = [
@@ -8,11 +8,15 @@ test "events are listed with their ticks and names" {
     Event { tick: 30, what: :elected(Election { leader: 1, term: 3, in_flight: 1 }) },
     Event { tick: 1034, what: :committed(Entry { term: 2, decision: :approve(1) }) },
     Event { tick: 1035, what: :went_down(1) },
+    Event { tick: 1040, what: :committed(Entry { term: 2, decision: :mark(failure(0, 2)) }) },
+    Event { tick: 1090, what: :committed(Entry { term: 2, decision: :mark(repair(0, 2)) }) },
   ]
   expect list(fleet_of("machine a\nmachine b"), events).lines() == [
     "     7  the network cuts off c0, c2",
     "    30  c1 leads term 3, with 1 approval in flight",
     "  1034  committed from term 2: approve b",
     "  1035  b goes down",
+    "  1040  committed from term 2: mark a failed",
+    "  1090  committed from term 2: mark a repaired",
   ]
 }

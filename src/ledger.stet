@@ -1,11 +1,20 @@
 // What a log's decisions add up to: who is waiting, who is down, and who may go next.
 import ./fleet { Fleet, MachineId, ServiceId }
-import ./log { Decision, Entry, approvals, queue_after, recoveries, waiting }
+import ./log {
+  Decision, Entry, approvals, latest_mark, mark_after, queue_after, recoveries, waiting,
+}
 
-// One machine's reboots so far.
-pub data Tally { approved: Size = 0, recovered: Size = 0, is_waiting: Bool = false }
+// One machine's reboots and outages so far.
+pub data Tally {
+  approved: Size = 0,
+  recovered: Size = 0,
+  is_waiting: Bool = false,
+  mark: Size = 0,  // the number of its latest failure or repair
+}
 
-pub fn Tally.is_down(self) -> Bool { @approved > @recovered }
+pub fn Tally.is_cleared(self) -> Bool { @approved > @recovered }
+pub fn Tally.is_marked_failed(self) -> Bool { @mark % 2 == 1 }
+pub fn Tally.is_down(self) -> Bool { @is_cleared() or @is_marked_failed() }
 
 pub type Ledger {
   pub readonly fleet: Frozen<Fleet>,
@@ -26,10 +35,12 @@ pub spec fn copies_up(fleet: Fleet, tallies: [Tally], service: Int) -> Int {
     .count(id => fleet.hosts[id].services.has(service) and not tallies[id].is_down())
 }
 
-// The ledger has each open request, approval and recovery in these entries, and no others.
+// The ledger has each open request, approval, recovery and mark in these entries, and no others.
 pub spec fn Ledger.summarizes(self, entries: [Entry]) -> Bool {
   @queue == waiting(entries) and every id, tally in @tallies {
-    tally.approved == approvals(entries, id) and tally.recovered == recoveries(entries, id)
+    tally.approved == approvals(entries, id)
+      and tally.recovered == recoveries(entries, id)
+      and tally.mark == latest_mark(entries, id)
   }
 }
 
@@ -43,6 +54,7 @@ pub fn Ledger.apply(edit self, decision: Decision) {
   claim every id, tally in @tallies {
     tally.approved == (old @tallies)[id].approved + Int(decision == :approve(id))
       and tally.recovered == (old @tallies)[id].recovered + Int(decision == :recover(id))
+      and tally.mark == mark_after((old @tallies)[id].mark, decision, id)
   }
 
   match decision {
@@ -54,16 +66,23 @@ pub fn Ledger.apply(edit self, decision: Decision) {
     :approve(machine) => {
       @queue.retain(other => other != machine)
       @tallies[machine].is_waiting = false
-      @count_reboots(machine, @tallies[machine].approved + 1, @tallies[machine].recovered)
+      tally = @tallies[machine]
+      @recount(machine, tally.approved + 1, tally.recovered, tally.mark)
     }
-    :recover(machine) =>
-      @count_reboots(machine, @tallies[machine].approved, @tallies[machine].recovered + 1)
+    :recover(machine) => {
+      tally = @tallies[machine]
+      @recount(machine, tally.approved, tally.recovered + 1, tally.mark)
+    }
+    :mark(change) => {
+      tally = @tallies[change.machine]
+      @recount(change.machine, tally.approved, tally.recovered, max(tally.mark, change.number))
+    }
   }
 }
 
-fn Ledger.count_reboots(edit self, machine: MachineId, approved: Size, recovered: Size) {
+fn Ledger.recount(edit self, machine: MachineId, approved: Size, recovered: Size, mark: Size) {
   before = @tallies[machine]
-  after = Tally { ..before, approved, recovered }
+  after = Tally { ..before, approved, recovered, mark }
   change = Int(before.is_down()) - Int(after.is_down())
   add_to_each(edit @healthy, @fleet.hosts[machine].services, change)
   @tallies[machine] = after
@@ -94,11 +113,13 @@ fn add_to_each(edit counts: [Int], services: [ServiceId], change: Int) {
   }
 }
 
-// Every service on this machine would still have its minimum with one copy fewer.
+// The machine isn't marked failed, and each of its services has its minimum with one copy fewer.
 pub spec fn Ledger.has_room_for(self, machine: Int) -> Bool {
-  0 <= machine < @tallies.size and every service in @fleet.hosts[machine].services {
-    copies_up(@fleet, @tallies, service) - 1 >= @fleet.services[service].minimum
-  }
+  0 <= machine < @tallies.size
+    and not @tallies[machine].is_marked_failed()
+    and every service in @fleet.hosts[machine].services {
+      copies_up(@fleet, @tallies, service) - 1 >= @fleet.services[service].minimum
+    }
 }
 
 // The machine that has waited longest, of those that can safely reboot now.
@@ -117,7 +138,10 @@ pub fn Ledger.next_to_approve(self) -> MachineId? {
     }
   }
 
-  @queue.first_where(machine => @fleet.hosts[machine].services.all(service => @has_spare(service)))
+  @queue.first_where(
+    machine => @fleet.hosts[machine].services.all(service => @has_spare(service))
+      and not @tallies[machine].is_marked_failed()
+  )
 }
 
 fn Ledger.has_spare(self, service: ServiceId) -> Bool {

@@ -1,4 +1,4 @@
-import ./samples { fleet_of, overlapping }
+import ./samples { failure, fleet_of, overlapping, repair }
 
 fn after(decisions: [Decision]) -> Ledger {
   var ledger = Ledger(fleet_of(overlapping))
@@ -33,4 +33,39 @@ test "a service with no copy to spare is never touched, and an idle machine may 
   expect ledger.next_to_approve() is none
   ledger.apply(:enqueue(1))
   expect ledger.next_to_approve() == 1
+}
+
+test "a machine counts as down from its failure until its repair" {
+  var ledger = after([:mark(failure(0)), :enqueue(2)])
+  expect ledger.next_to_approve() is none
+  ledger.apply(:mark(repair(0)))
+  expect ledger.next_to_approve() == 2
+}
+
+test "a marked machine isn't approved, and keeps its place while safe ones pass it" {
+  var ledger = Ledger(fleet_of("machine a\nmachine b\nmachine c"))
+  for decision in [Decision.enqueue(0), :mark(failure(0)), :enqueue(1), :enqueue(2)] {
+    ledger.apply(decision)
+  }
+
+  expect ledger.next_to_approve() == 1
+  for decision in [Decision.approve(1), :mark(repair(0))] { ledger.apply(decision) }
+  expect ledger.next_to_approve() == 0
+}
+
+test "a machine that is both marked and cleared counts as down once, until both are over" {
+  endings = [Decision.recover(0), :mark(repair(0))]
+  first = each(0, 1)
+  var ledger = after([:enqueue(0), :approve(0), :mark(failure(0))])
+  expect ledger.healthy == [2, 2]
+  ledger.apply(endings[first])
+  expect ledger.healthy == [2, 2]
+  ledger.apply(endings[1 - first])
+  expect ledger.healthy == [3, 2]
+}
+
+test "the repair of one outage doesn't end a later one" {
+  expect after([:mark(failure(0)), :mark(failure(0, 2)), :mark(repair(0))]).healthy == [2, 2]
+  expect after([:mark(failure(0)), :mark(repair(0, 2))]).healthy == [3, 2]
+  expect after([:mark(repair(0))]).healthy == [3, 2]
 }

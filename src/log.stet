@@ -1,5 +1,6 @@
 // What the replicated log holds.
 import ./fleet { MachineId }
+import ./machine { Change }
 
 // A machine's nth `approve` and nth `recover` are about its nth reboot.
 pub type Decision =
@@ -7,6 +8,7 @@ pub type Decision =
   | enqueue(MachineId)  // the machine has asked to reboot
   | approve(MachineId)  // it may reboot, and counts as down from here on
   | recover(MachineId)  // it has reported healthy after that reboot
+  | mark(Change)        // the monitor has seen it fail, or be repaired
 
 // Terms number the elections. Each has at most one leader.
 pub type Term = Size
@@ -19,6 +21,20 @@ pub spec fn approvals(entries: [Entry], machine: MachineId) -> Int {
 
 pub spec fn recoveries(entries: [Entry], machine: MachineId) -> Int {
   entries.count(entry => entry.decision == :recover(machine))
+}
+
+// The number of the machine's latest failure or repair in these entries, or 0 if they have none.
+pub spec fn latest_mark(entries: [Entry], machine: MachineId) -> Int {
+  last = entries.last() else return 0
+  mark_after(latest_mark(entries[..entries.size - 1], machine), last.decision, machine)
+}
+
+pub spec fn mark_after(latest: Int, decision: Decision, machine: MachineId) -> Int {
+  if decision is :mark(change) and change.machine == machine {
+    max(latest, change.number)
+  } else {
+    latest
+  }
 }
 
 // The entry at `at` is this machine's request, and no later entry approves it.
@@ -38,6 +54,6 @@ pub spec fn queue_after(queue: [MachineId], decision: Decision) -> [MachineId] {
   match decision {
     :enqueue(machine) => queue + [machine]
     :approve(machine) => queue.filter(other => other != machine)
-    :take_office | :recover(_) => queue
+    :take_office | :recover(_) | :mark(_) => queue
   }
 }

@@ -5,6 +5,12 @@ import ./fleet { MachineId }
 // taken for a message about the next.
 pub data Reboot { machine: MachineId, number: Size }
 
+// A machine's failure or repair. These alternate, and are numbered together from 1, so that late
+// news of one can't be taken for news of a later one.
+pub data Change { machine: MachineId, number: Size }
+
+pub fn Change.is_failure(self) -> Bool { @number % 2 == 1 }
+
 // From a machine to the coordinators.
 pub type Report = wants(Reboot) | healthy_after(Reboot)
 

@@ -1,5 +1,6 @@
 // Fleets that several modules' tests use.
-import ./fleet { Fleet }
+import ./fleet { Fleet, MachineId }
+import ./machine { Change }
 
 pub fn fleet_of(text: Str) -> Frozen<Fleet> {
   Frozen.of(fleet.parse(text) catch e { panic("a bad fleet in a test: {e.message}") })
@@ -14,3 +15,12 @@ pub const overlapping = """
   machine m2 web
   machine m3 db
   """
+
+// The start and the end of a machine's nth outage.
+pub fn failure(machine: MachineId, nth: u8 = 1) -> Change {
+  Change { machine, number: 2 * Int(nth) - 1 }
+}
+
+pub fn repair(machine: MachineId, nth: u8 = 1) -> Change {
+  Change { machine, number: 2 * Int(nth) }
+}

@@ -227,11 +227,11 @@ fn World.inspect_new_leader(edit self, id: NodeId) {
   @record(:elected(Election { leader: id, term, in_flight: was_down.count(is_down => is_down) }))
 }
 
-// Whether a new leader counted each machine as down when it took office. It has made approvals of
-// its own since, in the same tick.
+// Whether a new leader counted each machine as cleared when it took office. It has made approvals
+// of its own since, in the same tick.
 fn down_at_handover(leader: Coordinator) -> List<Bool> {
   disk = leader.replica.disk
-  var was_down = leader.planned.tallies.map(tally => tally.is_down())
+  var was_down = leader.planned.tallies.map(tally => tally.is_cleared())
   for entry in disk.log[disk.log.partition_point(entry => entry.term < disk.term)..] {
     if entry.decision is :approve(machine) { was_down[machine] = false }
   }

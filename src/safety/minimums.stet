@@ -46,6 +46,7 @@ pub spec fn is_about(fleet: Fleet, entries: [Entry]) -> Bool {
   every entry in entries {
     match entry.decision {
       :enqueue(machine) | :approve(machine) | :recover(machine) => machine < fleet.hosts.size
+      :mark(change) => change.machine < fleet.hosts.size
       :take_office => true
     }
   }
@@ -78,6 +79,7 @@ pub spec fn is_justified(leader: Coordinator, heard: Report?, entries: [Entry]) 
         and heard is some(:healthy_after(reboot))
         and reboot.machine == machine
         and recoveries(before, machine) < reboot.number
+      :mark(_) => false
       :take_office => true
     }
 }
