@@ -1,4 +1,5 @@
-// The rules that a machine follows: ask, reboot when cleared, and report healthy.
+// The rules that a machine follows: ask, reboot when cleared, and report healthy. While it's
+// failed, it does none of that.
 import ./fleet { MachineId }
 
 // A machine numbers its reboots from 1, so that a late or repeated message about one can't be
@@ -35,23 +36,38 @@ pub type Machine {
   pub readonly id: MachineId,
   pub readonly finished: Size = 0,  // how many reboots it has come back from
   pub readonly phase: Phase = :idle,
+  pub readonly changes: Size = 0,  // how many times it has failed or been repaired
 }
 
 pub fn Machine.new(id: MachineId) -> Machine { Machine { id } }
 
+pub fn Machine.latest_change(self) -> Change { Change { machine: @id, number: @changes } }
+
+pub fn Machine.is_failed(self) -> Bool { @latest_change().is_failure() }
+
+pub fn Machine.break_down(edit self) {
+  if not @is_failed() { @changes += 1 }
+}
+
+// It carries on where it was.
+pub fn Machine.repair(edit self) {
+  if @is_failed() { @changes += 1 }
+}
+
 pub fn Machine.ask(edit self) {
-  if @phase == :idle { @phase = :asking }
+  if @phase == :idle and not @is_failed() { @phase = :asking }
 }
 
 // The reboot is over, and the machine's services are healthy again.
 pub fn Machine.come_back(edit self) {
-  if @phase != :rebooting { return }
+  if @phase != :rebooting or @is_failed() { return }
   @finished += 1
   @phase = :reporting
 }
 
 // What the machine keeps saying until it gets an answer.
 pub fn Machine.report(self) -> Report? {
+  if @is_failed() { return none }
   match @phase {
     :asking => :wants(@next_reboot())
     :reporting => :healthy_after(@last_reboot())
@@ -60,6 +76,7 @@ pub fn Machine.report(self) -> Report? {
 }
 
 pub fn Machine.hear(edit self, answer: Answer) {
+  if @is_failed() { return }
   if @phase == :asking and answer == :go_ahead(@next_reboot()) { @phase = :rebooting }
   if @phase == :reporting and answer == :noted(@last_reboot()) { @phase = :idle }
 }

@@ -37,3 +37,33 @@ test "an old answer, or another machine's, changes nothing" {
   machine.hear(:go_ahead(second))
   expect machine.report() == :healthy_after(second)
 }
+
+test "a failed machine says and does nothing, and once repaired carries on where it was" {
+  steps = each(0..4)
+  var machine = Machine(4)
+  if steps > 0 { machine.ask() }
+  if steps > 1 { machine.hear(:go_ahead(first)) }
+  if steps > 2 { machine.come_back() }
+  before = machine
+
+  machine.break_down()
+  machine.ask()
+  machine.hear(:go_ahead(first))
+  machine.come_back()
+  machine.hear(:noted(first))
+  expect machine.is_failed() and machine.report() is none
+
+  machine.repair()
+  expect not machine.is_failed() and machine.report() == before.report()
+  expect machine.phase == before.phase and machine.finished == before.finished
+}
+
+test "failures and repairs alternate, and each has the next number" {
+  var machine = Machine(4)
+  machine.repair()
+  machine.break_down()
+  machine.break_down()
+  expect machine.latest_change() == Change { machine: 4, number: 1 }
+  machine.repair()
+  expect machine.latest_change() == Change { machine: 4, number: 2 }
+}
