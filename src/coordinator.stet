@@ -2,7 +2,7 @@
 // and node.stet decides when to call them.
 import ./fleet { Fleet }
 import ./ledger { Ledger }
-import ./log { Decision, Entry, approvals, recoveries, waiting }
+import ./log { Decision, Entry, approvals, latest_mark, recoveries, waiting }
 import ./machine { Answer, Reboot, Report }
 import ./replica { NodeId, Packet, Replica, Storage }
 
@@ -73,7 +73,7 @@ pub fn Coordinator.take_office(edit self) {
   }
 }
 
-// A leader logs what's new in a report. If that was committed already, the machine must have
+// A leader logs what's new in a report. If that was committed already, its sender must have
 // missed its answer, and gets it again.
 pub fn Coordinator.hear(edit self, report: Report) -> Answer? {
   spec entries = (old @replica).disk.log
@@ -104,13 +104,17 @@ pub fn Coordinator.hear(edit self, report: Report) -> Answer? {
 
       if @settled.tallies[reboot.machine].recovered == reboot.number { return :noted(reboot) }
     }
+    :observed(change) => {
+      if change.number > @planned.tallies[change.machine].mark { @decide(:mark(change)) }
+      if @settled.tallies[change.machine].mark == change.number { return :marked(change) }
+    }
   }
 
   none
 }
 
-// What a report adds to a log that has these entries: the request for a machine's next reboot, or
-// the end of the one that it was cleared for.
+// What a report adds to a log that has these entries: the request for a machine's next reboot, the
+// end of the one that it was cleared for, or a failure or a repair that's later than any it has.
 pub spec fn news_in(entries: [Entry], report: Report) -> Decision? {
   match report {
     :wants(Reboot { machine, number }) => {
@@ -121,6 +125,11 @@ pub spec fn news_in(entries: [Entry], report: Report) -> Decision? {
       is_down = recoveries(entries, machine) < number == approvals(entries, machine)
       if is_down { :recover(machine) } else { none }
     }
+    :observed(change) => if change.number > latest_mark(entries, change.machine) {
+      :mark(change)
+    } else {
+      none
+    }
   }
 }
 
@@ -129,6 +138,7 @@ pub spec fn answer_due(entries: [Entry], report: Report) -> Answer? {
   match report {
     :wants(reboot) if approvals(entries, reboot.machine) == reboot.number => :go_ahead(reboot)
     :healthy_after(reboot) if recoveries(entries, reboot.machine) == reboot.number => :noted(reboot)
+    :observed(change) if latest_mark(entries, change.machine) == change.number => :marked(change)
     else => none
   }
 }
@@ -156,7 +166,7 @@ fn Coordinator.decide(edit self, decision: Decision) {
 
 pub fn Coordinator.has_unapplied(self) -> Bool { @applied < @replica.committed }
 
-// Applies one committed entry. A leader also returns the news for the machine that it's about.
+// Applies one committed entry. A leader also returns the news for whoever is waiting for it.
 pub fn Coordinator.apply_next(edit self) -> Answer? {
   claim if (old self).keeps_books() { @keeps_books() }
   claim @applied == old @applied + Int((old self).has_unapplied())
@@ -169,7 +179,8 @@ pub fn Coordinator.apply_next(edit self) -> Answer? {
       :recover(id) => result is some(:noted(reboot))
         and reboot.machine == id
         and reboot.number == recoveries(entries, id)
-      :take_office | :enqueue(_) | :mark(_) => result is none
+      :mark(change) => result == :marked(change)
+      :take_office | :enqueue(_) => result is none
     }
   }
 
@@ -182,6 +193,7 @@ pub fn Coordinator.apply_next(edit self) -> Answer? {
   match decision {
     :approve(machine) => :go_ahead(Reboot { machine, number: @settled.tallies[machine].approved })
     :recover(machine) => :noted(Reboot { machine, number: @settled.tallies[machine].recovered })
-    :take_office | :enqueue(_) | :mark(_) => none
+    :mark(change) => :marked(change)
+    :take_office | :enqueue(_) => none
   }
 }

@@ -1,4 +1,4 @@
-import ./samples { fleet_of, overlapping }
+import ./samples { failure, fleet_of, overlapping, repair }
 
 // Three coordinators, whose packets only reach those that a test names.
 type Trio { members: List<Coordinator> }
@@ -105,4 +105,53 @@ test "requests keep their order through a change of leader, and a repeat doesn't
   _ = trio.work(1, [2])
   trio.tell(1, :healthy_after(nth(1, 1)))
   expect trio.work(1, [2]) == [Answer.noted(nth(1, 1)), :go_ahead(nth(1, 2))]
+}
+
+test "a failure blocks approvals once it's logged, and is answered once it's committed" {
+  var trio = Trio.led_by(0)
+  trio.tell(0, :observed(failure(0)))
+  trio.tell(0, :wants(nth(1, 2)))
+  expect trio.work(0, []) == []
+  expect trio.members[0].hear(:observed(failure(0))) is none
+  expect trio.work(0, [1]) == [Answer.marked(failure(0))]
+  expect trio.members[0].hear(:observed(failure(0))) == :marked(failure(0))
+
+  trio.tell(0, :observed(repair(0)))
+  expect trio.work(0, [1]) == [Answer.marked(repair(0)), :go_ahead(nth(1, 2))]
+}
+
+test "a new leader counts an outage that it doesn't know to be committed" {
+  var trio = Trio.led_by(0)
+  trio.tell(0, :observed(failure(0)))
+  _ = trio.work(0, [1])
+  trio.members[1].restart()
+  trio.elect(1, [2])
+  trio.tell(1, :wants(nth(1, 2)))
+  expect trio.work(1, [2]) == [Answer.marked(failure(0))]
+}
+
+test "late reports about one outage neither end the next nor start another" {
+  var trio = Trio.led_by(0)
+  for change in [failure(0), failure(0, 2), repair(0), failure(0), failure(0, 2)] {
+    trio.tell(0, :observed(change))
+  }
+
+  trio.tell(0, :wants(nth(1, 2)))
+  expect trio.work(0, [1]) == [Answer.marked(failure(0)), :marked(failure(0, 2))]
+  for change in [repair(0, 3), failure(0, 3)] { trio.tell(0, :observed(change)) }
+  expect trio.work(0, [1]) == [Answer.marked(repair(0, 3)), :go_ahead(nth(1, 2))]
+}
+
+test "a marked machine's recovery and next request are logged, and don't clear its outage" {
+  var trio = Trio.led_by(0)
+  trio.tell(0, :wants(nth(1, 0)))
+  _ = trio.work(0, [1])
+  trio.tell(0, :observed(failure(0)))
+  for report in [Report.healthy_after(nth(1, 0)), :healthy_after(nth(1, 0)), :wants(nth(2, 0))] {
+    trio.tell(0, report)
+  }
+
+  trio.tell(0, :wants(nth(1, 2)))
+  expect trio.work(0, [1]) == [Answer.marked(failure(0)), :noted(nth(1, 0))]
+  expect trio.members[0].planned.queue == [0, 2]
 }

@@ -12,21 +12,23 @@ pub data Change { machine: MachineId, number: Size }
 
 pub fn Change.is_failure(self) -> Bool { @number % 2 == 1 }
 
-// From a machine to the coordinators.
-pub type Report = wants(Reboot) | healthy_after(Reboot)
+// To the coordinators. The first two are from a machine, and the last is from the monitor.
+pub type Report = wants(Reboot) | healthy_after(Reboot) | observed(Change)
 
-pub spec fn Report.reboot(self) -> Reboot {
+pub spec fn Report.machine(self) -> MachineId {
   match self {
-    :wants(reboot) | :healthy_after(reboot) => reboot
+    :wants(reboot) | :healthy_after(reboot) => reboot.machine
+    :observed(change) => change.machine
   }
 }
 
-// From a coordinator to a machine.
-pub type Answer = go_ahead(Reboot) | noted(Reboot)
+// From a coordinator, for each kind of report.
+pub type Answer = go_ahead(Reboot) | noted(Reboot) | marked(Change)
 
-pub fn Answer.reboot(self) -> Reboot {
+pub fn Answer.machine(self) -> MachineId {
   match self {
-    :go_ahead(reboot) | :noted(reboot) => reboot
+    :go_ahead(reboot) | :noted(reboot) => reboot.machine
+    :marked(change) => change.machine
   }
 }
 

@@ -159,7 +159,7 @@ fn World.deliver(edit self, mail: Mail) {
 }
 
 fn World.deliver_answer(edit self, answer: machine.Answer) {
-  id = answer.reboot().machine
+  id = answer.machine()
   before = @machines[id].machine.phase
   @machines[id].machine.hear(answer)
   if @machines[id].machine.phase == before { return }

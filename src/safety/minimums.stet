@@ -2,7 +2,7 @@
 import /src/coordinator { Coordinator }
 import /src/fleet { Fleet, MachineId }
 import /src/ledger { Ledger, copies_up }
-import /src/log { Entry, approvals, recoveries, waiting }
+import /src/log { Entry, approvals, latest_mark, recoveries, waiting }
 import /src/machine { Answer, Machine, Report }
 import ./history { History, agree }
 
@@ -79,7 +79,7 @@ pub spec fn is_justified(leader: Coordinator, heard: Report?, entries: [Entry]) 
         and heard is some(:healthy_after(reboot))
         and reboot.machine == machine
         and recoveries(before, machine) < reboot.number
-      :mark(_) => false
+      :mark(change) => heard == :observed(change)
       :take_office => true
     }
 }
@@ -90,6 +90,8 @@ pub spec fn is_truthful(report: Report, machines: [Machine]) -> Bool {
       reboot.machine < machines.size and reboot.number <= asked(machines[reboot.machine])
     :healthy_after(reboot) =>
       reboot.machine < machines.size and reboot.number <= machines[reboot.machine].finished
+    :observed(change) =>
+      change.machine < machines.size and change.number <= machines[change.machine].changes
   }
 }
 
@@ -97,6 +99,7 @@ pub spec fn is_committed_in(answer: Answer, chosen: [Entry]) -> Bool {
   match answer {
     :go_ahead(reboot) => reboot.number <= approvals(chosen, reboot.machine)
     :noted(reboot) => reboot.number <= recoveries(chosen, reboot.machine)
+    :marked(change) => change.number <= latest_mark(chosen, change.machine)
   }
 }
 

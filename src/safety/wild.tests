@@ -22,7 +22,7 @@ pub fn move_at_random(edit system: System, edit rng: Rng) {
       _ = system.coordinator_moves(node, :hear(report))
     }
     90..=99 => if pick(edit rng, system.answers) is some(answer) {
-      system.machine_moves(answer.reboot().machine, :hear(answer))
+      system.machine_moves(answer.machine(), :hear(answer))
     }
     100..=119 => system.machine_moves(machine, [MachineMove.ask, :come_back, :report][rng.below(3)])
     else => {

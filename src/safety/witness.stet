@@ -39,7 +39,7 @@ pub fn make(edit node: Coordinator, edit h: ProofOnly<History>, move: Move) -> S
   proved require is_sound(h, node)
   proved require if move is :receive(packet) { backs(h, packet) and packet.to == node.replica.id }
   proved require is_about(node.settled.fleet, node.replica.disk.log)
-  proved require if move is :hear(report) { report.reboot().machine < node.settled.tallies.size }
+  proved require if move is :hear(report) { report.machine() < node.settled.tallies.size }
   claim is_step(old h, old node, h, node, move.heard())
   claim never panics except [replica.next_term]
   claim moves.make(old node, move) == Step { move, after: node, sent: result }
@@ -201,7 +201,7 @@ proof fn following_is_copying(h: History, node: NodeId, append: Append, after: [
 
 fn hear(edit node: Coordinator, edit h: ProofOnly<History>, report: Report) -> Answer? {
   proved require is_sound(h, node)
-  proved require report.reboot().machine < node.settled.tallies.size
+  proved require report.machine() < node.settled.tallies.size
   claim never panics
   claim is_step(old h, old node, h, node, report)
   claim if result is some(answer) { is_committed_in(answer, h.chosen) }
