@@ -125,7 +125,7 @@ fn World.first_unfinished(self) -> MachineId? {
     id = timed.machine.id
     match timed.machine.phase {
       :idle => timed.machine.finished < @scenario.reboots
-      :asking => @fleet_audit.is_down(id) or @fleet_audit.blocker(id) is none
+      :asking => @fleet_audit.is_cleared(id) or @fleet_audit.blocker(id) is none
       :rebooting => not @scenario.broken.has(id)
       :reporting => true
     }
