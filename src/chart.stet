@@ -66,7 +66,7 @@ fn Scene.update(edit self, fleet: Fleet, what: Happening) {
     :settled => @is_settled = true
     :asked(id) => @machines[id] = '-'
     :committed(entry) => if entry.decision is :approve(id) { @change_health(fleet, id, '#', -1) }
-    :went_down(_) => {}
+    :went_down(_) | :failed(_) | :repaired(_) => {}
     :came_back(id) => @change_health(fleet, id, '.', 1)
   }
 }

@@ -18,6 +18,8 @@ fn describe(fleet: Fleet, what: Happening) -> Text {
     :asked(id) => "{fleet.hosts[id].name} asks to reboot"
     :went_down(id) => "{fleet.hosts[id].name} goes down"
     :came_back(id) => "{fleet.hosts[id].name} reports healthy"
+    :failed(id) => "{fleet.hosts[id].name} fails"
+    :repaired(id) => "{fleet.hosts[id].name} is repaired"
     :crashed(id) => "c{id} crashes"
     :restarted(id) => "c{id} restarts"
     :split(cut_off) => "the network cuts off {cut_off.map(id => "c{id}").join(", ")}"

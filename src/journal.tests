@@ -9,6 +9,8 @@ test "events are listed with their ticks and names" {
     Event { tick: 1034, what: :committed(Entry { term: 2, decision: :approve(1) }) },
     Event { tick: 1035, what: :went_down(1) },
     Event { tick: 1040, what: :committed(Entry { term: 2, decision: :mark(failure(0, 2)) }) },
+    Event { tick: 1041, what: :failed(1) },
+    Event { tick: 1042, what: :repaired(0) },
     Event { tick: 1090, what: :committed(Entry { term: 2, decision: :mark(repair(0, 2)) }) },
   ]
   expect list(fleet_of("machine a\nmachine b"), events).lines() == [
@@ -17,6 +19,8 @@ test "events are listed with their ticks and names" {
     "  1034  committed from term 2: approve b",
     "  1035  b goes down",
     "  1040  committed from term 2: mark a failed",
+    "  1041  b fails",
+    "  1042  a is repaired",
     "  1090  committed from term 2: mark a repaired",
   ]
 }

@@ -20,12 +20,13 @@ pub type Ending =
   | violated(Violation)
 
 // Where a machine was at the end. If it's still waiting, `blocker` couldn't spare its copy.
-pub data Standing { finished: Size, phase: Phase, blocker: ServiceId? }
+pub data Standing { finished: Size, phase: Phase, blocker: ServiceId?, is_failed: Bool = false }
 
-// Why a machine didn't have all its reboots, in a run that finished.
+// Why a machine didn't have all its reboots or is still down, in a run that finished.
 pub type Holdup = waiting_for(ServiceId) | never_back
 
 pub fn Standing.holdup(self) -> Holdup? {
+  if @is_failed { return :never_back }
   match @phase {
     :asking => :waiting_for(try @blocker)
     :rebooting => :never_back
@@ -42,6 +43,8 @@ pub type Happening =
   | asked(MachineId)
   | went_down(MachineId)
   | came_back(MachineId)
+  | failed(MachineId)
+  | repaired(MachineId)
   | crashed(NodeId)
   | restarted(NodeId)
   | split(List<NodeId>)  // these are cut off from the other coordinators

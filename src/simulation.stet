@@ -1,12 +1,13 @@
 // Runs coordinators and machines on the simulated network, a tick at a time, under audit.
-part trouble
+part trouble, outages
 
 import random { Rng }
 import ./coordinator { Coordinator }
 import ./fleet { Fleet, MachineId }
 import ./fleet_audit { FleetAudit }
 import ./log_audit { LogAudit }
-import ./machine { Machine }
+import ./machine { Machine, Report }
+import ./monitor { Monitor }
 import ./network { Faults, Mail, Network, Tick }
 import ./node { Node }
 import ./outcome { Election, Ending, Event, Happening, Outcome, Standing }
@@ -26,6 +27,7 @@ pub data Scenario {
   coordinators: ClusterSize,
   reboots: u32,                  // of each machine
   broken: List<MachineId> = [],  // these never come back from their first reboot
+  planned_outages: List<Outage> = [],
 
   // Until things settle. The rates are for each 1,000 ticks.
   faults: Faults = Faults {},
@@ -38,11 +40,13 @@ pub data Scenario {
 
 // The same fleet, scenario and seed always give the same run.
 pub fn run(fleet: Frozen<Fleet>, scenario: Scenario, seed: Int) -> Outcome {
-  // No machine is left over unnoticed: it has had all its reboots, or has a holdup to report.
+  // No machine is left over unnoticed: it works and has had all its reboots, or has a holdup.
   claim if result.ending == :finished {
     every machine in result.machines {
       (machine.holdup() is none)
-        == (machine.phase == :idle and machine.finished >= scenario.reboots)
+        == (not machine.is_failed
+          and machine.phase == :idle
+          and machine.finished >= scenario.reboots)
     }
   }
 
@@ -59,7 +63,9 @@ type World {
   network: Network,
   nodes: List<Node>,
   machines: List<TimedMachine>,
+  monitor: Monitor = Monitor(),
   trouble: Trouble = Trouble {},
+  outages: Outages,
   now: Tick = 0,
 
   fleet_audit: FleetAudit,
@@ -83,6 +89,7 @@ fn World.new(fleet: Frozen<Fleet>, scenario: Scenario, seed: Int) -> World {
     network: Network(random.stream(seed, 1), scenario.faults),
     nodes: List.filled_by(size, id => Node(fleet, id, size, random.stream(seed, 2 + id))),
     machines,
+    outages: Outages { planned: scenario.planned_outages.sorted_by(outage => outage.start) },
     fleet_audit: FleetAudit(fleet),
     leading: List.filled(size, false),
   }
@@ -95,11 +102,13 @@ fn World.play_out(edit self) -> Outcome {
 }
 
 fn World.run_to_end(edit self) -> Ending {
-  while @first_unfinished() is some(machine) {
-    if @now > max(@last_progress, @scenario.settles_at) + @patience() {
-      detail =
-        "{@fleet_audit.name_of(machine)} could go on, but nothing has since tick {@last_progress}"
-      fail Violation { rule: :progress, detail }
+  loop {
+    if @first_unfinished() is some(machine) {
+      @check_for_stall(machine, "could go on")
+    } else if @fleet_audit.first_mismarked() is some(machine) {
+      @check_for_stall(machine, "could have its mark changed")
+    } else if @outages.repairs.is_empty() {
+      break
     }
 
     @step()
@@ -109,21 +118,29 @@ fn World.run_to_end(edit self) -> Ending {
   :finished
 }
 
+fn World.check_for_stall(self, machine: MachineId, what: Str) {
+  if @now > max(@last_progress, @scenario.settles_at) + @patience() {
+    detail = "{@fleet_audit.name_of(machine)} {what}, but nothing has since tick {@last_progress}"
+    fail Violation { rule: :progress, detail }
+  }
+}
+
 // How long a settled cluster may go without progress. That's time for dozens of elections, and to
 // copy the whole log to a follower, which a new leader has to do before it can commit anything.
 fn World.patience(self) -> Int { 1000 + 200 * @nodes.size + @max_log_size() }
 
-// Beyond what's committed, a log has at most a request and an approval for each machine, and an
-// entry for each leader. The logs aren't measured, or one that kept growing would never be stuck.
+// Beyond what's committed, a log has at most a request and an approval for each machine, two marks
+// for each outage, and an entry for each leader. The logs aren't measured, or one that kept growing
+// would never be stuck.
 fn World.max_log_size(self) -> Int {
-  @log_audit.chosen.size + 2 * @machines.size + @log_audit.leaders.size
+  @log_audit.chosen.size + 2 * @machines.size + 2 * @outages.begun + @log_audit.leaders.size
 }
 
 // A machine that has more to do, and could safely do it.
 fn World.first_unfinished(self) -> MachineId? {
   @machines.find_where(timed => {
     id = timed.machine.id
-    match timed.machine.phase {
+    not timed.machine.is_failed() and match timed.machine.phase {
       :idle => timed.machine.finished < @scenario.reboots
       :asking => @fleet_audit.is_cleared(id) or @fleet_audit.blocker(id) is none
       :rebooting => not @scenario.broken.has(id)
@@ -135,6 +152,7 @@ fn World.first_unfinished(self) -> MachineId? {
 fn World.step(edit self) {
   if @now < @scenario.settles_at { @make_trouble() }
   if @now == @scenario.settles_at { @settle() }
+  @repair_and_break()
   for mail in @network.deliver(@now) { @deliver(mail) }
   for id in 0..@nodes.size {
     for mail in @nodes[id].tick(@now) { @network.send(@now, mail) }
@@ -145,6 +163,7 @@ fn World.step(edit self) {
     if @machines[id].due <= @now { @wake(id) }
   }
 
+  for change in @monitor.tick(@now) { @send_report(:observed(change)) }
   @now += 1
 }
 
@@ -152,6 +171,10 @@ fn World.deliver(edit self, mail: Mail) {
   reply = match mail {
     :peer(packet) => @nodes[packet.to].receive(@now, packet)
     :report(to, report) => @nodes[to].hear(report)
+    :answer(:marked(change)) => {
+      if @monitor.hear(change) { @fleet_audit.monitor_stopped_reporting(change) }
+      return
+    }
     :answer(answer) => return @deliver_answer(answer)
   }
 
@@ -175,8 +198,8 @@ fn World.deliver_answer(edit self, answer: machine.Answer) {
   }
 }
 
-// A machine doesn't know who leads, so it reports to every coordinator.
 fn World.wake(edit self, id: MachineId) {
+  if @machines[id].machine.is_failed() { return }
   match @machines[id].machine.phase {
     :idle => {
       if @machines[id].machine.finished == @scenario.reboots { return }
@@ -194,8 +217,13 @@ fn World.wake(edit self, id: MachineId) {
   }
 
   report = @machines[id].machine.report() else panic("a machine that has woken has a report")
-  for to in 0..@nodes.size { @network.send(@now, :report(to, report)) }
+  @send_report(report)
   @machines[id].due = @now + retry_interval
+}
+
+// Its sender doesn't know who leads, so it goes to every coordinator.
+fn World.send_report(edit self, report: Report) {
+  for to in 0..@nodes.size { @network.send(@now, :report(to, report)) }
 }
 
 // Shows the audits what has changed in one node, before any mail that it sent can arrive.
@@ -223,7 +251,11 @@ fn World.inspect_new_leader(edit self, id: NodeId) {
   term = leader.replica.disk.term
   @log_audit.elected(leader.replica.disk)
   was_down = down_at_handover(leader)
-  if not @log_audit.is_outdated(term) { @fleet_audit.handed_over(machine => was_down[machine]) }
+  if not @log_audit.is_outdated(term) {
+    @fleet_audit.handed_over(machine => was_down[machine])
+    @fleet_audit.outages_handed_over(machine => leader.planned.tallies[machine].is_marked_failed())
+  }
+
   @record(:elected(Election { leader: id, term, in_flight: was_down.count(is_down => is_down) }))
 }
 
@@ -256,6 +288,7 @@ fn World.outcome(self, ending: Ending) -> Outcome {
       finished: timed.machine.finished,
       phase: timed.machine.phase,
       blocker: @fleet_audit.blocker(timed.machine.id),
+      is_failed: timed.machine.is_failed(),
     }),
   }
 }

@@ -1,4 +1,5 @@
 import ./log
+import ./outcome { Holdup }
 import ./rules
 import ./samples { fleet_of, overlapping }
 
@@ -511,4 +512,95 @@ test "a cluster with no faults keeps its leader" (seed: u32) {
   elections = world.outcome(:finished).elections()
   world.wait(1000)
   expect elections.size > 0 and world.outcome(:finished).elections() == elections
+}
+
+// The tests below are about machines that fail by themselves.
+
+fn outage(machine: MachineId, start: Tick, end: Tick?) -> Outage { Outage { machine, start, end } }
+
+// A run with no other faults.
+fn run_with(planned_outages: [Outage], reboots: u32, seed: Int) -> Outcome {
+  run(fleet_of(overlapping), Scenario { coordinators: 3, reboots, planned_outages }, seed)
+}
+
+fn ticks_of(outcome: Outcome, what: Happening) -> List<Int> {
+  outcome.events.filter(event => event.what == what).map(event => Int(event.tick))
+}
+
+test "a machine that fails for good is left over, with those that need its copies" (seed: u32) {
+  outcome = run_with([outage(0, 0, none)], 2, seed)
+  expect outcome.ending == :finished and ticks_of(outcome, :asked(0)) == []
+  expect outcome.machines.map(machine => machine.holdup())
+    == [Holdup.never_back, :waiting_for(0), :waiting_for(0), none]
+}
+
+test "a run waits for a repair however long that takes, and then finishes the job" (seed: u32) {
+  outcome = run_with([outage(1, 100, 20_000)], 2, seed)
+  expect outcome.ending == :finished and outcome.reboots() == 8
+  expect ticks_of(outcome, :failed(1)) == [100] and ticks_of(outcome, :repaired(1)) == [20_000]
+}
+
+test "with no reboots left, a run goes on just until its marks are right" (seed: u32) {
+  end = each(none, Tick(3000))
+  plain = run_with([], 1, seed)
+
+  // This one is long done. The last to reboot would miss its answer, and have to ask for it again.
+  id = [0, 1, 2].min_by(id => ticks_of(plain, :came_back(id))) else panic("there are three")
+  expect run_with([outage(id, plain.ticks, end)], 1, seed) == plain
+
+  outcome = run_with([outage(id, plain.ticks - 1, end)], 1, seed)
+  expect outcome.ending == :finished
+  expect outcome.machines[id].holdup() == if end is none { Holdup.never_back } else { none }
+  expect outcome.events.last() is some(last)
+    and last.what is :committed(log.Entry { decision: :mark(change), .. })
+    and change.is_failure() == (end is none)
+    and outcome.ticks == last.tick + 1
+}
+
+test "a reboot stands still during an outage" (seed: u32) {
+  plain = run_with([], 1, seed)
+  (down, back) = (ticks_of(plain, :went_down(3))[0], ticks_of(plain, :came_back(3))[0])
+  start = each(down + 1, back)
+  expect ticks_of(run_with([outage(3, start, start + 77)], 1, seed), :came_back(3)) == [back + 77]
+}
+
+test "a repair doesn't cure a broken machine" (seed: u32) {
+  scenario = Scenario { ..stormy(3), broken: [0], planned_outages: [outage(0, 100, 5000)] }
+  outcome = run(fleet_of(overlapping), scenario, seed)
+  expect outcome.ending == :finished and outcome.machines[0].finished == 0
+  expect outcome.machines[0].holdup() == :never_back and not outcome.machines[0].is_failed
+}
+
+type EarlyTick = Int where 0 <= it <= 12
+type ShortTime = Int where 1 <= it <= 4
+data ShortOutage { is_first_machine: Bool, start: EarlyTick, length: ShortTime? }
+
+test "a machine is failed just while an outage covers it, and those that touch count as one" (
+  drawn: List<ShortOutage>,
+) {
+  planned = drawn.map(
+    it => outage(Int(it.is_first_machine), it.start, it.length.map(length => it.start + length))
+  )
+  outcome = run_with(planned, 1, 1)
+  expect outcome.ending == :finished
+  for id in [0, 1] {
+    var starts = List<Int>(), ends = List<Int>(), was_failed = false
+    for now in 0..20 {
+      is_failed = planned.any(it => it.machine == id and it.start <= now < (it.end else 20))
+      if is_failed and not was_failed { starts.push(now) }
+      if was_failed and not is_failed { ends.push(now) }
+      was_failed = is_failed
+    }
+
+    expect ticks_of(outcome, :failed(id)) == starts and ticks_of(outcome, :repaired(id)) == ends
+  }
+}
+
+test "no repair is due if the outage runs into one that's for good" {
+  expect run_with([outage(0, 10, 9000), outage(0, 9000, none)], 1, 1)
+    == run_with([outage(0, 10, none)], 1, 1)
+}
+
+test "an outage that begins as another machine's ends doesn't overlap it" {
+  expect run_with([outage(2, 400, 500), outage(0, 0, 400)], 1, 1).lowest[0] == 2
 }

@@ -1,0 +1,58 @@
+// Makes machines fail, and repairs them.
+part of simulation
+
+// An outage with no end is for good.
+pub data Outage { machine: MachineId, start: Tick, end: Tick? }
+
+type Outages {
+  planned: List<Outage>,  // in the order of their starts
+  next: Size = 0,         // the first of those whose start hasn't come
+  begun: Size = 0,
+  repairs: Map<Tick, List<MachineId>> = Map(),  // of the machines that are failed now
+}
+
+// Repairs come first, so that an outage doesn't overlap another machine's that ends as it begins.
+fn World.repair_and_break(edit self) {
+  for id in @outages.repairs.swap_remove(@now) else [] { @repair(id) }
+  while @outages.planned.get(@outages.next) is some(outage) and outage.start == @now {
+    @outages.next += 1
+
+    // If the machine is failed, this outage is already part of the one that's going on.
+    if not @machines[outage.machine].machine.is_failed() { @break_down(outage.machine, outage.end) }
+  }
+}
+
+// Puts off the end of an outage that begins now, past the planned ones that overlap or touch it.
+fn Outages.joined_end(self, machine: MachineId, own_end: Tick?) -> Tick? {
+  var end = try own_end
+  for later in @planned[@next..] {
+    if later.start > end { break }
+    if later.machine == machine { end = max(end, try later.end) }
+  }
+
+  end
+}
+
+fn World.break_down(edit self, id: MachineId, own_end: Tick?) {
+  if @outages.joined_end(id, own_end) is some(end) {
+    @outages.repairs.get_or_insert(end, []).push(id)
+    @machines[id].due += end - @now  // Its timer stands still until then.
+  }
+
+  @outages.begun += 1
+  @machines[id].machine.break_down()
+  @record(:failed(id))
+  @announce_change(id)
+}
+
+fn World.repair(edit self, id: MachineId) {
+  @machines[id].machine.repair()
+  @record(:repaired(id))
+  @announce_change(id)
+}
+
+fn World.announce_change(edit self, id: MachineId) {
+  @last_progress = @now
+  @fleet_audit.failed_or_repaired(id, @machines[id].machine.is_failed())
+  @monitor.see(@now, @machines[id].machine.latest_change())
+}
