@@ -1,10 +1,19 @@
 // Makes machines fail, and repairs them.
 part of simulation
 
+// How long a random outage lasts, in ticks.
+const min_outage_time = 50
+const max_outage_time = 400
+
+// Outages have their own random numbers, so that they change nothing until the first one begins.
+// This stream comes after those of the largest cluster's nodes.
+const outage_stream = 2 + 255
+
 // An outage with no end is for good.
 pub data Outage { machine: MachineId, start: Tick, end: Tick? }
 
 type Outages {
+  rng: Rng,
   planned: List<Outage>,  // in the order of their starts
   next: Size = 0,         // the first of those whose start hasn't come
   begun: Size = 0,
@@ -13,13 +22,26 @@ type Outages {
 
 // Repairs come first, so that an outage doesn't overlap another machine's that ends as it begins.
 fn World.repair_and_break(edit self) {
-  for id in @outages.repairs.swap_remove(@now) else [] { @repair(id) }
+  repaired = @outages.repairs.swap_remove(@now) else []
+  for id in repaired { @repair(id) }
   while @outages.planned.get(@outages.next) is some(outage) and outage.start == @now {
     @outages.next += 1
 
     // If the machine is failed, this outage is already part of the one that's going on.
     if not @machines[outage.machine].machine.is_failed() { @break_down(outage.machine, outage.end) }
   }
+
+  if @now < @scenario.settles_at and @outages.rng.below(1000) < @scenario.outages {
+    @strike_at_random(repaired)
+  }
+}
+
+// It spares the machines that were just repaired, since the two outages would touch.
+fn World.strike_at_random(edit self, repaired: [MachineId]) {
+  working =
+    @machines.filter(timed => not timed.machine.is_failed() and not repaired.has(timed.machine.id))
+  victim = @outages.rng.choice(working) else return
+  @break_down(victim.machine.id, @now + @outages.rng.between(min_outage_time, max_outage_time))
 }
 
 // Puts off the end of an outage that begins now, past the planned ones that overlap or touch it.

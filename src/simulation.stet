@@ -33,6 +33,7 @@ pub data Scenario {
   faults: Faults = Faults {},
   crashes: PerThousand = 0,
   splits: PerThousand = 0,
+  outages: PerThousand = 0,
 
   settles_at: u32 = 0,
   dead: u8 = 0,  // how many coordinators are down for good from then on
@@ -89,7 +90,10 @@ fn World.new(fleet: Frozen<Fleet>, scenario: Scenario, seed: Int) -> World {
     network: Network(random.stream(seed, 1), scenario.faults),
     nodes: List.filled_by(size, id => Node(fleet, id, size, random.stream(seed, 2 + id))),
     machines,
-    outages: Outages { planned: scenario.planned_outages.sorted_by(outage => outage.start) },
+    outages: Outages {
+      rng: random.stream(seed, outage_stream),
+      planned: scenario.planned_outages.sorted_by(outage => outage.start),
+    },
     fleet_audit: FleetAudit(fleet),
     leading: List.filled(size, false),
   }

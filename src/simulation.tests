@@ -1,7 +1,7 @@
 import ./log
 import ./outcome { Holdup }
 import ./rules
-import ./samples { fleet_of, overlapping }
+import ./samples { failure, fleet_of, overlapping, repair }
 
 const rough = Faults { lost: 25, repeated: 25, delayed: 10, max_delay: 300 }
 
@@ -603,4 +603,204 @@ test "no repair is due if the outage runs into one that's for good" {
 
 test "an outage that begins as another machine's ends doesn't overlap it" {
   expect run_with([outage(2, 400, 500), outage(0, 0, 400)], 1, 1).lowest[0] == 2
+}
+
+// A run's outages that have ended, from its events.
+fn outages_in(outcome: Outcome, machine: MachineId) -> List<(Int, Int)> {
+  starts = ticks_of(outcome, :failed(machine))
+  ends = ticks_of(outcome, :repaired(machine))
+  expect starts.size == ends.size
+  List.filled_by(starts.size, at => (starts[at], ends[at]))
+}
+
+test "random outages come at their rate until things settle, and last 50 to 400 ticks" {
+  fleet = fleet_of(List.filled_by(50, id => "machine m{id}\n").join(""))
+  scenario = Scenario { coordinators: 1, reboots: 1, outages: 100, settles_at: 50_000 }
+  outcome = run(fleet, scenario, 1)
+  all = List.filled_by(50, id => outages_in(outcome, id)).flat_map(spans => spans)
+  lengths = all.map(((start, end)) => end - start)
+  expect outcome.ending == :finished and lengths.min() == 50 and lengths.max() == 400
+  expect all.all(((start, _)) => start < 50_000) and all.any(((_, end)) => end > 50_000)
+
+  // That's three standard deviations on either side of 5,000, and of 100 for each machine.
+  expect 4800 <= all.size <= 5200
+  for id in 0..50 { expect 70 <= outages_in(outcome, id).size <= 130 }
+}
+
+test "random outages never overlap or touch, and join the planned ones that they meet" (seed: u32) {
+  planned_outages = [outage(0, 30, 600)]
+  scenario = Scenario {
+    coordinators: 1,
+    reboots: 1,
+    planned_outages,
+    outages: 1000,
+    settles_at: 900,
+  }
+
+  outcome = run(fleet_of(overlapping), scenario, seed)
+  expect outcome.ending == :finished and outcome.reboots() == 4
+  expect outages_in(outcome, 0)[0] is (0..=3, 600)
+  for id in 0..4 {
+    spans = outages_in(outcome, id)
+    for at in 1..spans.size { expect spans[at - 1].1 < spans[at].0 < 900 }
+  }
+}
+
+test "a run goes just as it would without outages until the first one begins" (seed: u32) {
+  plain = run(fleet_of(overlapping), stormy(3), seed)
+  planned_outages = [outage(1, each(1200, 1_000_000), none)]
+  scenario = Scenario { ..stormy(3), outages: 1, planned_outages }
+  outcome = run(fleet_of(overlapping), scenario, seed)
+  if outcome.events.find_where(event => event.what is :failed(_)) is some(first) {
+    start = outcome.events[first].tick
+    expect outcome.events.filter(it => it.tick < start)
+      == plain.events.filter(it => it.tick < start)
+    expect outcome.events[..first] == plain.events[..first]
+  } else {
+    expect outcome == plain
+  }
+}
+
+type OutageRate = Int where 0 <= it <= 50
+type Start = Int where 0 <= it <= 800
+data Loss { machine: u8, start: Start }
+type Losses = List<Loss> where it.size <= 2
+
+// Checks from the events alone that failed machines do nothing, and that each approval left the
+// minimum on machines that were neither cleared nor in an outage that the log had.
+fn expect_no_harm(fleet: Fleet, events: [Event]) {
+  ids: List<MachineId> = List.filled_by(fleet.hosts.size, id => id)
+  var changes = List.filled(ids.size, 0), cleared = Set<MachineId>(), logged = Set<MachineId>()
+  for event in events {
+    match event.what {
+      :asked(id) | :went_down(id) => expect changes[id] % 2 == 0
+      :came_back(id) => expect changes[id] % 2 == 0 and cleared.swap_remove(id)
+      :failed(id) | :repaired(id) => {
+        changes[id] += 1
+        logged.swap_remove(id)
+      }
+      :committed(log.Entry { decision: :mark(change), .. }) => if change.number
+            == changes[change.machine]
+          and change.number % 2 == 1 {
+        logged.add(change.machine)
+      }
+      :committed(log.Entry { decision: :approve(id), .. }) => {
+        expect not logged.has(id)
+        cleared.add(id)
+        up = ids.filter(other => not cleared.has(other) and not logged.has(other))
+        for service in fleet.hosts[id].services {
+          copies = up.count(other => fleet.hosts[other].services.has(service))
+          expect copies >= fleet.services[service].minimum
+        }
+      }
+      else => {}
+    }
+  }
+}
+
+test "with outages in any fleet and any weather, just the reboots that are safe happen" (
+  layout: Layout,
+  spares: [Spare; 3],
+  coordinators: SmallCluster,
+  faults: Faults,
+  outages: OutageRate,
+  losses: Losses,
+  seed: u32,
+) {
+  fleet = fleet_from(layout, spares)
+  planned_outages = losses.map(loss => outage(Int(loss.machine) % layout.size, loss.start, none))
+  scenario = Scenario {
+    ..stormy(coordinators),
+    reboots: 2,
+    faults,
+    outages,
+    planned_outages,
+    settles_at: 600,
+  }
+
+  outcome = run(fleet, scenario, seed)
+  expect outcome.ending == :finished
+  expect_no_harm(fleet, outcome.events)
+
+  ids: List<MachineId> = List.filled_by(layout.size, id => id)
+  lost = ids.filter(id => outcome.machines[id].is_failed)
+  for id, runs in layout {
+    is_needed = [0, 1, 2].any(
+      service => runs[service] and lost.count(it => layout[it][service]) >= spares[service]
+    )
+    expect lost.has(id) or is_needed or outcome.machines[id].finished == 2
+
+    // A loss begins early if a random outage runs into it, and the run may end before its own
+    // start.
+    start = planned_outages.filter(it => it.machine == id).map(it => it.start).min()
+    if lost.has(id) {
+      expect start is some(own)
+        and ticks_of(outcome, :failed(id)).last() is some(began)
+        and began <= own <= began + 400
+    } else {
+      expect start is none or (start is some(own) and own >= outcome.ticks)
+    }
+  }
+}
+
+test "a cluster that can't log an outage is caught, even while a repair is due" {
+  end = each(none, Tick(1_000_000))
+  scenario = Scenario { coordinators: 1, reboots: 0, planned_outages: [outage(0, 5000, end)] }
+  var world = World(fleet_of("machine only"), scenario, 1)
+  world.wait(5001)
+  world.crash(0)
+  outcome = world.play_out()
+  detail = "only could have its mark changed, but nothing has since tick 5000"
+  expect outcome.ending == :violated(Violation { rule: :progress, detail })
+
+  // NOTES.md gives this limit, with one outage, one entry and one leader.
+  expect outcome.ticks == 5000 + (1000 + 200 + 2 + 2 + 1 + 1) + 1
+}
+
+test "an approval that ignores a logged outage is caught" {
+  var world = silent_world()
+  world.break_down(0, none)
+  world.dictate([0, 1], [:mark(failure(0)), :approve(2)], 2)
+  world.expect_caught(:minimum, "clearing m2 left web with 1 healthy")
+}
+
+test "a repair that's logged before it happens is caught" {
+  var world = silent_world()
+  world.break_down(0, none)
+  world.dictate([0, 1], [:mark(failure(0)), :mark(repair(0))], 2)
+  world.expect_caught(:downtime, "m0 was marked for a failure or a repair that hadn't happened")
+}
+
+test "a new leader that doesn't count a marked machine as failed is caught" {
+  var world = silent_world()
+  world.break_down(0, none)
+  world.dictate([0, 1], [:mark(failure(0)), :mark(repair(0))], 1)
+  world.rig_election(1, 101)
+  world.expect_caught(:handover, "a new leader doesn't count m0 as failed")
+}
+
+test "a marked machine isn't an approval in flight" {
+  var world = silent_world()
+  world.break_down(0, none)
+  world.dictate([0, 1], [:mark(failure(0))], 1)
+  world.rig_election(1, 101)
+  world.wait(1)
+  expect world.outcome(:finished).elections() == [Election { leader: 1, term: 101, in_flight: 0 }]
+}
+
+test "a monitor that stops reporting before its mark is committed is caught" {
+  var world = silent_world()
+  world.break_down(0, none)
+  expect world.deliver(:answer(:marked(failure(0)))) fails Violation { rule: :agreement, .. }
+}
+
+test "coordinators know of an outage only once the monitor's report gets through" {
+  var world = silent_world()
+  world.break_down(0, none)
+  world.rig_election(1, 101)
+  world.wait(100)
+  expect world.nodes[1].is_leader() and world.nodes[1].coordinator.replica.disk.log.size == 1
+  outcome = world.play_out()
+  expect outcome.ending == :finished
+  expect world.log_audit.chosen.count(entry => entry.decision == :mark(failure(0))) == 1
 }
