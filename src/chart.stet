@@ -4,21 +4,27 @@ import unicode
 import ./fleet { Fleet, MachineId }
 import ./outcome { Happening, Outcome }
 import ./replica { NodeId }
+import ./simulation { Scenario }
 
 const max_columns = 72
 
-const legend = """
-  network       ~ faulty   . settled
-  coordinators  L leader   x crashed   / cut off   l leader, but cut off
-  machines      - waiting  # cleared, and not yet healthy again
-  services      healthy copies (+ is over 9, ! is under the minimum)
-
+fn legend(has_outages: Bool) -> Text {
+  failed = if has_outages { "   x failed" } else { "" }
   """
+    network       ~ faulty   . settled
+    coordinators  L leader   x crashed   / cut off   l leader, but cut off
+    machines      - waiting  # cleared, and not yet healthy again{failed}
+    services      healthy copies (+ is over 9, ! is under the minimum)
 
-pub fn draw(fleet: Fleet, cluster_size: Size, outcome: Outcome) -> Text {
+    """
+}
+
+pub fn draw(fleet: Fleet, scenario: Scenario, outcome: Outcome) -> Text {
+  cluster_size = Int(scenario.coordinators)
   var scene = Scene {
     nodes: List.filled(cluster_size, '.'),
     machines: List.filled(fleet.hosts.size, '.'),
+    is_failed: List.filled(fleet.hosts.size, false),
     healthy: fleet.copies,
   }
 
@@ -37,7 +43,8 @@ pub fn draw(fleet: Fleet, cluster_size: Size, outcome: Outcome) -> Text {
   }
 
   lines: List<List<Text>> = List.filled_by(names.size, row => [names[row], rows[row]])
-  "{unicode.format_table(lines, [])}\ncolumns are {step.with_noun("tick", "ticks")} apart\n{legend}"
+  scale = "columns are {step.with_noun("tick", "ticks")} apart"
+  "{unicode.format_table(lines, [])}\n{scale}\n{legend(scenario.has_outages())}"
 }
 
 fn labels(fleet: Fleet, cluster_size: Size) -> List<Text> {
@@ -52,7 +59,8 @@ type Scene {
   is_settled: Bool = false,
   cut_off: List<NodeId> = [],
   nodes: List<Char>,
-  machines: List<Char>,
+  machines: List<Char>,  // as they'd be drawn if they weren't failed
+  is_failed: List<Bool>,
   healthy: List<Int>,
 }
 
@@ -66,13 +74,26 @@ fn Scene.update(edit self, fleet: Fleet, what: Happening) {
     :settled => @is_settled = true
     :asked(id) => @machines[id] = '-'
     :committed(entry) => if entry.decision is :approve(id) { @change_health(fleet, id, '#', -1) }
-    :went_down(_) | :failed(_) | :repaired(_) => {}
+    :went_down(_) => {}
     :came_back(id) => @change_health(fleet, id, '.', 1)
+    :failed(id) => @set_failed(fleet, id, true)
+    :repaired(id) => @set_failed(fleet, id, false)
   }
 }
 
 fn Scene.change_health(edit self, fleet: Fleet, machine: MachineId, mark: Char, change: Int) {
   @machines[machine] = mark
+  if not @is_failed[machine] { @add_copies(fleet, machine, change) }
+}
+
+fn Scene.set_failed(edit self, fleet: Fleet, machine: MachineId, is_failed: Bool) {
+  @is_failed[machine] = is_failed
+  if @machines[machine] != '#' {
+    @add_copies(fleet, machine, if is_failed { -1 } else { 1 })
+  }
+}
+
+fn Scene.add_copies(edit self, fleet: Fleet, machine: MachineId, change: Int) {
   for service in fleet.hosts[machine].services { @healthy[service] += change }
 }
 
@@ -83,7 +104,10 @@ fn Scene.marks(self, fleet: Fleet) -> List<Char> {
     marks.push(if @cut_off.has(id) { when_cut_off(mark) } else { mark })
   }
 
-  marks.extend(@machines)
+  for id, mark in @machines {
+    marks.push(if @is_failed[id] { 'x' } else { mark })
+  }
+
   for id, copies in @healthy { marks.push(health_mark(copies, fleet.services[id].minimum)) }
   marks
 }

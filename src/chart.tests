@@ -2,9 +2,10 @@ import ./log { Entry }
 import ./network { Traffic }
 import ./outcome { Election, Event }
 import ./samples { fleet_of }
+import ./simulation
 
 // Draws one happening in each tick, from tick 1.
-fn chart_of(happenings: [Happening], ticks: Size) -> Text {
+fn chart_of(happenings: [Happening], ticks: Size, outages: simulation.PerThousand = 0) -> Text {
   outcome = Outcome {
     ending: :finished,
     ticks,
@@ -14,7 +15,8 @@ fn chart_of(happenings: [Happening], ticks: Size) -> Text {
     machines: [],
   }
 
-  draw(fleet_of("service web 1\nmachine a web\nmachine b web"), 2, outcome)
+  scenario = Scenario { coordinators: 2, reboots: 1, outages }
+  draw(fleet_of("service web 1\nmachine a web\nmachine b web"), scenario, outcome)
 }
 
 fn approval(machine: MachineId) -> Happening {
@@ -49,4 +51,34 @@ test "each row follows its events, and a service under its minimum stands out" {
 
 test "a run of any length fits the width" (ticks: u32) {
   expect chart_of([], ticks).lines()[0].size <= "web >= 1  ".size + max_columns
+}
+
+test "a failed machine is drawn over any other mark, and its copies are missed once" {
+  happenings: List<Happening> = [
+    :asked(0),
+    :failed(0),
+    approval(0),
+    :repaired(0),
+    :failed(1),
+    :failed(0),
+    :repaired(1),
+    :repaired(0),
+    :came_back(0),
+    :asked(1),
+    :failed(1),
+    :repaired(1),
+  ]
+  expect chart_of(happenings, 12, outages: 1).ends_with("""
+    a         .-xx##xx#....
+    b         .....xx...-x-
+    web >= 1  22111!!112212
+
+    columns are 1 tick apart
+    network       ~ faulty   . settled
+    coordinators  L leader   x crashed   / cut off   l leader, but cut off
+    machines      - waiting  # cleared, and not yet healthy again   x failed
+    services      healthy copies (+ is over 9, ! is under the minimum)
+
+    """)
+  expect not chart_of([], 12).contains("failed")
 }

@@ -85,7 +85,7 @@ fn run(options: Options, simulate: fn(Frozen<Fleet>, Scenario, Int) -> Outcome) 
     outcome = simulate(described, scenario, seed)
     if options.runs == 1 or outcome.ending != :finished {
       summary = report.describe(described, scenario.dead, seed, outcome)
-      print("seed {seed}\n\n{show(described, options, outcome)}{summary}")
+      print("seed {seed}\n\n{show(options.show, described, scenario, outcome)}{summary}")
       return outcome.ending == :finished
     }
 
@@ -96,9 +96,9 @@ fn run(options: Options, simulate: fn(Frozen<Fleet>, Scenario, Int) -> Outcome) 
   true
 }
 
-fn show(fleet: Fleet, options: Options, outcome: Outcome) -> Text {
-  match options.show {
-    :chart => "{chart.draw(fleet, options.coordinators, outcome)}\n"
+fn show(view: View, fleet: Fleet, scenario: Scenario, outcome: Outcome) -> Text {
+  match view {
+    :chart => "{chart.draw(fleet, scenario, outcome)}\n"
     :events => "{journal.list(fleet, outcome.events)}\n"
     :nothing => ""
   }

@@ -39,6 +39,9 @@ pub data Scenario {
   dead: u8 = 0,  // how many coordinators are down for good from then on
 } where 2 * dead < coordinators
 
+// Whether the operator asked for outages, even if none begins.
+pub fn Scenario.has_outages(self) -> Bool { @outages > 0 or not @planned_outages.is_empty() }
+
 // The same fleet, scenario and seed always give the same run.
 pub fn run(fleet: Frozen<Fleet>, scenario: Scenario, seed: Int) -> Outcome {
   // No machine is left over unnoticed: it works and has had all its reboots, or has a holdup.
