@@ -29,6 +29,7 @@ pub type FleetAudit {
   // or from the moment that its approval is committed, which is before it can know.
   pub readonly healthy: List<Int>,
   pub readonly lowest: List<Int>,
+  pub readonly ticks_under: Map<ServiceId, Size> = Map(),  // of the services that have dipped
 
   // The copies that the committed log counts as up. Approvals are judged by these.
   logged: List<Int>,
@@ -62,6 +63,12 @@ pub fn FleetAudit.blocker(self, machine: MachineId) -> ServiceId? {
 // A machine that's failed and isn't marked so in the committed log, or the other way round.
 pub fn FleetAudit.first_mismarked(self) -> MachineId? {
   @conditions.find_where(condition => condition.marked.is_failed != condition.real.is_failed)
+}
+
+pub fn FleetAudit.tick_ended(edit self) {
+  for id, copies in @healthy {
+    if copies < @fleet.services[id].minimum { @ticks_under.get_or_insert(id, 0) += 1 }
+  }
 }
 
 pub fn FleetAudit.asked(edit self, machine: MachineId) { @machines[machine].asked += 1 }

@@ -84,7 +84,7 @@ fn run(options: Options, simulate: fn(Frozen<Fleet>, Scenario, Int) -> Outcome) 
     seed = options.seed +% Int(offset)  // The seed after the largest is the smallest.
     outcome = simulate(described, scenario, seed)
     if options.runs == 1 or outcome.ending != :finished {
-      summary = report.describe(described, scenario.dead, seed, outcome)
+      summary = report.describe(described, scenario, seed, outcome)
       print("seed {seed}\n\n{show(options.show, described, scenario, outcome)}{summary}")
       return outcome.ending == :finished
     }
@@ -92,7 +92,7 @@ fn run(options: Options, simulate: fn(Frozen<Fleet>, Scenario, Int) -> Outcome) 
     totals.add(seed, outcome)
   }
 
-  print(report.describe_all(described, scenario.dead, totals))
+  print(report.describe_all(described, scenario, totals))
   true
 }
 

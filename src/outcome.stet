@@ -12,6 +12,8 @@ pub data Outcome {
   events: List<Event>,
   traffic: Traffic,
   lowest: List<Int>,  // each service's fewest healthy copies
+  // how many ended with it under its minimum, if any did
+  ticks_under: Map<ServiceId, Size> = Map(),
   machines: List<Standing>,
 }
 

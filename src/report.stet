@@ -3,36 +3,42 @@ import unicode
 import ./fleet { Fleet }
 import ./outcome { Ending, Outcome }
 import ./rules { Rule }
+import ./simulation { Scenario }
 import ./totals { Occurrences, Totals }
 
-// `dead` is how many coordinators were to die when the network settled.
-pub fn describe(fleet: Fleet, dead: u8, seed: Int, outcome: Outcome) -> Text {
+pub fn describe(fleet: Fleet, scenario: Scenario, seed: Int, outcome: Outcome) -> Text {
   var totals = Totals(fleet)
   totals.add(seed, outcome)
   paragraphs([
-    counts(totals) + deaths_untried(dead, outcome),
+    counts(scenario, totals) + deaths_untried(scenario.dead, outcome),
     services(fleet, totals),
-    left_over(fleet, outcome),
-    verdict(outcome.ending),
+    dips(fleet, outcome) + left_over(fleet, outcome),
+    verdict(scenario, outcome.ending),
   ])
 }
 
 // For several runs, in all of which the rules held.
-pub fn describe_all(fleet: Fleet, dead: u8, totals: Totals) -> Text {
+pub fn describe_all(fleet: Fleet, scenario: Scenario, totals: Totals) -> Text {
   paragraphs([
     "{totals.runs.with_noun("run", "runs")}\n",
-    counts(totals) + deaths_untried_in_any(dead, totals),
+    counts(scenario, totals) + deaths_untried_in_any(scenario.dead, totals),
     services(fleet, totals),
-    left_over_in_any(fleet, totals),
-    verdict(:finished),
+    dips_in_any(fleet, totals) + left_over_in_any(fleet, totals),
+    verdict(scenario, :finished),
   ])
 }
 
 fn paragraphs(texts: [Text]) -> Text { texts.filter(text => not text.is_empty()).join("\n") }
 
-fn counts(totals: Totals) -> Text {
+fn counts(scenario: Scenario, totals: Totals) -> Text {
   leaders = totals.leaders.with_noun("leader", "leaders")
   inherited = totals.inherited.with_noun("approval", "approvals")
+  outages = if scenario.has_outages() {
+    "{totals.outages.with_noun("outage", "outages")}\n"
+  } else {
+    ""
+  }
+
   traffic = totals.traffic
   faults = [
     (traffic.lost, "lost"),
@@ -43,7 +49,7 @@ fn counts(totals: Totals) -> Text {
     {totals.reboots.with_noun("reboot", "reboots")} in {totals.ticks.with_noun("tick", "ticks")}
     {leaders} took office, and inherited {inherited} in flight
     {totals.crashes.with_noun("crash", "crashes")} and {totals.splits.with_noun("split", "splits")}
-    {traffic.sent.with_noun("message", "messages")}: {faults.join(", ")}
+    {outages}{traffic.sent.with_noun("message", "messages")}: {faults.join(", ")}
 
     """
 }
@@ -67,6 +73,27 @@ fn services(fleet: Fleet, totals: Totals) -> Text {
   }
 
   unicode.format_table(rows, [:left, :right, :right, :right])
+}
+
+fn dips(fleet: Fleet, outcome: Outcome) -> Text {
+  if outcome.ending != :finished { return "" }
+  var text = ""
+  for id, service in fleet.services {
+    ticks = outcome.ticks_under.get(id) else continue
+    text += "{service.name} was under its minimum for {ticks.with_noun("tick", "ticks")}\n"
+  }
+
+  text
+}
+
+fn dips_in_any(fleet: Fleet, totals: Totals) -> Text {
+  var text = ""
+  for id, service in fleet.services {
+    occurrences = totals.dipped.get(id) else continue
+    text += "{service.name} was under its minimum {in_runs(occurrences)}\n"
+  }
+
+  text
 }
 
 // Why the machines that didn't finish couldn't.
@@ -107,9 +134,10 @@ fn in_runs(occurrences: Occurrences) -> Text {
 }
 
 // A run stops at its first violation, so it says nothing then of the other rules.
-fn verdict(ending: Ending) -> Text {
+fn verdict(scenario: Scenario, ending: Ending) -> Text {
+  has_outages = scenario.has_outages()
   match ending {
-    :finished => Rule.all.map(rule => "held: {rule.promise}\n").join("")
-    :violated(violation) => "BROKEN: {violation.rule.promise}\n  {violation.detail}\n"
+    :finished => Rule.all.map(rule => "held: {rule.wording(has_outages)}\n").join("")
+    :violated(violation) => "BROKEN: {violation.rule.wording(has_outages)}\n  {violation.detail}\n"
   }
 }

@@ -5,6 +5,9 @@ import ./samples { fleet_of }
 
 const pair = "service web 1\nmachine a web\nmachine b web"
 
+const plain = Scenario { coordinators: 3, reboots: 1 }
+const with_outages = Scenario { ..plain, outages: 1 }
+
 fn stuck(ending: Ending) -> Outcome {
   Outcome {
     ending,
@@ -23,7 +26,7 @@ fn stuck(ending: Ending) -> Outcome {
 }
 
 test "a report has the totals, the services, who is left and the rules" {
-  expect describe(fleet_of(pair), 0, 1, stuck(:finished)) == """
+  expect describe(fleet_of(pair), plain, 1, stuck(:finished)) == """
     1 reboot in 1,200 ticks
     1 leader took office, and inherited 1 approval in flight
     1 crash and 0 splits
@@ -45,8 +48,72 @@ test "a report has the totals, the services, who is left and the rules" {
 }
 
 test "a run that broke a rule claims no other" {
-  text =
-    describe(fleet_of(pair), 0, 1, stuck(:violated(Violation { rule: :minimum, detail: "why" })))
+  text = describe(fleet_of(pair), plain, 1, stuck(:violated(Violation {
+    rule: :minimum,
+    detail: "why",
+  })))
+
   expect text.ends_with("\n\nBROKEN: no service goes below its minimum\n  why\n")
   expect not text.contains("held")
+}
+
+const two_services = "service web 1\nservice db 1\nmachine a web db\nmachine b web db"
+
+// Machine b failed for good while it was waiting, and db dipped before web did.
+fn dipped(ending: Ending) -> Outcome {
+  var outcome = stuck(ending)
+  outcome.events.push(Event { tick: 20, what: :failed(1) })
+  outcome.machines[1].is_failed = true
+  Outcome { ..outcome, lowest: [0, 0], ticks_under: Map.of_pairs([(1, 1100), (0, 1)]) }
+}
+
+test "with outages, a report counts them, names the services that dipped and promises less" {
+  expect describe(fleet_of(two_services), with_outages, 1, dipped(:finished)).contains("""
+    1 crash and 0 splits
+    1 outage
+    40 messages: 3 lost, 1 delayed, 2 repeated
+
+    service  copies  minimum  fewest healthy
+    web           2        1               0
+    db            2        1               0
+
+    web was under its minimum for 1 tick
+    db was under its minimum for 1,100 ticks
+    a never came back, and still counts as down
+    b never came back, and still counts as down
+
+    held: no reboot is approved without a spare copy, counting logged outages
+    held: a cleared
+    """)
+}
+
+test "several runs add up their outages and dips" {
+  var totals = Totals(fleet_of(two_services))
+  totals.add(7, stuck(:finished))
+  totals.add(8, Outcome { ..dipped(:finished), ticks_under: Map.of_pairs([(1, 5)]) })
+  totals.add(9, dipped(:finished))
+  text = describe_all(fleet_of(two_services), with_outages, totals)
+  expect text.contains("0 splits\n2 outages\n") and text.contains("""
+
+
+    web was under its minimum in 1 run, first with seed 9
+    db was under its minimum in 2 runs, first with seed 8
+    a never came back in 3 runs, first with seed 7
+    b was left waiting in 1 run, first with seed 7
+    b never came back in 2 runs, first with seed 8
+
+    held: no reboot is approved without a spare copy, counting logged outages
+    """)
+}
+
+test "a run that broke a rule counts its outages, and says nothing of dips" {
+  ending = Ending.violated(Violation { rule: :minimum, detail: "why" })
+  text = describe(fleet_of(two_services), with_outages, 1, dipped(ending))
+  expect text.contains("\n1 outage\n") and text.ends_with("""
+    0
+
+    BROKEN: no reboot is approved without a spare copy, counting logged outages
+      why
+
+    """)
 }

@@ -8,4 +8,13 @@ pub table Rule | promise: Str {
   progress     | "once things settle, every safe reboot happens"
 }
 
+// Outages can take a service below its minimum, so the first rule then promises less.
+pub fn Rule.wording(self, has_outages: Bool) -> Str {
+  if self == :minimum and has_outages {
+    "no reboot is approved without a spare copy, counting logged outages"
+  } else {
+    @promise
+  }
+}
+
 pub data Violation { rule: Rule, detail: Text }

@@ -171,6 +171,9 @@ fn World.step(edit self) {
   }
 
   for change in @monitor.tick(@now) { @send_report(:observed(change)) }
+
+  // Until an outage begins, a service can only dip by an approval that ends the run.
+  if @outages.begun > 0 { @fleet_audit.tick_ended() }
   @now += 1
 }
 
@@ -291,6 +294,7 @@ fn World.outcome(self, ending: Ending) -> Outcome {
     events: @events,
     traffic: @network.traffic,
     lowest: @fleet_audit.lowest,
+    ticks_under: @fleet_audit.ticks_under,
     machines: @machines.map(timed => Standing {
       finished: timed.machine.finished,
       phase: timed.machine.phase,

@@ -1,5 +1,5 @@
 // Adds up the outcomes of one or more runs.
-import ./fleet { Fleet, MachineId }
+import ./fleet { Fleet, MachineId, ServiceId }
 import ./network { Traffic }
 import ./outcome { Outcome }
 
@@ -12,8 +12,10 @@ pub data Totals {
   inherited: Size = 0,  // approvals that were in flight when a leader took office
   crashes: Size = 0,
   splits: Size = 0,
+  outages: Size = 0,
   traffic: Traffic = Traffic {},
   lowest: List<Int>,  // each service's fewest healthy copies, in any run
+  dipped: Map<ServiceId, Occurrences> = Map(),
   left_waiting: Map<MachineId, Occurrences> = Map(),
   never_back: Map<MachineId, Occurrences> = Map(),
 }
@@ -33,11 +35,16 @@ pub fn Totals.add(edit self, seed: Int, outcome: Outcome) {
   @inherited += elections.sum(election => election.in_flight)
   @crashes += outcome.events.count(event => event.what is :crashed(_))
   @splits += outcome.events.count(event => event.what is :split(_))
+  @outages += outcome.events.count(event => event.what is :failed(_))
   @traffic.sent += outcome.traffic.sent
   @traffic.lost += outcome.traffic.lost
   @traffic.repeated += outcome.traffic.repeated
   @traffic.delayed += outcome.traffic.delayed
   for id, copies in outcome.lowest { @lowest[id] = min(@lowest[id], copies) }
+  for id, _ in outcome.ticks_under {
+    @dipped.get_or_insert(id, Occurrences { first_seed: seed }).runs += 1
+  }
+
   for id, machine in outcome.machines {
     holdup = machine.holdup() else continue
     edit by_machine = match holdup {
