@@ -5,10 +5,10 @@ import system
 import ./chart
 import ./fleet { Fleet, MachineId }
 import ./journal
-import ./network { Faults, Percent }
+import ./network { Faults, Percent, Tick }
 import ./outcome { Outcome }
 import ./report
-import ./simulation { ClusterSize, PerThousand, Scenario }
+import ./simulation { ClusterSize, Outage, PerThousand, Scenario }
 import ./totals { Totals }
 
 // Simulates coordinators that approve a fleet's reboots through a replicated log.
@@ -20,22 +20,29 @@ data Options {
   coordinators: ClusterSize = 5,  // the size of the cluster
   reboots: u32 = 3,               // how many times each machine asks to reboot
   broken: List<Text>,             // a machine that never comes back from its reboot
+  failures: List<Text>,           // a machine that fails at one tick, until another or for good
   lose: Percent = 15,             // percent of messages to lose
   repeat: Percent = 10,           // percent of messages to deliver twice
   delay: Percent = 10,            // percent of messages to delay
   max_delay: u32 = 200,           // the longest delay, in ticks
   crashes: PerThousand = 10,      // coordinator crashes in 1,000 ticks
   splits: PerThousand = 3,        // network splits in 1,000 ticks
+  outages: PerThousand = 0,       // random machine outages in 1,000 ticks
   settle: u32 = 1000,             // the tick at which those faults end
   dead: u8 = 0,                   // coordinators that are down for good from that tick
 } where 2 * dead < coordinators, "--dead has to leave a majority of the coordinators running"
 
 Options is cli.Cli {
-  file as "FLEET", show as "--show", broken as "--broken MACHINE"
+  file as "FLEET",
+  show as "--show",
+  broken as "--broken MACHINE",
+  failures as "--fail MACHINE@START[-END]"
 }
 
 type Runs = u32 where it >= 1, "must be at least 1"
 type View = chart | events | nothing
+
+const last_outage_tick = 1_000_000
 
 type Failure = bad_input(Text) | lost_output(Text)
 
@@ -50,18 +57,41 @@ fn print(text: Str) {
   }
 }
 
-fn scenario_for(fleet: Fleet, options: Options) -> Scenario {
-  var broken = List<MachineId>()
-  for name in options.broken {
-    id = fleet.find_machine(name)
-      else fail Failure.bad_input("--broken: no machine is named {name}")
-    broken.push(id)
+fn machine_named(fleet: Fleet, option: Str, name: Str) -> MachineId {
+  fleet.find_machine(name) else fail Failure.bad_input("{option}: no machine is named {name}")
+}
+
+// Reads MACHINE@START or MACHINE@START-END. The name may have an @ of its own.
+fn parse_outage(fleet: Fleet, text: Str) -> Outage {
+  (name, some(ticks)) = text.cut_last('@') else fail malformed_outage(text)
+  (first, last) = ticks.cut('-')
+  start = parse_tick(first) else fail malformed_outage(text)
+  machine = machine_named(fleet, "--fail", name)
+  digits = last else return Outage { machine, start, end: none }
+  end = parse_tick(digits) else fail malformed_outage(text)
+  if end <= start {
+    fail Failure.bad_input("--fail: {text} has to end after it starts")
   }
 
+  Outage { machine, start, end }
+}
+
+fn parse_tick(digits: Str) -> Tick? {
+  tick = try digits.parse_digits(10)
+  if tick <= last_outage_tick { tick } else { none }
+}
+
+fn malformed_outage(text: Str) -> Failure {
+  limits = "with ticks from 0 to {last_outage_tick.with_commas()}"
+  :bad_input("--fail: {text} isn't MACHINE@START or MACHINE@START-END, {limits}")
+}
+
+fn scenario_for(fleet: Fleet, options: Options) -> Scenario {
   Scenario {
     coordinators: options.coordinators,
     reboots: options.reboots,
-    broken,
+    broken: options.broken.map(name => machine_named(fleet, "--broken", name)),
+    planned_outages: options.failures.map(text => parse_outage(fleet, text)),
     faults: Faults {
       lost: options.lose,
       repeated: options.repeat,
@@ -70,6 +100,7 @@ fn scenario_for(fleet: Fleet, options: Options) -> Scenario {
     },
     crashes: options.crashes,
     splits: options.splits,
+    outages: options.outages,
     settles_at: options.settle,
     dead: options.dead,
   }

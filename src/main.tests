@@ -57,6 +57,7 @@ test "options that make no sense exit with 2" with scenarios {
     ("--coordinators 4 --dead 2", "has to leave a majority"),
     ("--runs 0", "--runs"),
     ("--lose 101", "--lose"),
+    ("--outages 1001", "--outages"),
   )
   with_tool(() => {
     result = run_command("pair {arguments}")
@@ -135,9 +136,14 @@ test "each option reaches its own part of the scenario" with scenarios {
     coordinators: 7,
     reboots: 2,
     broken: [1],
+    planned_outages: [
+      Outage { machine: 1, start: 1_000_000, end: none },
+      Outage { machine: 0, start: 0, end: 19 },
+    ],
     faults: Faults { lost: 11, repeated: 12, delayed: 13, max_delay: 14 },
     crashes: 15,
     splits: 16,
+    outages: 18,
     settles_at: 17,
     dead: 3,
   }
@@ -145,6 +151,7 @@ test "each option reaches its own part of the scenario" with scenarios {
   options = [
     "--seed 5 --coordinators 7 --reboots 2 --broken b --lose 11 --repeat 12 --delay 13",
     "--max-delay 14 --crashes 15 --splits 16 --settle 17 --dead 3",
+    "--fail b@1000000 --fail a@0-19 --outages 18",
   ]
 
   with_program(
@@ -382,5 +389,141 @@ test "a run that breaks a rule says nothing of --dead, or of who was left" with 
     output = run_command("pair {seeds} --dead 1 --settle 100000 --broken b --show nothing").stdout
     expect below_counts(output) == ""
     expect output.ends_with(" 1\n\nBROKEN: no service goes below its minimum\n  planted in 8\n")
+  })
+}
+
+test "an outage that makes no sense exits with 2, and names --fail" with scenarios {
+  text = each(
+    "oak@400-400",
+    "oak@400-399",
+    "pine@100",
+    "oak@100-1000001",
+    "oak@1000001",
+    "oak@99999999999999999999",
+    "oak",
+    "oak@",
+    "@100",
+    "oak@100-",
+    "oak@-100",
+    "oak@+100",
+    "oak@1-2-3",
+    "oak@1,000",
+    "oak@1@2",
+  )
+  with_tool(() => {
+    scenarios.write_file("shop", shop)
+    result = run_command("shop --fail ash@1 --fail {text}")
+    expect result.exit_code == 2 and result.stdout == ""
+    expect result.stderr.starts_with("reboots: --fail: ")
+      and result.stderr.contains(text.cut('@').0)
+  })
+}
+
+test "a machine's name ends at the last @, and its outages are joined" with scenarios {
+  outages = "--fail db@1@0-20000 --fail db@1@20000-20100 --fail db@2@30-60"
+  with_tool(() => {
+    scenarios.write_file("dbs", "service db 1\nmachine db@1 db\nmachine db@2 db\n")
+    result = run_command("dbs {outages} --coordinators 3 --runs 5")
+    expect result.exit_code == 0 and result.stdout.starts_with("5 runs\n\n30 reboots in")
+    expect result.stdout.contains("\n10 outages\n")
+    expect result.stdout.contains(
+      "\n\ndb was under its minimum in 5 runs, first with seed 1\n\nheld"
+    )
+  })
+}
+
+// What the output becomes when outages are asked for, and none begins.
+fn with_no_outage_begun(output: Str) -> Text {
+  output
+    .replace("split\n", "split\n0 outages\n")
+    .replace("splits\n", "splits\n0 outages\n")
+    .replace("healthy again\n", "healthy again   x failed\n")
+    .replace(
+      "no service goes below its minimum",
+      "no reboot is approved without a spare copy, counting logged outages",
+    )
+}
+
+test "outages that never begin change just the wording" with scenarios {
+  (arguments, outages) = each(
+    ("--reboots 1 --show events", "--fail oak@5000-6000 --fail ash@1000000"),
+    ("--reboots 1", "--fail oak@450"),
+    ("--broken oak --settle 0 --runs 20", "--outages 1000"),
+  )
+  with_tool(() => {
+    scenarios.write_file("shop", shop)
+    plain = run_command("shop {arguments}")
+    expect run_command("shop {arguments} --outages 0") == plain
+    expect run_command("shop {arguments} {outages}")
+      == CommandResult { stdout: with_no_outage_begun(plain.stdout) }
+  })
+}
+
+// How many ticks ended with both of the pair down, by what `--show events` printed.
+fn ticks_with_both_down(output: Str) -> Int {
+  var cleared = Set<Text>(), failed = Set<Text>(), previous = 0, total = 0
+  for line in (output.split_text("\n\n").get(1) else panic("no list of events")).lines() {
+    words = line.words().list()
+    tick = words[0].to_int() else panic("no tick")
+    if cleared.union(failed).size == 2 { total += tick - previous }
+    previous = tick
+    match words[1..] {
+      [_, _, _, _, "approve", name] => _ = cleared.add(name)
+      [name, "reports", "healthy"] => _ = cleared.swap_remove(name)
+      [name, "fails"] => _ = failed.add(name)
+      [name, "is", "repaired"] => _ = failed.swap_remove(name)
+      else => {}
+    }
+  }
+
+  ticks = output.split_text("\n\n").get(2)?.words().get(3)?.replace(",", "").to_int()
+    else panic("no ticks")
+  if cleared.union(failed).size == 2 { total + ticks - previous } else { total }
+}
+
+type OutageRate = Int where 0 <= it <= 10
+
+test "a summary's outages, dips and lost machines are those of its runs' events" (
+  outages: OutageRate,
+  lost_at: SettleTick,
+  first_seed: Int,
+  runs: FewRuns,
+) with scenarios {
+  arguments =
+    "pair --coordinators 3 --reboots 2 --settle 400 --outages {outages} --fail b@{lost_at}"
+  with_tool(() => {
+    var begun = 0, dipped = List<Int>(), lost = List<Int>()
+    for at in 0..runs {
+      seed = first_seed +% at
+      output = run_command("{arguments} --seed={seed} --show events").stdout
+      expect output.contains("\n{output.count(" fails\n").with_noun("outage", "outages")}\n")
+      begun += output.count(" fails\n")
+
+      ticks = ticks_with_both_down(output)
+      if ticks > 0 {
+        dipped.push(seed)
+        line = "web was under its minimum for {ticks.with_noun("tick", "ticks")}"
+        expect output.contains(" 0\n\n{line}\n")
+      } else {
+        expect not output.contains("was under")
+      }
+
+      is_lost = did_last(output, "b", "fails")
+      if is_lost { lost.push(seed) }
+      expect output.contains("\nb never came back") == is_lost
+        and not output.contains("\nb is still")
+    }
+
+    summary = run_command("{arguments} --seed={first_seed} --runs {runs}").stdout
+    expect summary.contains("\n{begun.with_noun("outage", "outages")}\n")
+    expect not summary.contains("b was left waiting")
+    for (seeds, what) in [(dipped, "web was under its minimum"), (lost, "b never came back")] {
+      if seeds.first() is some(seed) {
+        count = seeds.size.with_noun("run", "runs")
+        expect summary.contains("\n{what} in {count}, first with seed {seed}\n")
+      } else {
+        expect not summary.contains(what)
+      }
+    }
   })
 }
