@@ -25,6 +25,8 @@ pub spec fn recoveries(entries: [Entry], machine: MachineId) -> Int {
 
 // The number of the machine's latest failure or repair in these entries, or 0 if they have none.
 pub spec fn latest_mark(entries: [Entry], machine: MachineId) -> Int {
+  claim result >= 0
+
   last = entries.last() else return 0
   mark_after(latest_mark(entries[..entries.size - 1], machine), last.decision, machine)
 }

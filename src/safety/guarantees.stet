@@ -2,8 +2,11 @@
 // progress.stet for rule 5.
 import /src/coordinator { Coordinator }
 import /src/fleet { MachineId }
-import /src/log { approvals, is_open_request, recoveries }
-import ./minimums { all_logs_are_prudent, asked, can_spare, copies_left, is_safe }
+import /src/log { Entry, approvals, is_open_request, recoveries }
+import ./minimums {
+  all_logs_are_prudent, asked, can_spare, copies_left, counts_as_down, ends_safely,
+  is_marked_failed, is_safe,
+}
 import ./history { agree, has, leader_has_committed, stored_is_not_abandoned }
 import ./order { asked_before }
 import ./system { System }
@@ -16,7 +19,8 @@ pub spec fn may_be_down(system: System, id: MachineId) -> Bool {
     })
 }
 
-// Every service has its minimum, even if each go-ahead that's on its way arrives now.
+// Outages aside, every service has its minimum, even if each go-ahead that's on its way arrives
+// now.
 pub proof fn no_service_goes_below_its_minimum(system: System, service: Size) {
   spec hosts = system.fleet.hosts
 
@@ -47,6 +51,85 @@ pub proof fn cleared_machine_counts_as_down(system: System, id: MachineId) {
     <= approvals(chosen, id)
 
   all_logs_are_prudent(system.fleet, system.machines, system.history, 0)
+}
+
+// The machine is failed right now, and these entries have the mark for that very outage.
+pub spec fn is_in_logged_outage(system: System, entries: [Entry], id: MachineId) -> Bool {
+  system.machines.get(id) is some(machine)
+    and machine.is_failed()
+    and any entry in entries { entry.decision == :mark(machine.latest_change()) }
+}
+
+// However much of a coordinator's log is read, no later entry hides an outage that's still going
+// on.
+pub proof fn logged_outage_lasts(system: System, node: Coordinator, size: Size, id: MachineId) {
+  spec whole = node.replica.disk.log
+
+  require system.coordinators.has(node), size <= whole.size
+
+  claim if is_in_logged_outage(system, whole[..size], id) { is_marked_failed(whole[..size], id) }
+
+  if is_in_logged_outage(system, whole[..size], id) {
+    change = system.machines[id].latest_change()
+    all_logs_are_prudent(system.fleet, system.machines, system.history, node.replica.id)
+    prove log.latest_mark(whole, id) <= change.number
+    minimums.mark_grows(whole, size, id)
+    if whole[..size].find_where(entry => entry.decision == :mark(change)) is some(at) {
+      minimums.mark_is_counted(whole[..size], at, change)
+    }
+  }
+}
+
+// Each approval in any log, committed or not, had a spare copy by the entries before it.
+pub proof fn approval_had_a_spare_copy(system: System, node: Coordinator, at: Size, id: MachineId) {
+  spec entries = node.replica.disk.log
+
+  require system.coordinators.has(node), at < entries.size, entries[at].decision == :approve(id)
+
+  claim can_spare(system.fleet, entries[..at], id)
+  claim not is_in_logged_outage(system, entries[..at], id)
+
+  logged_outage_lasts(system, node, at, id)
+  all_logs_are_prudent(system.fleet, system.machines, system.history, node.replica.id)
+  prove ends_safely(system.fleet, entries[..at + 1])
+  unfold ends_safely(system.fleet, entries[..at + 1])
+}
+
+// The machine is in an outage that's in these entries, or hasn't come back from a reboot that they
+// approve. This goes by what the machine has really done, and not by any logged repair or recovery.
+pub spec fn is_known_to_be_out(system: System, entries: [Entry], id: MachineId) -> Bool {
+  is_in_logged_outage(system, entries, id)
+    or (system.machines.get(id) is some(machine) and machine.finished < approvals(entries, id))
+}
+
+// No approval leans on a copy that's known to be out. So a
+// repair can't stand in for the end of a reboot, or the end of a reboot for a repair.
+pub proof fn approval_leaves_the_minimum(
+  system: System,
+  node: Coordinator,
+  at: Size,
+  id: MachineId,
+  service: Size,
+) {
+  spec hosts = system.fleet.hosts
+  spec entries = node.replica.disk.log
+
+  require system.coordinators.has(node), at < entries.size, entries[at].decision == :approve(id)
+  require id < hosts.size, hosts[id].services.has(service)
+
+  claim range_list(0, hosts.size).count(
+    other => hosts[other].services.has(service)
+      and not is_known_to_be_out(system, entries[..at], other)
+  ) > system.fleet.services[service].minimum
+
+  approval_had_a_spare_copy(system, node, at, id)
+  prove every other in 0..hosts.size {
+    if is_known_to_be_out(system, entries[..at], other) { counts_as_down(entries[..at], other) }
+  } by {
+    logged_outage_lasts(system, node, at, other)
+    all_logs_are_prudent(system.fleet, system.machines, system.history, node.replica.id)
+    minimums.counts_grow(entries[..at], entries)
+  }
 }
 
 // No log, committed or not, approves a reboot that the machine hasn't asked for. Such an approval
@@ -109,8 +192,8 @@ pub proof fn committed_decisions_are_stored(system: System, at: Size) {
   }
 }
 
-// A leader decides by a ledger that counts every approval in its log, committed or not. That log
-// has all that anyone has committed, unless they have moved on to a later term.
+// A leader decides by a ledger that counts every approval and mark in its log, committed or not.
+// That log has all that anyone has committed, unless they have moved on to a later term.
 pub proof fn leader_counts_approvals_in_flight(
   system: System,
   leader: Coordinator,

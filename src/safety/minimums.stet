@@ -1,12 +1,12 @@
-// Why no leader's log ever takes a service below its minimum.
+// Why no leader's log ever approves a reboot without a spare copy.
 import /src/coordinator { Coordinator }
 import /src/fleet { Fleet, MachineId }
 import /src/ledger { Ledger, copies_up }
 import /src/log { Entry, approvals, latest_mark, recoveries, waiting }
-import /src/machine { Answer, Machine, Report }
+import /src/machine { Answer, Change, Machine, Report }
 import ./history { History, agree }
 
-// Each service has its minimum on the machines that these entries leave up.
+// Each service has its minimum on the machines that these entries don't have rebooting.
 pub spec fn is_safe(fleet: Fleet, entries: [Entry]) -> Bool {
   opaque
   every id, service in fleet.services { copies_left(fleet, entries, id) >= service.minimum }
@@ -19,10 +19,34 @@ pub spec fn copies_left(fleet: Fleet, entries: [Entry], service: Int) -> Int {
   )
 }
 
-// By these entries, each of the machine's services has a copy to spare.
+pub spec fn is_marked_failed(entries: [Entry], id: MachineId) -> Bool {
+  latest_mark(entries, id) % 2 == 1
+}
+
+// The machine is cleared to reboot or marked failed, or both.
+pub spec fn counts_as_down(entries: [Entry], id: MachineId) -> Bool {
+  approvals(entries, id) > recoveries(entries, id) or is_marked_failed(entries, id)
+}
+
+pub spec fn copies_counted(fleet: Fleet, entries: [Entry], service: Int) -> Int {
+  range_list(0, fleet.hosts.size)
+    .count(id => fleet.hosts[id].services.has(service) and not counts_as_down(entries, id))
+}
+
+// By these entries, the machine isn't failed, and each of its services has a copy to spare.
 pub spec fn can_spare(fleet: Fleet, entries: [Entry], machine: Int) -> Bool {
-  0 <= machine < fleet.hosts.size and every id in fleet.hosts[machine].services {
-    copies_left(fleet, entries, id) > fleet.services[id].minimum
+  0 <= machine < fleet.hosts.size
+    and not is_marked_failed(entries, machine)
+    and every id in fleet.hosts[machine].services {
+      copies_counted(fleet, entries, id) > fleet.services[id].minimum
+    }
+}
+
+// If the last of these entries is an approval, those before it could spare the machine.
+pub spec fn ends_safely(fleet: Fleet, entries: [Entry]) -> Bool {
+  opaque
+  if entries.last()?.decision is some(:approve(machine)) {
+    can_spare(fleet, entries[..entries.size - 1], machine)
   }
 }
 
@@ -52,14 +76,17 @@ pub spec fn is_about(fleet: Fleet, entries: [Entry]) -> Bool {
   }
 }
 
-// The log is safe however much of it gets committed, and has no request or recovery that didn't
-// happen.
+// The log is safe however much of it gets committed, and has no request, recovery, failure or
+// repair that didn't happen.
 pub spec fn is_prudent(fleet: Fleet, machines: [Machine], entries: [Entry]) -> Bool {
   opaque
   is_about(fleet, entries)
     and (every size in 0..=entries.size { is_safe(fleet, entries[..size]) })
+    and (every size in 0..=entries.size { ends_safely(fleet, entries[..size]) })
     and every id, machine in machines {
-      recoveries(entries, id) <= machine.finished and accepted(entries, id) <= asked(machine)
+      recoveries(entries, id) <= machine.finished
+        and accepted(entries, id) <= asked(machine)
+        and latest_mark(entries, id) <= machine.changes
     }
 }
 
@@ -110,11 +137,29 @@ proof fn accepted_grows(entries: [Entry], size: Int, id: MachineId) {
   if size < entries.size { accepted_grows(entries[..entries.size - 1], size, id) }
 }
 
+pub proof fn mark_grows(entries: [Entry], size: Int, id: MachineId) {
+  require 0 <= size <= entries.size
+  claim latest_mark(entries[..size], id) <= latest_mark(entries, id)
+
+  if size < entries.size { mark_grows(entries[..entries.size - 1], size, id) }
+}
+
+pub proof fn mark_is_counted(entries: [Entry], at: Int, change: Change) {
+  require 0 <= at < entries.size, entries[at].decision == :mark(change)
+  claim change.number <= latest_mark(entries, change.machine)
+
+  mark_grows(entries, at + 1, change.machine)
+}
+
 pub proof fn counts_grow(shorter: [Entry], longer: [Entry]) {
   require agree(shorter, longer, shorter.size)
   claim every id: Size {
     approvals(shorter, id) <= approvals(longer, id)
       and recoveries(shorter, id) <= recoveries(longer, id)
+  }
+
+  claim every id: Size { latest_mark(shorter, id) <= latest_mark(longer, id) } by {
+    mark_grows(longer, shorter.size, id)
   }
 }
 
@@ -127,6 +172,7 @@ pub proof fn prefix_is_prudent(
   require agree(shorter, longer, shorter.size), is_prudent(fleet, machines, longer)
   claim is_prudent(fleet, machines, shorter)
 
+  counts_grow(shorter, longer)
   prove every id: Size { accepted(shorter, id) <= accepted(longer, id) } by {
     accepted_grows(longer, shorter.size, id)
   }
@@ -162,7 +208,11 @@ pub proof fn justified_is_prudent(
   prove every id: Size {
     approvals(entries, id) == approvals(before, id) + Int(decision == :approve(id))
       and recoveries(entries, id) == recoveries(before, id) + Int(decision == :recover(id))
+      and latest_mark(entries, id) == log.mark_after(latest_mark(before, id), decision, id)
   }
+
+  if decision is :approve(machine) { ledger_sees_spare_copies(leader.planned, before, machine) }
+  prove ends_safely(fleet, entries)
 
   prove waiting(entries) == log.queue_after(waiting(before), decision)
   prove is_safe(fleet, before)
@@ -170,8 +220,9 @@ pub proof fn justified_is_prudent(
     copies_left(fleet, entries, id) >= service.minimum
   } by {
     if decision is :approve(machine) {
-      // The leader saw a spare copy by the same count, and the approval takes at most one.
-      prove copies_left(fleet, before, id) == copies_up(fleet, leader.planned.tallies, id)
+      // The leader saw a spare copy by a count that's no higher, and the approval takes at most
+      // one.
+      prove copies_left(fleet, before, id) >= copies_up(fleet, leader.planned.tallies, id)
       count_differs_at(
         range_list(0, fleet.hosts.size),
         machine,

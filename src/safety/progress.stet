@@ -3,6 +3,7 @@
 // A node's timers needn't allow that order, since a sitting leader may stand for election in it.
 import /src/fleet { MachineId }
 import /src/ledger { Tally, copies_up }
+import /src/log
 import /src/machine { Machine, Report }
 import /src/replica { NodeId, Replica }
 import ./catch_up
@@ -11,7 +12,7 @@ import ./minimums { asked }
 import ./system { System }
 
 // One of the machine's services has no copy to spare, counting just the machines that really are
-// rebooting as down.
+// rebooting or failed as down.
 pub spec fn is_needed(system: System, id: MachineId) -> Bool {
   any service in system.fleet.hosts[id].services {
     copies_running(system, service) <= system.fleet.services[service].minimum
@@ -20,12 +21,15 @@ pub spec fn is_needed(system: System, id: MachineId) -> Bool {
 
 pub spec fn copies_running(system: System, service: Int) -> Int {
   range_list(0, system.machines.size).count(
-    id => system.fleet.hosts[id].services.has(service) and system.machines[id].phase != :rebooting
+    id => system.fleet.hosts[id].services.has(service)
+      and system.machines[id].phase != :rebooting
+      and not system.machines[id].is_failed()
   )
 }
 
 // From any state, with any majority running, every machine that has asked gets to reboot unless
-// that would be unsafe, and every machine that has come back is free to ask again.
+// that would be unsafe, and every machine that has come back is free to ask again. Failed machines
+// take no part, and end up as just the ones that the committed log marks failed.
 pub fn settle(edit system: System, running: [Bool]) {
   proved require is_majority(system, running)
   claim terminates
@@ -36,10 +40,20 @@ pub fn settle(edit system: System, running: [Bool]) {
   claim leaves_out_the_rest(system, old system, running)
   claim every id, machine in system.machines {
     before = (old system).machines[id]
-    machine.finished == before.finished and match before.phase {
-      :asking => machine.phase == :rebooting or (machine.phase == :asking and is_needed(system, id))
-      :rebooting => machine.phase == :rebooting
-      :reporting | :idle => machine.phase == :idle
+    machine.finished == before.finished
+      and machine.changes == before.changes
+      and match before.phase {
+        _ if before.is_failed() => machine.phase == before.phase
+        :asking =>
+          machine.phase == :rebooting or (machine.phase == :asking and is_needed(system, id))
+        :rebooting => machine.phase == :rebooting
+        :reporting | :idle => machine.phase == :idle
+      }
+  }
+
+  claim any node in system.coordinators {
+    node.replica.is_leader() and every id, machine in system.machines {
+      node.settled.tallies[id].is_marked_failed() == machine.is_failed()
     }
   }
 
@@ -51,9 +65,11 @@ pub fn settle(edit system: System, running: [Bool]) {
   proof ledger_is_unchanged(decided, system, leader)
   answer_reports(edit system, running, leader)
   prove every id, machine in system.machines {
-    machine.phase != :asking or is_needed(system, id)
+    machine.is_failed() or machine.phase != :asking or is_needed(system, id)
   } by {
-    if machine.phase == :asking { waiting_machine_is_needed(system, running, leader, id) }
+    if not machine.is_failed() and machine.phase == :asking {
+      waiting_machine_is_needed(system, running, leader, id)
+    }
   }
 }
 
@@ -61,10 +77,11 @@ spec fn tally(system: System, leader: NodeId, id: Int) -> Tally {
   system.coordinators[leader].planned.tallies[id]
 }
 
-// The leader's log has all that this machine has to say.
+// The leader's log has all that this machine and the monitor have to say of it.
 spec fn is_logged(system: System, leader: NodeId, id: Int) -> Bool {
   (machine, counts) = (system.machines[id], tally(system, leader, id))
-  match machine.phase {
+  counts.mark == machine.changes and match machine.phase {
+    _ if machine.is_failed() => true
     :asking => counts.is_waiting or counts.approved > machine.finished
     :reporting => counts.recovered == machine.finished
     :idle | :rebooting => true
@@ -75,10 +92,11 @@ spec fn is_all_logged(system: System, leader: NodeId) -> Bool {
   every id in 0..system.machines.size { is_logged(system, leader, id) }
 }
 
-// The machine has had every answer that the leader's log has for it.
+// The machine is failed, or has had every answer that the leader's log has for it.
 spec fn is_answered(system: System, leader: NodeId, id: Int) -> Bool {
   phase = system.machines[id].phase
-  phase != :reporting and (phase != :asking or tally(system, leader, id).is_waiting)
+  system.machines[id].is_failed()
+    or (phase != :reporting and (phase != :asking or tally(system, leader, id).is_waiting))
 }
 
 // The leader's count of this machine is at most one step away from the truth.
@@ -86,6 +104,7 @@ spec fn is_close(counts: Tally, machine: Machine) -> Bool {
   machine.finished + Int(machine.phase == :rebooting) <= counts.approved
     and counts.approved + Int(counts.is_waiting) <= asked(machine)
     and machine.finished - Int(machine.phase == :reporting) <= counts.recovered <= machine.finished
+    and counts.mark <= machine.changes
 }
 
 proof fn leader_is_close(system: System, running: [Bool], leader: NodeId, id: MachineId) {
@@ -119,7 +138,7 @@ spec fn only_leader_acts(system: System, before: System, running: [Bool], leader
     and system.replica(leader).is_new_leader()
 }
 
-// Each machine's report reaches the leader. The answers are left for later.
+// Each machine's report, and the monitor's, reaches the leader. The answers are left for later.
 fn log_reports(edit system: System, running: [Bool], leader: NodeId) {
   proved require is_in_charge(system, running, leader), system.replica(leader).is_new_leader()
   claim only_leader_acts(system, old system, running, leader) and is_all_logged(system, leader)
@@ -129,14 +148,31 @@ fn log_reports(edit system: System, running: [Bool], leader: NodeId) {
     invariant only_leader_acts(system, old system, running, leader)
     invariant every earlier in 0..id { is_logged(system, leader, earlier) }
 
+    log_change(edit system, running, leader, id)
     log_report(edit system, running, leader, id)
   }
+}
+
+fn log_change(edit system: System, running: [Bool], leader: NodeId, id: MachineId) {
+  proved require is_in_charge(system, running, leader),
+    system.replica(leader).is_new_leader(),
+    id < system.machines.size
+  claim only_leader_acts(system, old system, running, leader)
+  claim tally(system, leader, id).mark == system.machines[id].changes
+  claim every other in 0..system.machines.size {
+    other == id or tally(system, leader, other) == tally(old system, leader, other)
+  }
+
+  proof leader_is_close(system, running, leader, id)
+  system.machine_moves(id, :observe)
+  _ = system.coordinator_moves(leader, :hear(:observed(system.machines[id].latest_change())))
 }
 
 fn log_report(edit system: System, running: [Bool], leader: NodeId, id: MachineId) {
   proved require is_in_charge(system, running, leader),
     system.replica(leader).is_new_leader(),
     id < system.machines.size
+  proved require tally(system, leader, id).mark == system.machines[id].changes
   claim only_leader_acts(system, old system, running, leader) and is_logged(system, leader, id)
   claim every other in 0..system.machines.size {
     other == id or tally(system, leader, other) == tally(old system, leader, other)
@@ -185,6 +221,7 @@ fn approve(edit system: System, running: [Bool], leader: NodeId, id: MachineId) 
   claim only_leader_acts(system, old system, running, leader)
   claim tally(system, leader, id).approved > system.machines[id].finished
     and tally(system, leader, id).recovered == tally(old system, leader, id).recovered
+    and tally(system, leader, id).mark == tally(old system, leader, id).mark
   claim every other in 0..system.machines.size {
     other == id or tally(system, leader, other) == tally(old system, leader, other)
   }
@@ -193,14 +230,21 @@ fn approve(edit system: System, running: [Bool], leader: NodeId, id: MachineId) 
     < (old system).coordinators[leader].planned.queue.size
 
   proof leader_is_close(system, running, leader, id)
+  spec before = system.replica(leader).disk.log
   _ = system.coordinator_moves(leader, :approve_next)
+  prove system.replica(leader).disk.log[..before.size] == before
+  prove every other: Size {
+    log.latest_mark(system.replica(leader).disk.log, other) == log.latest_mark(before, other)
+  }
 }
 
 // An answer has moved the machine on, or nothing has happened to it.
 spec fn has_moved_on(machine: Machine, before: Machine) -> Bool {
   machine.finished == before.finished
+    and machine.changes == before.changes
     and (machine.phase == before.phase
-      or (before.phase, machine.phase) is (:asking, :rebooting) | (:reporting, :idle))
+      or (not before.is_failed()
+        and (before.phase, machine.phase) is (:asking, :rebooting) | (:reporting, :idle)))
 }
 
 spec fn has_applied_all(system: System, leader: NodeId) -> Bool {
@@ -247,18 +291,22 @@ fn answer_report(edit system: System, running: [Bool], leader: NodeId, id: Machi
   system.machine_moves(id, :hear(answer))
 }
 
-// With every answer delivered, the leader counts as down just the machines that are rebooting.
+// With every answer delivered, the leader counts as down just the machines that are rebooting or
+// failed.
 proof fn waiting_machine_is_needed(system: System, running: [Bool], leader: NodeId, id: MachineId) {
   spec planned = system.coordinators[leader].planned
 
   require is_in_charge(system, running, leader), is_all_approved(system, leader)
   require every other in 0..system.machines.size { is_answered(system, leader, other) }
-  require id < system.machines.size, system.machines[id].phase == :asking
+  require every other, machine in system.machines { planned.tallies[other].mark == machine.changes }
+  require id < system.machines.size,
+    system.machines[id].phase == :asking,
+    not system.machines[id].is_failed()
 
   claim is_needed(system, id)
 
   prove every other, machine in system.machines {
-    planned.tallies[other].is_down() == (machine.phase == :rebooting)
+    planned.tallies[other].is_down() == (machine.phase == :rebooting or machine.is_failed())
   } by {
     leader_is_close(system, running, leader, other)
   }

@@ -150,7 +150,8 @@ pub fn System.follow(edit self, id: NodeId, steps: [Step]) {
   }
 }
 
-pub type MachineMove = ask | come_back | report | hear(Answer)
+// In `observe`, the monitor reports the machine's latest failure or repair.
+pub type MachineMove = ask | come_back | report | hear(Answer) | observe
 
 pub fn System.machine_moves(edit self, id: MachineId, move: MachineMove) {
   proved require id < @machines.size, if move is :hear(answer) { @answers.has(answer) }
@@ -160,11 +161,18 @@ pub fn System.machine_moves(edit self, id: MachineId, move: MachineMove) {
   // end a reboot or make the machine ask for another.
   claim every other, machine in @machines {
     before = (old @machines)[other]
-    comes_back = other == id and move == :come_back and before.phase == :rebooting
-    asks = other == id and move == :ask and before.phase == :idle
+    comes_back =
+      other == id and move == :come_back and before.phase == :rebooting and not before.is_failed()
+    asks = other == id and move == :ask and before.phase == :idle and not before.is_failed()
     machine.finished == before.finished + Int(comes_back)
       and asked(machine) == asked(before) + Int(asks)
       and if before.phase == :rebooting { comes_back or machine.phase == :rebooting }
+  }
+
+  // Nor can a message or a reboot begin or end an outage. A failed machine stays where it was.
+  claim every other, machine in @machines {
+    before = (old @machines)[other]
+    machine.changes == before.changes and if before.is_failed() { machine.phase == before.phase }
   }
 
   match move {
@@ -172,5 +180,20 @@ pub fn System.machine_moves(edit self, id: MachineId, move: MachineMove) {
     :come_back => @machines[id].come_back()
     :report => if @machines[id].report() is some(report) { @reports.push(report) }
     :hear(answer) => @machines[id].hear(answer)
+    :observe => @reports.push(:observed(@machines[id].latest_change()))
   }
+}
+
+// A machine may fail or be repaired at any time, and nobody need be told.
+pub fn System.set_failed(edit self, id: MachineId, is_failed: Bool) {
+  proved require id < @machines.size
+  claim @machines[id].is_failed() == is_failed
+
+  // That doesn't begin or end a reboot.
+  claim every other, machine in @machines {
+    before = (old @machines)[other]
+    machine.phase == before.phase and machine.finished == before.finished
+  }
+
+  if is_failed { @machines[id].break_down() } else { @machines[id].repair() }
 }

@@ -9,6 +9,16 @@ fn pick<T: Copy>(edit rng: Rng, sent: [T]) -> T? {
   rng.choice(if rng.chance(0.9) { sent.last_items(4) } else { sent })
 }
 
+// Fails or repairs a machine, or has the monitor report on it. Most machines work most of the time.
+pub fn disturb_at_random(edit system: System, edit rng: Rng) {
+  machine = rng.below(system.machines.size)
+  match rng.below(100) {
+    0 => system.set_failed(machine, rng.chance(0.3))
+    1..=2 => system.machine_moves(machine, :observe)
+    else => {}
+  }
+}
+
 pub fn move_at_random(edit system: System, edit rng: Rng) {
   node = rng.below(system.coordinators.size)
   machine = rng.below(system.machines.size)
@@ -33,9 +43,13 @@ pub fn move_at_random(edit system: System, edit rng: Rng) {
 }
 
 // A cluster at some point in a wild schedule, and a bare majority of it.
-pub fn wreck(cluster_size: Size, seed: Int) -> (System, List<Bool>) {
+pub fn wreck(cluster_size: Size, seed: Int, has_outages: Bool = false) -> (System, List<Bool>) {
   var system = System(fleet_of(overlapping), cluster_size), rng = random.new(seed)
-  for _ in 0..rng.below(4000) { move_at_random(edit system, edit rng) }
+  for _ in 0..rng.below(4000) {
+    move_at_random(edit system, edit rng)
+    if has_outages { disturb_at_random(edit system, edit rng) }
+  }
+
   var running = List.filled_by(cluster_size, id => id <= cluster_size / 2)
   rng.shuffle(edit running)
   (system, running)
