@@ -4,8 +4,7 @@ import /src/coordinator { Coordinator }
 import /src/fleet { MachineId }
 import /src/log { Entry, approvals, is_open_request, recoveries }
 import ./minimums {
-  all_logs_are_prudent, asked, can_spare, copies_left, counts_as_down, ends_safely,
-  is_marked_failed, is_safe,
+  all_logs_are_prudent, asked, can_spare, copies_left, counts_as_down, is_marked_failed, is_safe,
 }
 import ./history { agree, has, leader_has_committed, stored_is_not_abandoned }
 import ./order { asked_before }
@@ -72,7 +71,6 @@ pub proof fn logged_outage_lasts(system: System, node: Coordinator, size: Size, 
   if is_in_logged_outage(system, whole[..size], id) {
     change = system.machines[id].latest_change()
     all_logs_are_prudent(system.fleet, system.machines, system.history, node.replica.id)
-    prove log.latest_mark(whole, id) <= change.number
     minimums.mark_grows(whole, size, id)
     if whole[..size].find_where(entry => entry.decision == :mark(change)) is some(at) {
       minimums.mark_is_counted(whole[..size], at, change)
@@ -91,8 +89,6 @@ pub proof fn approval_had_a_spare_copy(system: System, node: Coordinator, at: Si
 
   logged_outage_lasts(system, node, at, id)
   all_logs_are_prudent(system.fleet, system.machines, system.history, node.replica.id)
-  prove ends_safely(system.fleet, entries[..at + 1])
-  unfold ends_safely(system.fleet, entries[..at + 1])
 }
 
 // The machine is in an outage that's in these entries, or hasn't come back from a reboot that they
@@ -128,7 +124,6 @@ pub proof fn approval_leaves_the_minimum(
   } by {
     logged_outage_lasts(system, node, at, other)
     all_logs_are_prudent(system.fleet, system.machines, system.history, node.replica.id)
-    minimums.counts_grow(entries[..at], entries)
   }
 }
 

@@ -147,8 +147,6 @@ pub proof fn mark_grows(entries: [Entry], size: Int, id: MachineId) {
 pub proof fn mark_is_counted(entries: [Entry], at: Int, change: Change) {
   require 0 <= at < entries.size, entries[at].decision == :mark(change)
   claim change.number <= latest_mark(entries, change.machine)
-
-  mark_grows(entries, at + 1, change.machine)
 }
 
 pub proof fn counts_grow(shorter: [Entry], longer: [Entry]) {
@@ -158,9 +156,7 @@ pub proof fn counts_grow(shorter: [Entry], longer: [Entry]) {
       and recoveries(shorter, id) <= recoveries(longer, id)
   }
 
-  claim every id: Size { latest_mark(shorter, id) <= latest_mark(longer, id) } by {
-    mark_grows(longer, shorter.size, id)
-  }
+  claim every id: Size { latest_mark(shorter, id) <= latest_mark(longer, id) }
 }
 
 pub proof fn prefix_is_prudent(
@@ -212,7 +208,6 @@ pub proof fn justified_is_prudent(
   }
 
   if decision is :approve(machine) { ledger_sees_spare_copies(leader.planned, before, machine) }
-  prove ends_safely(fleet, entries)
 
   prove waiting(entries) == log.queue_after(waiting(before), decision)
   prove is_safe(fleet, before)

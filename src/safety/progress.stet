@@ -1,9 +1,9 @@
 // Rule 5: no faults can leave the cluster stuck. `settle` is one order of steps that finishes the
 // job. It only chooses which step comes next, and the real coordinators and machines do the rest.
 // A node's timers needn't allow that order, since a sitting leader may stand for election in it.
+import /src/coordinator { Coordinator }
 import /src/fleet { MachineId }
 import /src/ledger { Tally, copies_up }
-import /src/log
 import /src/machine { Machine, Report }
 import /src/replica { NodeId, Replica }
 import ./catch_up
@@ -230,11 +230,17 @@ fn approve(edit system: System, running: [Bool], leader: NodeId, id: MachineId) 
     < (old system).coordinators[leader].planned.queue.size
 
   proof leader_is_close(system, running, leader, id)
-  spec before = system.replica(leader).disk.log
+  spec before = system.coordinators[leader]
   _ = system.coordinator_moves(leader, :approve_next)
-  prove system.replica(leader).disk.log[..before.size] == before
-  prove every other: Size {
-    log.latest_mark(system.replica(leader).disk.log, other) == log.latest_mark(before, other)
+  proof approval_changes_one_tally(before, system.coordinators[leader], id)
+}
+
+proof fn approval_changes_one_tally(before: Coordinator, after: Coordinator, id: MachineId) {
+  require before.planned.summarizes(before.replica.disk.log),
+    after.planned.summarizes(after.replica.disk.log)
+  require before.planned.fleet == after.planned.fleet, after.has_logged(before, :approve(id))
+  claim every other, counts in after.planned.tallies {
+    other == id or counts == before.planned.tallies[other]
   }
 }
 
