@@ -1,11 +1,12 @@
 # Quorum safe reboot coordinator
 
-A simulated cluster of coordinators that approves rolling reboots, and keeps every service at its
-minimum of healthy copies while messages are lost, delayed and repeated, and coordinators crash.
+A simulated cluster of coordinators that approves a reboot only if each of the machine's services
+has a healthy copy to spare, while messages are lost, delayed and repeated, coordinators crash and
+machines fail.
 
 The coordinators elect a leader and replicate a log by Raft. The leader approves the oldest request
 that is safe, counting every approval in its log whether or not it's committed yet. A machine only
-hears of an approval once a majority has stored it. NOTES.md has the rules and the open questions.
+hears of an approval once a majority has stored it. NOTES.md has the rules.
 
 ## Running it
 
@@ -13,6 +14,7 @@ hears of an approval once a majority has stored it. NOTES.md has the rules and t
     tmp/main examples/shop.fleet --dead 2         # draw one run, in which two coordinators die
     tmp/main examples/shop.fleet --show events    # list all that happened
     tmp/main examples/shop.fleet --broken oak     # one machine never comes back
+    tmp/main examples/shop.fleet --fail oak@100-400    # one machine fails, and is repaired
     tmp/main examples/shop.fleet --runs 1000 --lose 40 --crashes 30    # try many seeds
     tmp/main --help
 
@@ -75,6 +77,35 @@ then has a line like this one, from `--dead 2 --reboots 1 --runs 200`. A lower `
 
     --dead had no effect in 191 runs, which ended before the network settled
 
+### Outages
+
+`--fail oak@100-400` makes oak fail at tick 100 and be repaired at 400, and `--fail oak@100` is for
+good. It can be repeated, the name ends at the last `@`, and ticks are 0 to 1,000,000. `--outages N`
+makes N random outages in 1,000 ticks until `--settle`. Each lasts 50 to 400 ticks.
+
+Coordinators learn of failures and repairs only from a monitor, whose reports cross the same faulty
+network. The leader logs each as a mark, and counts a machine that's marked failed as down. An
+approval is judged by the log before it, and then stands. So an outage can take a service under its
+minimum without breaking a rule.
+
+With either option, the chart draws a failed machine as `x`, and the summary counts the outages that
+began. It also rewords the first rule, and names the services that dipped. These lines are from
+`--fail oak@100-400 --fail larch@300`:
+
+    db was under its minimum for 110 ticks
+    hazel is still waiting: db has no copy to spare
+    larch never came back, and still counts as down
+    oak is still waiting: db has no copy to spare
+
+    held: no reboot is approved without a spare copy, counting logged outages
+
+For several runs, the first line is like `db was under its minimum in 30 runs, first with seed 5`.
+
+### Speed
+
+A run goes on, a tick at a time, while a repair is due. So a late repair is slow in a large fleet,
+and a high `--outages` keeps a run going until `--settle`.
+
 The log is never compacted, and a restart replays all of it. So a run with both very many reboots
 and very many crashes is slow. Waiting machines keep asking, so a run's time also grows with the
 square of the number that wait at once.
@@ -84,20 +115,26 @@ square of the number that wait at once.
 ### Safety
 
 These hold of the coordinators' and machines' own code, for any fleet and cluster size, and any
-order of steps, restarts, and lost, late or repeated messages (src/safety/guarantees.stet).
+order of steps, restarts, outages, and lost, late or repeated messages (src/safety/guarantees.stet).
 
-- No service goes below its minimum, even counting machines whose go-ahead is still on its way.
+- Reboots alone never take a service below its minimum, even counting machines whose go-ahead is
+  still on its way.
+- Once an outage is in a log, that log marks its machine failed until the outage has really ended.
+- Each approval in any log had a spare copy by the entries before it, and wasn't for a machine that
+  they marked failed. It never counts on a machine that is still in an outage that they logged, or
+  still not back from a reboot that they approved. So a repair doesn't free a reboot's place, and a
+  finished reboot doesn't clear an outage.
 - The committed log counts a cleared machine as down until it has come back from that reboot. A
   machine never starts more reboots than that log has approved, and no log approves more than the
   machine has asked for.
 - Coordinators never commit different decisions. A committed decision is on a majority of disks,
   and is never lost or changed. No two coordinators lead in the same term at once.
-- A leader counts every approval in its log. That log has all that has been committed by any
-  coordinator who isn't in a later term.
+- A leader counts every approval and mark in its log. That log has all that has been committed by
+  any coordinator who isn't in a later term.
 - Of the requests in its log that are safe, a leader approves the one that was logged first. It
   approves none only if none is safe.
-- No message, however late or repeated, ends a machine's reboot or makes it ask for another
-  (src/safety/system.stet).
+- No message, however late or repeated, ends a machine's reboot or makes it ask for another. A
+  failed machine doesn't ask, start a reboot or finish one (src/safety/system.stet).
 - No step of a coordinator panics, except that its term could overflow after 2^56 elections
   (src/safety/system.stet).
 
@@ -110,55 +147,62 @@ messages that were sent, unaltered (src/network.stet).
 
 - **No faults can leave the cluster stuck** (src/safety/progress.stet). From any state that those
   steps can reach, any majority can elect a leader and finish the job without the others. Then
-  every machine that had asked is rebooting, unless one of its services really has no copy to
-  spare, and every machine that had come back is free to ask again.
-- A leader logs each new request and recovery that it hears, and answers a report about a machine's
-  latest approval or recovery once it has applied that (src/coordinator.stet).
+  just the failed machines are marked failed. Of the rest, every one that had asked is rebooting,
+  unless one of its services really has no copy to spare, and every one that had come back is free
+  to ask again.
+- A leader logs each new request, recovery, failure and repair that it hears, and answers a report
+  about a machine's latest approval, recovery or mark once it has applied that
+  (src/coordinator.stet).
 - At every tick, a running node tries to take office, replicate and commit, and stands for election
   if it doesn't lead and its wait is over. It ends the tick with all that's committed applied, and
   if it leads, with no safe request left unapproved (src/node.stet).
 
 **That stops short of "eventually".** It shows that one order of the coordinators' steps always gets
 there. That needn't be an order that nodes would follow: it may have a sitting leader stand for
-election again, which no timer does. So it isn't proved that the timers and the network get there,
-or how soon. Nor does it stop a machine from being overtaken while others keep asking (NOTES.md).
+election again, which no timer does. So it isn't proved that the timers, the monitor's retries and
+the network get there, or how soon. Nor does it stop a machine from being overtaken while others
+keep asking (NOTES.md).
 
 ### The command
 
 If a run ends with a broken rule, the command doesn't exit with 0, or print the summary of many runs
 in which the rules held (src/main.stet).
 
-A run in which the rules held marks as left over just the machines that aren't done with all their
-reboots (src/simulation.stet). Telling "waiting" from "down", adding up several runs and printing
-the names are only tested.
+A run in which the rules held marks as left over just the machines that are failed, or aren't
+done with all their reboots (src/simulation.stet). Telling "waiting" from "down", adding up several
+runs and printing the names are only tested.
 
 ### What the proofs assume
 
-Disks keep what was written, and nobody forges a message. The claims about a node cover the calls
-that return. They name each step by `moves.make`, which makes the same call on a copy of the
-coordinator, and `stet prove` lists as assumed that this returns too.
+Disks keep what was written, nobody forges a message, and the monitor reports only failures and
+repairs that have happened. The claims about a node cover the calls that return. They name each step
+by `moves.make`, which makes the same call on a copy of the coordinator, and `stet prove` lists as
+assumed that this returns too.
 
 ## What's checked on every run, or only tested
 
 - **That every safe reboot does happen, in good time, is checked on each run,** along with the
   other four rules, by audits that watch from outside and keep their own counts. The tests run
-  thousands of seeds, generated fleets and faults, 40,000 machines, and 255 coordinators.
+  thousands of seeds, generated fleets, faults and outages, 40,000 machines, and 255 coordinators.
 - The audits are only tested. Tests forge messages that break each rule in a running simulation,
   and expect the run to stop and name it. Others plant a broken rule in one seed, and expect the
   command to show it and exit with 1.
 - The rest of the simulated world is only tested: that each message goes to its addressee, that
   machines ask, retry and come back, that each option's faults really happen, and that half of the
   crashes wait for a leader with an uncommitted approval.
+- The monitor is only tested, though each run checks that a committed mark is true, and that the
+  monitor doesn't stop retrying too soon. So are when outages begin and end, that a failed machine
+  is silent, that a run is unchanged until its first outage, and the count of ticks under a minimum.
 - That the summary says when `--dead` had no effect is only tested, against the same run without it.
-- Reading the fleet file, the lengths of the timers and all that's printed are only tested.
+- Reading the fleet file and `--fail`, the lengths of the timers and all that's printed are only tested.
 
 ## Where things are
 
 | In src/ | |
 |-|-|
 | coordinator, replica, ledger, log | a coordinator's rules: deciding, Raft, and the count of who is down |
-| machine, node | a machine's rules, and a coordinator's timers |
-| simulation, trouble, network, outcome | the simulated world |
+| machine, monitor, node | a machine's rules, the monitor's, and a coordinator's timers |
+| simulation, trouble, outages, network, outcome | the simulated world |
 | fleet_audit, log_audit, rules | the checks on each run |
 | main, fleet, report, totals, chart, journal | the command, its input and its output |
 | moves | a coordinator's rules as data, which ties a node to the proofs |
