@@ -47,8 +47,8 @@ None.
 ### Outages
 - One machine's outages count as one if they overlap or touch, whether they're random or from
   `--fail`. If one of them is for good, no repair is due.
-- A tick begins with its repairs, and then its failures. So `oak@100-400` and `elm@400-500` are never
-  failed together. A random outage spares a machine that was repaired in the same tick, and is
+- A tick begins with its repairs, and then its failures. So `oak@100-400` and `elm@400-500` are
+  never failed together. A random outage spares a machine that was repaired in the same tick, and is
   skipped if that leaves none to strike.
 - A failed machine sends and hears nothing, and its timers stand still. A reboot with 30 ticks to go
   ends 30 ticks after the repair.
