@@ -194,7 +194,8 @@ assumed that this returns too.
   monitor doesn't stop retrying too soon. So are when outages begin and end, that a failed machine
   is silent, that a run is unchanged until its first outage, and the count of ticks under a minimum.
 - That the summary says when `--dead` had no effect is only tested, against the same run without it.
-- Reading the fleet file and `--fail`, the lengths of the timers and all that's printed are only tested.
+- Reading the fleet file and `--fail`, the lengths of the timers and all that's printed are only
+  tested.
 
 ## Where things are
 

@@ -20,6 +20,9 @@ const min_reboot_time = 40
 const max_reboot_time = 120
 const retry_interval = 20
 
+// A machine that has had all its reboots is next due then, so that no tick spends time on it.
+const far_future = 1 << 50
+
 pub type ClusterSize = u8 where it >= 1, "must be at least 1"
 pub type PerThousand = Int where 0 <= it <= 1000
 
@@ -159,7 +162,7 @@ fn World.first_unfinished(self) -> MachineId? {
 fn World.step(edit self) {
   if @now < @scenario.settles_at { @make_trouble() }
   if @now == @scenario.settles_at { @settle() }
-  @repair_and_break()
+  if @scenario.has_outages() { @repair_and_break() }
   for mail in @network.deliver(@now) { @deliver(mail) }
   for id in 0..@nodes.size {
     for mail in @nodes[id].tick(@now) { @network.send(@now, mail) }
@@ -170,10 +173,12 @@ fn World.step(edit self) {
     if @machines[id].due <= @now { @wake(id) }
   }
 
-  for change in @monitor.tick(@now) { @send_report(:observed(change)) }
+  // Until an outage begins, there's nothing to report, and a dip would have ended the run.
+  if @outages.begun > 0 {
+    for change in @monitor.tick(@now) { @send_report(:observed(change)) }
+    @fleet_audit.tick_ended()
+  }
 
-  // Until an outage begins, a service can only dip by an approval that ends the run.
-  if @outages.begun > 0 { @fleet_audit.tick_ended() }
   @now += 1
 }
 
@@ -212,7 +217,11 @@ fn World.wake(edit self, id: MachineId) {
   if @machines[id].machine.is_failed() { return }
   match @machines[id].machine.phase {
     :idle => {
-      if @machines[id].machine.finished == @scenario.reboots { return }
+      if @machines[id].machine.finished == @scenario.reboots {
+        @machines[id].due = far_future
+        return
+      }
+
       @machines[id].machine.ask()
       @record(:asked(id))
       @fleet_audit.asked(id)
