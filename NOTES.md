@@ -10,7 +10,8 @@ None.
    A late or repeated message about an earlier reboot neither frees its place nor reboots it again.
 3. A decision counts only once a majority has stored it, and is then never lost or changed.
 4. A new leader accounts for every approval that its predecessors left in flight.
-5. Once faults and outages stop and a majority is running, every reboot that is then safe happens.
+5. Once faults and outages stop and a majority is running, every reboot that is then safe happens,
+   unless it was called off.
 6. A summary in which the rules held names every machine that any of its runs left waiting or down,
    and no other machine.
 7. If `--dead` killed nobody in a run in which the rules held, the summary says so.
@@ -18,6 +19,9 @@ None.
    whoever leads and whatever is lost, late or repeated. It isn't approved in that time.
 9. A repair never frees the place of an unfinished reboot, and a finished reboot never clears an
    outage. A machine that is both marked failed and cleared counts as down once.
+10. A machine that has been told to cancel never makes a new request.
+11. Once its withdrawal is committed, a machine is never approved again, whoever leads and whatever
+    is lost, late or repeated.
 
 ## Other rules
 - A machine runs one copy of each of its services, and may run none. A service is declared above
@@ -33,16 +37,17 @@ None.
   That includes the request of a machine that is marked failed, which keeps its place.
 - A `--broken` machine never comes back from its reboot, and then it counts as down for good, even
   after a repair.
-- A run ends as soon as no more reboots can safely happen, no repair is due, and the committed marks
-  match the machines that are failed. It doesn't wait for `--settle`, or for an outage to begin.
+- A run ends as soon as no more reboots can safely happen, no repair is due, the committed marks
+  match the machines that are failed, and no working machine has a request to take back. It doesn't
+  wait for `--settle`, for an outage to begin, or for a cancel's tick.
 - A crash keeps a coordinator's term, vote and log, and nothing else. Disks don't fail.
 - A split parts coordinators from each other. Machines and the monitor reach both sides.
 - Half of the crashes wait for a leader with an uncommitted approval, so a run may have fewer than
   `--crashes` suggests. `--dead` takes leaders first, and has to leave a majority.
 - Rule 5 counts as broken if a settled cluster has work to do and makes no progress for 1,000 ticks,
   plus 200 for each coordinator, 2 for each machine and each outage so far, and 1 for each committed
-  entry and each leader so far. Waiting for a repair isn't work, and a failure or a repair starts
-  the count again.
+  entry and each leader so far. Waiting for a repair isn't work. A failure, a repair or the cancel
+  of a waiting machine starts the count again.
 
 ### Outages
 - One machine's outages count as one if they overlap or touch, whether they're random or from
@@ -60,3 +65,16 @@ None.
   goes run by run, so a summary of several may also say that other runs left it waiting.
 - A mark that is false or out of date is reported as breaking rule 2, a new leader that forgets one
   as breaking rule 4, and the approval of a marked machine as breaking rule 1.
+
+### Cancels
+- A waiting machine asks to take its request back in the tick that it's told, or if it's failed, in
+  the tick of its repair. It keeps asking until it hears an answer, and the run goes on until then.
+- An approval that is logged ahead of the withdrawal stands (rules 1 and 2), even if the machine was
+  told first. The machine has that one reboot, and nothing is withdrawn.
+- A withdrawal is logged and counted even if its request never reached the log, so that the request
+  can't arrive late and be approved. The events then have `withdraw oak` with no `enqueue oak`.
+- A machine that isn't waiting tells the coordinators nothing, so it has no withdrawal.
+- A machine whose cancel's tick the run never reached wasn't told, and may be named as left waiting.
+- Rules 10 and 11 have no line of their own in the summary. A request after a cancel, or a
+  withdrawal that wasn't due, is reported as breaking rule 2, and an approval after a withdrawal as
+  breaking rule 3.
