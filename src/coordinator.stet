@@ -180,7 +180,7 @@ pub fn Coordinator.apply_next(edit self) -> Answer? {
         and reboot.machine == id
         and reboot.number == recoveries(entries, id)
       :mark(change) => result == :marked(change)
-      :take_office | :enqueue(_) => result is none
+      :take_office | :enqueue(_) | :withdraw(_) => result is none
     }
   }
 
@@ -194,6 +194,6 @@ pub fn Coordinator.apply_next(edit self) -> Answer? {
     :approve(machine) => :go_ahead(Reboot { machine, number: @settled.tallies[machine].approved })
     :recover(machine) => :noted(Reboot { machine, number: @settled.tallies[machine].recovered })
     :mark(change) => :marked(change)
-    :take_office | :enqueue(_) => none
+    :take_office | :enqueue(_) | :withdraw(_) => none
   }
 }

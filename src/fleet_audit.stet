@@ -85,7 +85,7 @@ pub fn FleetAudit.committed(edit self, decision: Decision) {
       if not @conditions[machine].marked.is_failed { @change_logged(machine, 1) }
     }
     :mark(change) => @marked(change)
-    :take_office | :enqueue(_) => {}
+    :take_office | :enqueue(_) | :withdraw(_) => {}
   }
 }
 

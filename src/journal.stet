@@ -34,6 +34,7 @@ fn name_of(fleet: Fleet, decision: Decision) -> Text {
     :enqueue(id) => "enqueue {fleet.hosts[id].name}"
     :approve(id) => "approve {fleet.hosts[id].name}"
     :recover(id) => "recover {fleet.hosts[id].name}"
+    :withdraw(id) => "withdraw {fleet.hosts[id].name}"
     :mark(change) => {
       state = if change.is_failure() { "failed" } else { "repaired" }
       "mark {fleet.hosts[change.machine].name} {state}"

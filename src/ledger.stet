@@ -1,7 +1,8 @@
 // What a log's decisions add up to: who is waiting, who is down, and who may go next.
 import ./fleet { Fleet, MachineId, ServiceId }
 import ./log {
-  Decision, Entry, approvals, latest_mark, mark_after, queue_after, recoveries, waiting,
+  Decision, Entry, approvals, is_withdrawn, latest_mark, mark_after, queue_after, recoveries,
+  waiting,
 }
 
 // One machine's reboots and outages so far.
@@ -9,6 +10,7 @@ pub data Tally {
   approved: Size = 0,
   recovered: Size = 0,
   is_waiting: Bool = false,
+  is_withdrawn: Bool = false,
   mark: Size = 0,  // the number of its latest failure or repair
 }
 
@@ -35,11 +37,13 @@ pub spec fn copies_up(fleet: Fleet, tallies: [Tally], service: Int) -> Int {
     .count(id => fleet.hosts[id].services.has(service) and not tallies[id].is_down())
 }
 
-// The ledger has each open request, approval, recovery and mark in these entries, and no others.
+// The ledger has just the open requests, approvals, recoveries, withdrawals and marks in these
+// entries.
 pub spec fn Ledger.summarizes(self, entries: [Entry]) -> Bool {
   @queue == waiting(entries) and every id, tally in @tallies {
     tally.approved == approvals(entries, id)
       and tally.recovered == recoveries(entries, id)
+      and tally.is_withdrawn == is_withdrawn(entries, id)
       and tally.mark == latest_mark(entries, id)
   }
 }
@@ -54,6 +58,7 @@ pub fn Ledger.apply(edit self, decision: Decision) {
   claim every id, tally in @tallies {
     tally.approved == (old @tallies)[id].approved + Int(decision == :approve(id))
       and tally.recovered == (old @tallies)[id].recovered + Int(decision == :recover(id))
+      and tally.is_withdrawn == ((old @tallies)[id].is_withdrawn or decision == :withdraw(id))
       and tally.mark == mark_after((old @tallies)[id].mark, decision, id)
   }
 
@@ -72,6 +77,11 @@ pub fn Ledger.apply(edit self, decision: Decision) {
     :recover(machine) => {
       tally = @tallies[machine]
       @recount(machine, tally.approved, tally.recovered + 1, tally.mark)
+    }
+    :withdraw(machine) => {
+      @queue.retain(other => other != machine)
+      @tallies[machine].is_waiting = false
+      @tallies[machine].is_withdrawn = true
     }
     :mark(change) => {
       tally = @tallies[change.machine]

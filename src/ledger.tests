@@ -69,3 +69,16 @@ test "the repair of one outage doesn't end a later one" {
   expect after([:mark(failure(0)), :mark(repair(0, 2))]).healthy == [3, 2]
   expect after([:mark(repair(0))]).healthy == [3, 2]
 }
+
+test "a withdrawn request leaves the queue, and the others keep their order" {
+  gone: MachineId = each(0, 1, 2, 3)
+  asked: List<MachineId> = [2, 0, 3, 1]
+  ledger = after(asked.map(id => Decision.enqueue(id)) + [Decision.withdraw(gone)])
+  expect ledger.queue == asked.filter(id => id != gone) and ledger.healthy == [3, 2]
+  expect ledger.tallies[gone] == Tally { is_withdrawn: true }
+}
+
+test "a withdrawal is kept even if its request was never queued, and doesn't clear an outage" {
+  ledger = after([:enqueue(2), :mark(failure(0)), :withdraw(0)])
+  expect ledger.tallies[0].is_withdrawn and ledger.queue == [2] and ledger.healthy == [2, 2]
+}

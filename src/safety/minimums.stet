@@ -69,7 +69,8 @@ pub spec fn accepted(entries: [Entry], id: MachineId) -> Int {
 pub spec fn is_about(fleet: Fleet, entries: [Entry]) -> Bool {
   every entry in entries {
     match entry.decision {
-      :enqueue(machine) | :approve(machine) | :recover(machine) => machine < fleet.hosts.size
+      :enqueue(machine) | :approve(machine) | :recover(machine) | :withdraw(machine) =>
+        machine < fleet.hosts.size
       :mark(change) => change.machine < fleet.hosts.size
       :take_office => true
     }
@@ -106,6 +107,7 @@ pub spec fn is_justified(leader: Coordinator, heard: Report?, entries: [Entry]) 
         and heard is some(:healthy_after(reboot))
         and reboot.machine == machine
         and recoveries(before, machine) < reboot.number
+      :withdraw(_) => false
       :mark(change) => heard == :observed(change)
       :take_office => true
     }
