@@ -1,8 +1,8 @@
 // The rules that a coordinator follows. They keep the fleet safe in whatever order they're called,
 // and node.stet decides when to call them.
-import ./fleet { Fleet }
+import ./fleet { Fleet, MachineId }
 import ./ledger { Ledger }
-import ./log { Decision, Entry, approvals, latest_mark, recoveries, waiting }
+import ./log { Decision, Entry, approvals, is_withdrawn, latest_mark, recoveries, waiting }
 import ./machine { Answer, Reboot, Report }
 import ./replica { NodeId, Packet, Replica, Storage }
 
@@ -92,8 +92,7 @@ pub fn Coordinator.hear(edit self, report: Report) -> Answer? {
   match report {
     :wants(reboot) => {
       tally = @planned.tallies[reboot.machine]
-      is_next = reboot.number == tally.approved + 1 and not tally.is_cleared()
-      if is_next and not tally.is_waiting { @decide(:enqueue(reboot.machine)) }
+      if tally.is_next(reboot.number) and not tally.is_waiting { @decide(:enqueue(reboot.machine)) }
       if @settled.tallies[reboot.machine].approved == reboot.number { return :go_ahead(reboot) }
     }
     :healthy_after(reboot) => {
@@ -104,6 +103,18 @@ pub fn Coordinator.hear(edit self, report: Report) -> Answer? {
 
       if @settled.tallies[reboot.machine].recovered == reboot.number { return :noted(reboot) }
     }
+    :takes_back(reboot) => {
+      // This is logged even if the request isn't, since that may still be on its way.
+      if @planned.tallies[reboot.machine].is_next(reboot.number) {
+        @decide(:withdraw(reboot.machine))
+      }
+
+      tally = @settled.tallies[reboot.machine]
+      if tally.is_withdrawn { return :withdrawn(reboot.machine) }
+
+      // It's too late, and the machine holds a spare copy until it has had this reboot.
+      if tally.approved == reboot.number { return :go_ahead(reboot) }
+    }
     :observed(change) => {
       if change.number > @planned.tallies[change.machine].mark { @decide(:mark(change)) }
       if @settled.tallies[change.machine].mark == change.number { return :marked(change) }
@@ -113,13 +124,17 @@ pub fn Coordinator.hear(edit self, report: Report) -> Answer? {
   none
 }
 
-// What a report adds to a log that has these entries: the request for a machine's next reboot, the
-// end of the one that it was cleared for, or a failure or a repair that's later than any it has.
+// What a report adds to a log that has these entries: the request for a machine's next reboot or
+// its withdrawal, the end of the one that it was cleared for, or a failure or a repair that's later
+// than any it has.
 pub spec fn news_in(entries: [Entry], report: Report) -> Decision? {
   match report {
     :wants(Reboot { machine, number }) => {
-      is_next = approvals(entries, machine) == number - 1 <= recoveries(entries, machine)
-      if is_next and not waiting(entries).has(machine) { :enqueue(machine) } else { none }
+      is_new = is_undecided(entries, machine, number) and not waiting(entries).has(machine)
+      if is_new { :enqueue(machine) } else { none }
+    }
+    :takes_back(Reboot { machine, number }) => {
+      if is_undecided(entries, machine, number) { :withdraw(machine) } else { none }
     }
     :healthy_after(Reboot { machine, number }) => {
       is_down = recoveries(entries, machine) < number == approvals(entries, machine)
@@ -133,10 +148,18 @@ pub spec fn news_in(entries: [Entry], report: Report) -> Decision? {
   }
 }
 
+// All of the machine's earlier reboots are over, and this one is neither approved nor withdrawn.
+spec fn is_undecided(entries: [Entry], machine: MachineId, number: Size) -> Bool {
+  approvals(entries, machine) == number - 1 <= recoveries(entries, machine)
+    and not is_withdrawn(entries, machine)
+}
+
 // The answer that a report has earned, once these entries are committed.
 pub spec fn answer_due(entries: [Entry], report: Report) -> Answer? {
   match report {
-    :wants(reboot) if approvals(entries, reboot.machine) == reboot.number => :go_ahead(reboot)
+    :takes_back(reboot) if is_withdrawn(entries, reboot.machine) => :withdrawn(reboot.machine)
+    :wants(reboot) | :takes_back(reboot) if approvals(entries, reboot.machine) == reboot.number =>
+      :go_ahead(reboot)
     :healthy_after(reboot) if recoveries(entries, reboot.machine) == reboot.number => :noted(reboot)
     :observed(change) if latest_mark(entries, change.machine) == change.number => :marked(change)
     else => none
@@ -180,7 +203,8 @@ pub fn Coordinator.apply_next(edit self) -> Answer? {
         and reboot.machine == id
         and reboot.number == recoveries(entries, id)
       :mark(change) => result == :marked(change)
-      :take_office | :enqueue(_) | :withdraw(_) => result is none
+      :withdraw(id) => result == :withdrawn(id)
+      :take_office | :enqueue(_) => result is none
     }
   }
 
@@ -194,6 +218,7 @@ pub fn Coordinator.apply_next(edit self) -> Answer? {
     :approve(machine) => :go_ahead(Reboot { machine, number: @settled.tallies[machine].approved })
     :recover(machine) => :noted(Reboot { machine, number: @settled.tallies[machine].recovered })
     :mark(change) => :marked(change)
-    :take_office | :enqueue(_) | :withdraw(_) => none
+    :withdraw(machine) => :withdrawn(machine)
+    :take_office | :enqueue(_) => none
   }
 }

@@ -155,3 +155,54 @@ test "a marked machine's recovery and next request are logged, and don't clear i
   expect trio.work(0, [1]) == [Answer.marked(failure(0)), :noted(nth(1, 0))]
   expect trio.members[0].planned.queue == [0, 2]
 }
+
+test "a withdrawal frees its place in the queue once it's logged, and is answered once committed" {
+  var trio = Trio.led_by(0)
+  for machine in [1, 2, 0] { trio.tell(0, :wants(nth(1, machine))) }
+  expect trio.work(0, [1]) == [Answer.go_ahead(nth(1, 1))]
+  for _ in 0..2 { expect trio.members[0].hear(:takes_back(nth(1, 2))) is none }
+  trio.tell(0, :healthy_after(nth(1, 1)))
+  expect trio.work(0, []) == []
+  expect trio.work(0, [1]) == [Answer.withdrawn(2), :noted(nth(1, 1)), :go_ahead(nth(1, 0))]
+  expect trio.members[0].hear(:takes_back(nth(1, 2))) == :withdrawn(2)
+  expect trio.work(0, [1]) == []
+}
+
+test "a request that arrives after its withdrawal isn't approved, whoever leads" {
+  leader: NodeId = each(0, 1)
+  var trio = Trio.led_by(0)
+  if each(false, true) { trio.tell(0, :wants(nth(1, 0))) }
+  trio.tell(0, :takes_back(nth(1, 0)))
+  expect trio.work(0, [1]) == [Answer.withdrawn(0)]
+
+  trio.members[leader].restart()
+  trio.elect(leader, [2])
+  trio.tell(leader, :wants(nth(1, 0)))
+  expect trio.work(leader, [2]) == [Answer.withdrawn(0)]
+  expect trio.members[leader].hear(:wants(nth(1, 0))) is none
+  expect trio.work(leader, [2]) == []
+}
+
+test "an approval that's logged before the withdrawal stands, and keeps its spare copy" {
+  var trio = Trio.led_by(0)
+  for machine in [0, 2] { trio.tell(0, :wants(nth(1, machine))) }
+  expect trio.work(0, []) == []
+  expect trio.members[0].hear(:takes_back(nth(1, 0))) is none
+  expect trio.work(0, [1]) == [Answer.go_ahead(nth(1, 0))]
+  expect trio.members[0].hear(:takes_back(nth(1, 0))) == :go_ahead(nth(1, 0))
+  expect trio.work(0, [1]) == []
+
+  trio.tell(0, :healthy_after(nth(1, 0)))
+  trio.tell(0, :takes_back(nth(1, 0)))
+  expect trio.work(0, [1]) == [Answer.noted(nth(1, 0)), :go_ahead(nth(1, 2))]
+}
+
+test "of an approval and a withdrawal by two leaders, only the later leader's counts" {
+  var trio = Trio.led_by(0)
+  trio.tell(0, :wants(nth(1, 0)))
+  expect trio.work(0, []) == []
+  trio.elect(1, [2])
+  for leader in [0, 1] { trio.tell(leader, :takes_back(nth(1, 0))) }
+  expect trio.work(1, [2]) == [Answer.withdrawn(0)]
+  expect trio.work(0, [1, 2]) == []
+}

@@ -18,6 +18,11 @@ pub fn Tally.is_cleared(self) -> Bool { @approved > @recovered }
 pub fn Tally.is_marked_failed(self) -> Bool { @mark % 2 == 1 }
 pub fn Tally.is_down(self) -> Bool { @is_cleared() or @is_marked_failed() }
 
+// Whether this reboot is the one that's still to be approved or withdrawn.
+pub fn Tally.is_next(self, number: Size) -> Bool {
+  number == @approved + 1 and not @is_cleared() and not @is_withdrawn
+}
+
 pub type Ledger {
   pub readonly fleet: Frozen<Fleet>,
   pub readonly tallies: List<Tally>,

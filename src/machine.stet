@@ -12,22 +12,23 @@ pub data Change { machine: MachineId, number: Size }
 
 pub fn Change.is_failure(self) -> Bool { @number % 2 == 1 }
 
-// To the coordinators. The first two are from a machine, and the last is from the monitor.
-pub type Report = wants(Reboot) | healthy_after(Reboot) | observed(Change)
+// To the coordinators. The last is from the monitor, and the rest are from a machine.
+pub type Report = wants(Reboot) | healthy_after(Reboot) | takes_back(Reboot) | observed(Change)
 
 pub spec fn Report.machine(self) -> MachineId {
   match self {
-    :wants(reboot) | :healthy_after(reboot) => reboot.machine
+    :wants(reboot) | :healthy_after(reboot) | :takes_back(reboot) => reboot.machine
     :observed(change) => change.machine
   }
 }
 
-// From a coordinator, for each kind of report.
-pub type Answer = go_ahead(Reboot) | noted(Reboot) | marked(Change)
+// From a coordinator, for each kind of report. A withdrawal is for good, so it needs no number.
+pub type Answer = go_ahead(Reboot) | noted(Reboot) | withdrawn(MachineId) | marked(Change)
 
 pub fn Answer.machine(self) -> MachineId {
   match self {
     :go_ahead(reboot) | :noted(reboot) => reboot.machine
+    :withdrawn(machine) => machine
     :marked(change) => change.machine
   }
 }

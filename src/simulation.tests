@@ -216,6 +216,7 @@ test "at any point in a run, an answer is caught unless its decision is committe
       (reboot, decision, answer) = match report {
         :wants(it) => (it, log.Decision.approve(it.machine), machine.Answer.go_ahead(it))
         :healthy_after(it) => (it, log.Decision.recover(it.machine), machine.Answer.noted(it))
+        :takes_back(_) => panic("nobody is told to cancel")
         :observed(_) => panic("only the monitor reports outages")
       }
 

@@ -2,7 +2,7 @@
 import /src/coordinator { Coordinator }
 import /src/fleet { Fleet, MachineId }
 import /src/ledger { Ledger, copies_up }
-import /src/log { Entry, approvals, latest_mark, recoveries, waiting }
+import /src/log { Entry, approvals, is_withdrawn, latest_mark, recoveries, waiting }
 import /src/machine { Answer, Change, Machine, Report }
 import ./history { History, agree }
 
@@ -107,7 +107,9 @@ pub spec fn is_justified(leader: Coordinator, heard: Report?, entries: [Entry]) 
         and heard is some(:healthy_after(reboot))
         and reboot.machine == machine
         and recoveries(before, machine) < reboot.number
-      :withdraw(_) => false
+      :withdraw(machine) => heard is some(:takes_back(reboot))
+        and reboot.machine == machine
+        and approvals(before, machine) < reboot.number
       :mark(change) => heard == :observed(change)
       :take_office => true
     }
@@ -115,7 +117,7 @@ pub spec fn is_justified(leader: Coordinator, heard: Report?, entries: [Entry]) 
 
 pub spec fn is_truthful(report: Report, machines: [Machine]) -> Bool {
   match report {
-    :wants(reboot) =>
+    :wants(reboot) | :takes_back(reboot) =>
       reboot.machine < machines.size and reboot.number <= asked(machines[reboot.machine])
     :healthy_after(reboot) =>
       reboot.machine < machines.size and reboot.number <= machines[reboot.machine].finished
@@ -128,6 +130,7 @@ pub spec fn is_committed_in(answer: Answer, chosen: [Entry]) -> Bool {
   match answer {
     :go_ahead(reboot) => reboot.number <= approvals(chosen, reboot.machine)
     :noted(reboot) => reboot.number <= recoveries(chosen, reboot.machine)
+    :withdrawn(machine) => is_withdrawn(chosen, machine)
     :marked(change) => change.number <= latest_mark(chosen, change.machine)
   }
 }
