@@ -1,5 +1,5 @@
-// The rules that a machine follows: ask, reboot when cleared, and report healthy. While it's
-// failed, it does none of that.
+// The rules that a machine follows: ask, reboot when cleared, and report healthy. Once it's
+// told to cancel, it asks no more and takes back any request. While it's failed, it does nothing.
 import ./fleet { MachineId }
 
 // A machine numbers its reboots from 1, so that a late or repeated message about one can't be
@@ -33,13 +33,15 @@ pub fn Answer.machine(self) -> MachineId {
   }
 }
 
-pub type Phase = idle | asking | rebooting | reporting
+// A machine that's taking its request back is still asking, until it hears what became of it.
+pub type Phase = idle | asking | rebooting | reporting | withdrawn
 
 pub type Machine {
   pub readonly id: MachineId,
   pub readonly finished: Size = 0,  // how many reboots it has come back from
   pub readonly phase: Phase = :idle,
-  pub readonly changes: Size = 0,  // how many times it has failed or been repaired
+  pub readonly changes: Size = 0,      // how many times it has failed or been repaired
+  pub readonly is_told: Bool = false,  // to cancel its reboots
 }
 
 pub fn Machine.new(id: MachineId) -> Machine { Machine { id } }
@@ -57,8 +59,11 @@ pub fn Machine.repair(edit self) {
   if @is_failed() { @changes += 1 }
 }
 
+// Even a failed machine is told.
+pub fn Machine.cancel(edit self) { @is_told = true }
+
 pub fn Machine.ask(edit self) {
-  if @phase == :idle and not @is_failed() { @phase = :asking }
+  if @phase == :idle and not @is_failed() and not @is_told { @phase = :asking }
 }
 
 // The reboot is over, and the machine's services are healthy again.
@@ -72,15 +77,17 @@ pub fn Machine.come_back(edit self) {
 pub fn Machine.report(self) -> Report? {
   if @is_failed() { return none }
   match @phase {
+    :asking if @is_told => :takes_back(@next_reboot())
     :asking => :wants(@next_reboot())
     :reporting => :healthy_after(@last_reboot())
-    :idle | :rebooting => none
+    :idle | :rebooting | :withdrawn => none
   }
 }
 
 pub fn Machine.hear(edit self, answer: Answer) {
   if @is_failed() { return }
   if @phase == :asking and answer == :go_ahead(@next_reboot()) { @phase = :rebooting }
+  if @phase == :asking and answer == :withdrawn(@id) { @phase = :withdrawn }
   if @phase == :reporting and answer == :noted(@last_reboot()) { @phase = :idle }
 }
 

@@ -67,3 +67,47 @@ test "failures and repairs alternate, and each has the next number" {
   machine.repair()
   expect machine.latest_change() == Change { machine: 4, number: 2 }
 }
+
+test "a waiting machine that's told to cancel takes its request back, until that is answered" {
+  var machine = after_one_reboot()
+  machine.ask()
+  machine.cancel()
+  machine.hear(:go_ahead(first))
+  machine.hear(:withdrawn(3))
+  expect machine.report() == :takes_back(second)
+
+  machine.hear(:withdrawn(4))
+  machine.hear(:go_ahead(second))
+  machine.ask()
+  expect machine.phase == :withdrawn and machine.report() is none and machine.finished == 1
+}
+
+test "a machine that's told too late has that reboot, and asks for no other" {
+  told_after = each(0..4)
+  var machine = Machine(4)
+  machine.ask()
+  for step in 0..4 {
+    if step == told_after { machine.cancel() }
+    match step {
+      0 => machine.hear(:go_ahead(first))
+      1 => machine.come_back()
+      2 => {
+        expect machine.report() == :healthy_after(first)
+        machine.hear(:noted(first))
+      }
+      else => machine.ask()
+    }
+  }
+
+  expect machine.phase == :idle and machine.finished == 1
+}
+
+test "a failed machine is told all the same, and acts on it once repaired" {
+  var machine = Machine(4)
+  machine.ask()
+  machine.break_down()
+  machine.cancel()
+  expect machine.report() is none
+  machine.repair()
+  expect machine.report() == :takes_back(first)
+}

@@ -32,7 +32,7 @@ pub fn Standing.holdup(self) -> Holdup? {
   match @phase {
     :asking => :waiting_for(try @blocker)
     :rebooting => :never_back
-    :idle | :reporting => none
+    :idle | :reporting | :withdrawn => none
   }
 }
 

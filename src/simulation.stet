@@ -155,6 +155,7 @@ fn World.first_unfinished(self) -> MachineId? {
       :asking => @fleet_audit.is_cleared(id) or @fleet_audit.blocker(id) is none
       :rebooting => not @scenario.broken.has(id)
       :reporting => true
+      :withdrawn => false
     }
   })
 }
@@ -232,6 +233,7 @@ fn World.wake(edit self, id: MachineId) {
       @record(:came_back(id))
       @fleet_audit.came_back(id)
     }
+    :withdrawn => return
     :asking | :reporting => {}
   }
 

@@ -326,7 +326,7 @@ test "a leader that late votes elect in an outdated term needn't know what came 
 }
 
 test "a machine that is stuck at any stage of its reboot is caught" {
-  phase = each(machine.Phase.all)
+  phase = each(machine.Phase.idle, :asking, :rebooting, :reporting)
   var world = World(fleet_of("machine only"), Scenario { coordinators: 1, reboots: 1 }, 1)
   world.wait(1)
   while world.machines[0].machine.phase != phase { world.wait(1) }

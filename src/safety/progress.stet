@@ -48,6 +48,7 @@ pub fn settle(edit system: System, running: [Bool]) {
           machine.phase == :rebooting or (machine.phase == :asking and is_needed(system, id))
         :rebooting => machine.phase == :rebooting
         :reporting | :idle => machine.phase == :idle
+        :withdrawn => machine.phase == :withdrawn
       }
   }
 
@@ -84,7 +85,7 @@ spec fn is_logged(system: System, leader: NodeId, id: Int) -> Bool {
     _ if machine.is_failed() => true
     :asking => counts.is_waiting or counts.approved > machine.finished
     :reporting => counts.recovered == machine.finished
-    :idle | :rebooting => true
+    :idle | :rebooting | :withdrawn => true
   }
 }
 
