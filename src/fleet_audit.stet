@@ -24,6 +24,8 @@ pub type FleetAudit {
   fleet: Frozen<Fleet>,
   machines: List<Stages>,
   conditions: List<Conditions>,
+  told: Set<MachineId> = Set(),       // to cancel
+  withdrawn: Set<MachineId> = Set(),  // by the committed log
 
   // Each service's healthy copies, now and at its worst. A machine's don't count while it's failed,
   // or from the moment that its approval is committed, which is before it can know.
@@ -71,7 +73,15 @@ pub fn FleetAudit.tick_ended(edit self) {
   }
 }
 
-pub fn FleetAudit.asked(edit self, machine: MachineId) { @machines[machine].asked += 1 }
+pub fn FleetAudit.told_to_cancel(edit self, machine: MachineId) { @told.add(machine) }
+
+pub fn FleetAudit.asked(edit self, machine: MachineId) {
+  if @told.has(machine) {
+    fail @miscounted(machine, "asked to reboot after it was told to cancel")
+  }
+
+  @machines[machine].asked += 1
+}
 
 pub fn FleetAudit.committed(edit self, decision: Decision) {
   match decision {
@@ -84,14 +94,20 @@ pub fn FleetAudit.committed(edit self, decision: Decision) {
       @machines[machine].noted += 1
       if not @conditions[machine].marked.is_failed { @change_logged(machine, 1) }
     }
+    :withdraw(machine) => @withdrew(machine)
     :mark(change) => @marked(change)
-    :take_office | :enqueue(_) | :withdraw(_) => {}
+    :take_office | :enqueue(_) => {}
   }
 }
 
 fn FleetAudit.approved(edit self, machine: MachineId) {
   if @machines[machine].approved == @machines[machine].asked {
     fail @miscounted(machine, "was cleared for a reboot that it hadn't asked for")
+  }
+
+  if @withdrawn.has(machine) {
+    detail = "{@name_of(machine)} was cleared after its withdrawal was committed"
+    fail Violation { rule: :agreement, detail }
   }
 
   @machines[machine].approved += 1
@@ -110,6 +126,16 @@ fn FleetAudit.approved(edit self, machine: MachineId) {
       fail Violation { rule: :minimum, detail }
     }
   }
+}
+
+fn FleetAudit.withdrew(edit self, machine: MachineId) {
+  is_waiting =
+    @machines[machine].approved < @machines[machine].asked and not @withdrawn.has(machine)
+  if not is_waiting or not @told.has(machine) {
+    fail @miscounted(machine, "was withdrawn with no request to take back")
+  }
+
+  @withdrawn.add(machine)
 }
 
 fn FleetAudit.marked(edit self, change: Change) {
@@ -152,6 +178,13 @@ pub fn FleetAudit.came_back(edit self, machine: MachineId) {
 pub fn FleetAudit.stopped_reporting(self, machine: MachineId) {
   if @machines[machine].noted < @machines[machine].ended {
     detail = "{@name_of(machine)} stopped reporting before its recovery was committed"
+    fail Violation { rule: :agreement, detail }
+  }
+}
+
+pub fn FleetAudit.stopped_withdrawing(self, machine: MachineId) {
+  if not @withdrawn.has(machine) {
+    detail = "{@name_of(machine)} stopped waiting before its withdrawal was committed"
     fail Violation { rule: :agreement, detail }
   }
 }

@@ -3,7 +3,7 @@ import ./samples { failure, fleet_of, overlapping, repair }
 // Machine 0 has asked and been cleared, and web has no more to spare.
 fn with_one_cleared() -> FleetAudit {
   var audit = FleetAudit(fleet_of(overlapping))
-  audit.asked(0)
+  audit.asked(0) catch e { panic("{e.detail}") }
   audit.committed(:approve(0)) catch e { panic("{e.detail}") }
   audit
 }
@@ -98,4 +98,34 @@ test "marks that are false, late, ignored or forgotten are caught" {
     rule: :minimum,
     detail: "only was cleared while it was marked failed",
   }
+}
+
+test "a request after a cancel, or an approval after a withdrawal, is caught" {
+  var audit = FleetAudit(fleet_of(overlapping))
+  audit.asked(0)
+  for machine in [0, 1] { audit.told_to_cancel(machine) }
+  expect audit.asked(1) fails Violation {
+    rule: :downtime,
+    detail: "m1 asked to reboot after it was told to cancel",
+  }
+
+  var too_late = copy audit
+  expect too_late.committed(:approve(0)) succeeds
+  audit.committed(:withdraw(0))
+  expect audit.committed(:approve(0)) fails Violation {
+    rule: :agreement,
+    detail: "m0 was cleared after its withdrawal was committed",
+  }
+}
+
+test "a withdrawal is caught unless its machine is waiting and was told to cancel" {
+  var audit = with_one_cleared()
+  for machine in [1, 2] { audit.asked(machine) }
+  for machine in [0, 1, 3] { audit.told_to_cancel(machine) }
+  expect audit.stopped_withdrawing(1) fails Violation { rule: :agreement, .. }
+  audit.committed(:withdraw(1))
+  expect audit.stopped_withdrawing(1) succeeds
+
+  // These are cleared, withdrawn already, not told, and idle.
+  expect audit.committed(:withdraw(each(0, 1, 2, 3))) fails Violation { rule: :downtime, .. }
 }
