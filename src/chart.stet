@@ -74,7 +74,7 @@ fn Scene.update(edit self, fleet: Fleet, what: Happening) {
     :settled => @is_settled = true
     :asked(id) => @machines[id] = '-'
     :committed(entry) => if entry.decision is :approve(id) { @change_health(fleet, id, '#', -1) }
-    :went_down(_) => {}
+    :went_down(_) | :told_to_cancel(_) => {}
     :came_back(id) => @change_health(fleet, id, '.', 1)
     :failed(id) => @set_failed(fleet, id, true)
     :repaired(id) => @set_failed(fleet, id, false)

@@ -20,6 +20,7 @@ fn describe(fleet: Fleet, what: Happening) -> Text {
     :came_back(id) => "{fleet.hosts[id].name} reports healthy"
     :failed(id) => "{fleet.hosts[id].name} fails"
     :repaired(id) => "{fleet.hosts[id].name} is repaired"
+    :told_to_cancel(id) => "{fleet.hosts[id].name} is told to cancel"
     :crashed(id) => "c{id} crashes"
     :restarted(id) => "c{id} restarts"
     :split(cut_off) => "the network cuts off {cut_off.map(id => "c{id}").join(", ")}"

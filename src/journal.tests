@@ -12,6 +12,7 @@ test "events are listed with their ticks and names" {
     Event { tick: 1041, what: :failed(1) },
     Event { tick: 1042, what: :repaired(0) },
     Event { tick: 1090, what: :committed(Entry { term: 2, decision: :mark(repair(0, 2)) }) },
+    Event { tick: 1095, what: :told_to_cancel(0) },
     Event { tick: 1100, what: :committed(Entry { term: 2, decision: :withdraw(0) }) },
   ]
   expect list(fleet_of("machine a\nmachine b"), events).lines() == [
@@ -23,6 +24,7 @@ test "events are listed with their ticks and names" {
     "  1041  b fails",
     "  1042  a is repaired",
     "  1090  committed from term 2: mark a repaired",
+    "  1095  a is told to cancel",
     "  1100  committed from term 2: withdraw a",
   ]
 }

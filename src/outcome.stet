@@ -22,7 +22,13 @@ pub type Ending =
   | violated(Violation)
 
 // Where a machine was at the end. If it's still waiting, `blocker` couldn't spare its copy.
-pub data Standing { finished: Size, phase: Phase, blocker: ServiceId?, is_failed: Bool = false }
+pub data Standing {
+  finished: Size,
+  phase: Phase,
+  blocker: ServiceId?,
+  is_failed: Bool = false,
+  is_told: Bool = false,  // to cancel
+}
 
 // Why a machine didn't have all its reboots or is still down, in a run that finished.
 pub type Holdup = waiting_for(ServiceId) | never_back
@@ -47,6 +53,7 @@ pub type Happening =
   | came_back(MachineId)
   | failed(MachineId)
   | repaired(MachineId)
+  | told_to_cancel(MachineId)
   | crashed(NodeId)
   | restarted(NodeId)
   | split(List<NodeId>)  // these are cut off from the other coordinators

@@ -1,5 +1,5 @@
 // Runs coordinators and machines on the simulated network, a tick at a time, under audit.
-part trouble, outages
+part trouble, outages, cancels
 
 import random { Rng }
 import ./coordinator { Coordinator }
@@ -20,7 +20,7 @@ const min_reboot_time = 40
 const max_reboot_time = 120
 const retry_interval = 20
 
-// A machine that has had all its reboots is next due then, so that no tick spends time on it.
+// A machine that will have no more reboots is next due then, so that no tick spends time on it.
 const far_future = 1 << 50
 
 pub type ClusterSize = u8 where it >= 1, "must be at least 1"
@@ -31,6 +31,7 @@ pub data Scenario {
   reboots: u32,                  // of each machine
   broken: List<MachineId> = [],  // these never come back from their first reboot
   planned_outages: List<Outage> = [],
+  cancels: List<Cancel> = [],
 
   // Until things settle. The rates are for each 1,000 ticks.
   faults: Faults = Faults {},
@@ -47,13 +48,15 @@ pub fn Scenario.has_outages(self) -> Bool { @outages > 0 or not @planned_outages
 
 // The same fleet, scenario and seed always give the same run.
 pub fn run(fleet: Frozen<Fleet>, scenario: Scenario, seed: Int) -> Outcome {
-  // No machine is left over unnoticed: it works and has had all its reboots, or has a holdup.
+  // No machine is left over unnoticed. It has a holdup, or else it works, isn't waiting or
+  // rebooting, and has had all its reboots or was told to cancel.
   claim if result.ending == :finished {
     every machine in result.machines {
       (machine.holdup() is none)
         == (not machine.is_failed
-          and machine.phase == :idle
-          and machine.finished >= scenario.reboots)
+          and (machine.phase == :withdrawn
+            or (machine.phase == :idle
+              and (machine.finished >= scenario.reboots or machine.is_told))))
     }
   }
 
@@ -73,6 +76,8 @@ type World {
   monitor: Monitor = Monitor(),
   trouble: Trouble = Trouble {},
   outages: Outages,
+  cancels: List<Cancel>,  // in the order of their ticks, and then of the fleet
+  next_cancel: Size = 0,  // the first of those whose tick hasn't come
   now: Tick = 0,
 
   fleet_audit: FleetAudit,
@@ -100,6 +105,7 @@ fn World.new(fleet: Frozen<Fleet>, scenario: Scenario, seed: Int) -> World {
       rng: random.stream(seed, outage_stream),
       planned: scenario.planned_outages.sorted_by(outage => outage.start),
     },
+    cancels: scenario.cancels.sorted_by(cancel => (cancel.tick, cancel.machine)),
     fleet_audit: FleetAudit(fleet),
     leading: List.filled(size, false),
   }
@@ -139,9 +145,9 @@ fn World.check_for_stall(self, machine: MachineId, what: Str) {
 // copy the whole log to a follower, which a new leader has to do before it can commit anything.
 fn World.patience(self) -> Int { 1000 + 200 * @nodes.size + @max_log_size() }
 
-// Beyond what's committed, a log has at most a request and an approval for each machine, two marks
-// for each outage, and an entry for each leader. The logs aren't measured, or one that kept growing
-// would never be stuck.
+// Beyond what's committed, a log has at most a request and its approval or withdrawal for each
+// machine, two marks for each outage, and an entry for each leader. The logs aren't measured, or
+// one that kept growing would never be stuck.
 fn World.max_log_size(self) -> Int {
   @log_audit.chosen.size + 2 * @machines.size + 2 * @outages.begun + @log_audit.leaders.size
 }
@@ -151,7 +157,8 @@ fn World.first_unfinished(self) -> MachineId? {
   @machines.find_where(timed => {
     id = timed.machine.id
     not timed.machine.is_failed() and match timed.machine.phase {
-      :idle => timed.machine.finished < @scenario.reboots
+      :idle => timed.machine.finished < @scenario.reboots and not timed.machine.is_told
+      :asking if timed.machine.is_told => true
       :asking => @fleet_audit.is_cleared(id) or @fleet_audit.blocker(id) is none
       :rebooting => not @scenario.broken.has(id)
       :reporting => true
@@ -164,6 +171,7 @@ fn World.step(edit self) {
   if @now < @scenario.settles_at { @make_trouble() }
   if @now == @scenario.settles_at { @settle() }
   if @scenario.has_outages() { @repair_and_break() }
+  @deliver_cancels()
   for mail in @network.deliver(@now) { @deliver(mail) }
   for id in 0..@nodes.size {
     for mail in @nodes[id].tick(@now) { @network.send(@now, mail) }
@@ -208,6 +216,9 @@ fn World.deliver_answer(edit self, answer: machine.Answer) {
     @machines[id].due = @now + @rng.between(min_reboot_time, max_reboot_time)
     @record(:went_down(id))
     @fleet_audit.went_down(id)
+  } else if @machines[id].machine.phase == :withdrawn {
+    @machines[id].due = far_future
+    @fleet_audit.stopped_withdrawing(id)
   } else {
     @machines[id].due = @now + @rng.below(max_idle_time)
     @fleet_audit.stopped_reporting(id)
@@ -218,7 +229,7 @@ fn World.wake(edit self, id: MachineId) {
   if @machines[id].machine.is_failed() { return }
   match @machines[id].machine.phase {
     :idle => {
-      if @machines[id].machine.finished == @scenario.reboots {
+      if @machines[id].machine.finished == @scenario.reboots or @machines[id].machine.is_told {
         @machines[id].due = far_future
         return
       }
@@ -311,6 +322,7 @@ fn World.outcome(self, ending: Ending) -> Outcome {
       phase: timed.machine.phase,
       blocker: @fleet_audit.blocker(timed.machine.id),
       is_failed: timed.machine.is_failed(),
+      is_told: timed.machine.is_told,
     }),
   }
 }
