@@ -73,7 +73,11 @@ fn Scene.update(edit self, fleet: Fleet, what: Happening) {
     :healed => @cut_off = []
     :settled => @is_settled = true
     :asked(id) => @machines[id] = '-'
-    :committed(entry) => if entry.decision is :approve(id) { @change_health(fleet, id, '#', -1) }
+    :committed(entry) => match entry.decision {
+      :approve(id) => @change_health(fleet, id, '#', -1)
+      :withdraw(id) => @machines[id] = '.'
+      :take_office | :enqueue(_) | :recover(_) | :mark(_) => {}
+    }
     :went_down(_) | :told_to_cancel(_) => {}
     :came_back(id) => @change_health(fleet, id, '.', 1)
     :failed(id) => @set_failed(fleet, id, true)

@@ -82,3 +82,21 @@ test "a failed machine is drawn over any other mark, and its copies are missed o
     """)
   expect not chart_of([], 12).contains("failed")
 }
+
+test "a machine that was told to cancel is drawn as waiting until its withdrawal is committed" {
+  happenings: List<Happening> = [
+    :asked(0),
+    :asked(1),
+    :told_to_cancel(0),
+    :told_to_cancel(1),
+    :failed(1),
+    :committed(Entry { term: 1, decision: :withdraw(0) }),
+    :committed(Entry { term: 1, decision: :withdraw(1) }),
+    :repaired(1),
+  ]
+  expect chart_of(happenings, 9, outages: 1).contains("""
+    a         .-----....
+    b         ..---xxx..
+    web >= 1  2222211122
+    """)
+}

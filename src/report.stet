@@ -39,6 +39,12 @@ fn counts(scenario: Scenario, totals: Totals) -> Text {
     ""
   }
 
+  withdrawals = if scenario.cancels.is_empty() {
+    ""
+  } else {
+    "{totals.withdrawals.with_noun("request", "requests")} withdrawn\n"
+  }
+
   traffic = totals.traffic
   faults = [
     (traffic.lost, "lost"),
@@ -49,7 +55,7 @@ fn counts(scenario: Scenario, totals: Totals) -> Text {
     {totals.reboots.with_noun("reboot", "reboots")} in {totals.ticks.with_noun("tick", "ticks")}
     {leaders} took office, and inherited {inherited} in flight
     {totals.crashes.with_noun("crash", "crashes")} and {totals.splits.with_noun("split", "splits")}
-    {outages}{traffic.sent.with_noun("message", "messages")}: {faults.join(", ")}
+    {outages}{withdrawals}{traffic.sent.with_noun("message", "messages")}: {faults.join(", ")}
 
     """
 }

@@ -1,7 +1,9 @@
+import ./log { Entry }
 import ./network { Traffic }
 import ./outcome { Election, Event, Standing }
 import ./rules { Violation }
 import ./samples { fleet_of }
+import ./simulation { Cancel }
 
 const pair = "service web 1\nmachine a web\nmachine b web"
 
@@ -116,4 +118,22 @@ test "a run that broke a rule counts its outages, and says nothing of dips" {
       why
 
     """)
+}
+
+test "with cancels, the committed withdrawals are counted just above the messages" {
+  scenario = Scenario { ..with_outages, cancels: [Cancel { machine: 1, tick: 10 }] }
+  var outcome = stuck(:finished), totals = Totals(fleet_of(pair))
+  outcome.events.push(Event { tick: 10, what: :told_to_cancel(1) })
+  expect describe(fleet_of(pair), scenario, 1, outcome)
+    .contains("\n0 outages\n0 requests withdrawn\n40 messages")
+
+  outcome.events.push(Event {
+    tick: 20,
+    what: :committed(Entry { term: 2, decision: :withdraw(1) }),
+  })
+
+  expect describe(fleet_of(pair), scenario, 1, outcome)
+    .contains("\n1 request withdrawn\n40 messages")
+  for seed in 0..1000 { totals.add(seed, outcome) }
+  expect describe_all(fleet_of(pair), scenario, totals).contains("\n1,000 requests withdrawn\n")
 }

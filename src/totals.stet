@@ -13,6 +13,7 @@ pub data Totals {
   crashes: Size = 0,
   splits: Size = 0,
   outages: Size = 0,
+  withdrawals: Size = 0,
   traffic: Traffic = Traffic {},
   lowest: List<Int>,  // each service's fewest healthy copies, in any run
   dipped: Map<ServiceId, Occurrences> = Map(),
@@ -36,6 +37,9 @@ pub fn Totals.add(edit self, seed: Int, outcome: Outcome) {
   @crashes += outcome.events.count(event => event.what is :crashed(_))
   @splits += outcome.events.count(event => event.what is :split(_))
   @outages += outcome.events.count(event => event.what is :failed(_))
+  @withdrawals += outcome.events.count(
+    event => event.what is :committed(entry) and entry.decision is :withdraw(_)
+  )
   @traffic.sent += outcome.traffic.sent
   @traffic.lost += outcome.traffic.lost
   @traffic.repeated += outcome.traffic.repeated
