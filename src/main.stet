@@ -8,7 +8,7 @@ import ./journal
 import ./network { Faults, Percent, Tick }
 import ./outcome { Outcome }
 import ./report
-import ./simulation { ClusterSize, Outage, PerThousand, Scenario }
+import ./simulation { Cancel, ClusterSize, Outage, PerThousand, Scenario }
 import ./totals { Totals }
 
 // Simulates coordinators that approve a fleet's reboots through a replicated log.
@@ -21,6 +21,7 @@ data Options {
   reboots: u32 = 3,               // how many times each machine asks to reboot
   broken: List<Text>,             // a machine that never comes back from its reboot
   failures: List<Text>,           // a machine that fails at one tick, until another or for good
+  cancels: List<Text>,            // a machine whose reboots are called off at this tick
   lose: Percent = 15,             // percent of messages to lose
   repeat: Percent = 10,           // percent of messages to deliver twice
   delay: Percent = 10,            // percent of messages to delay
@@ -36,13 +37,14 @@ Options is cli.Cli {
   file as "FLEET",
   show as "--show",
   broken as "--broken MACHINE",
-  failures as "--fail MACHINE@START[-END]"
+  failures as "--fail MACHINE@START[-END]",
+  cancels as "--cancel MACHINE@TICK"
 }
 
 type Runs = u32 where it >= 1, "must be at least 1"
 type View = chart | events | nothing
 
-const last_outage_tick = 1_000_000
+const last_tick = 1_000_000  // that --fail or --cancel may give
 
 type Failure = bad_input(Text) | lost_output(Text)
 
@@ -76,14 +78,25 @@ fn parse_outage(fleet: Fleet, text: Str) -> Outage {
   Outage { machine, start, end }
 }
 
+// Reads MACHINE@TICK. The name may have an @ of its own.
+fn parse_cancel(fleet: Fleet, text: Str) -> Cancel {
+  (name, some(digits)) = text.cut_last('@') else fail malformed_cancel(text)
+  tick = parse_tick(digits) else fail malformed_cancel(text)
+  Cancel { machine: machine_named(fleet, "--cancel", name), tick }
+}
+
 fn parse_tick(digits: Str) -> Tick? {
   tick = try digits.parse_digits(10)
-  if tick <= last_outage_tick { tick } else { none }
+  if tick <= last_tick { tick } else { none }
 }
 
 fn malformed_outage(text: Str) -> Failure {
-  limits = "with ticks from 0 to {last_outage_tick.with_commas()}"
+  limits = "with ticks from 0 to {last_tick.with_commas()}"
   :bad_input("--fail: {text} isn't MACHINE@START or MACHINE@START-END, {limits}")
+}
+
+fn malformed_cancel(text: Str) -> Failure {
+  :bad_input("--cancel: {text} isn't MACHINE@TICK, with a tick from 0 to {last_tick.with_commas()}")
 }
 
 fn scenario_for(fleet: Fleet, options: Options) -> Scenario {
@@ -92,6 +105,7 @@ fn scenario_for(fleet: Fleet, options: Options) -> Scenario {
     reboots: options.reboots,
     broken: options.broken.map(name => machine_named(fleet, "--broken", name)),
     planned_outages: options.failures.map(text => parse_outage(fleet, text)),
+    cancels: options.cancels.map(text => parse_cancel(fleet, text)),
     faults: Faults {
       lost: options.lose,
       repeated: options.repeat,

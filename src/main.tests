@@ -140,6 +140,7 @@ test "each option reaches its own part of the scenario" with scenarios {
       Outage { machine: 1, start: 1_000_000, end: none },
       Outage { machine: 0, start: 0, end: 19 },
     ],
+    cancels: [Cancel { machine: 1, tick: 1_000_000 }, Cancel { machine: 0, tick: 20 }],
     faults: Faults { lost: 11, repeated: 12, delayed: 13, max_delay: 14 },
     crashes: 15,
     splits: 16,
@@ -151,7 +152,7 @@ test "each option reaches its own part of the scenario" with scenarios {
   options = [
     "--seed 5 --coordinators 7 --reboots 2 --broken b --lose 11 --repeat 12 --delay 13",
     "--max-delay 14 --crashes 15 --splits 16 --settle 17 --dead 3",
-    "--fail b@1000000 --fail a@0-19 --outages 18",
+    "--fail b@1000000 --fail a@0-19 --outages 18 --cancel b@1000000 --cancel a@20",
   ]
 
   with_program(
@@ -524,6 +525,224 @@ test "a summary's outages, dips and lost machines are those of its runs' events"
       } else {
         expect not summary.contains(what)
       }
+    }
+  })
+}
+
+test "a cancel that makes no sense exits with 2, and names --cancel" with scenarios {
+  text = each(
+    "oak@100-400",
+    "pine@100",
+    "oak@1000001",
+    "oak@99999999999999999999",
+    "oak",
+    "oak@",
+    "@100",
+    "oak@100-",
+    "oak@-100",
+    "oak@+100",
+    "oak@1@2",
+  )
+  with_tool(() => {
+    scenarios.write_file("shop", shop)
+    result = run_command("shop --cancel ash@1 --cancel {text}")
+    expect result.exit_code == 2 and result.stdout == ""
+    expect result.stderr.starts_with("reboots: --cancel: ")
+      and result.stderr.contains(text.cut('@').0)
+  })
+}
+
+test "a machine that is told as it reboots finishes, and asks no more" with scenarios {
+  arguments = "solo --show events --cancel solo@250 --cancel solo@150"
+  with_tool(() => {
+    scenarios.write_file("solo", "service web 0\nmachine solo web\n")
+    expect run_command(arguments) == CommandResult {
+      stdout: """
+        seed 1
+
+            30  c1 leads term 1, with 0 approvals in flight
+            36  committed from term 1: take office
+           105  solo asks to reboot
+           113  committed from term 1: enqueue solo
+           113  committed from term 1: approve solo
+           114  solo goes down
+           150  solo is told to cancel
+           206  c1 crashes
+           225  solo reports healthy
+           279  c2 leads term 4, with 1 approval in flight
+           282  committed from term 4: take office
+           290  committed from term 4: recover solo
+
+        1 reboot in 293 ticks
+        2 leaders took office, and inherited 1 approval in flight
+        1 crash and 0 splits
+        0 requests withdrawn
+        448 messages: 69 lost, 43 delayed, 33 repeated
+
+        service  copies  minimum  fewest healthy
+        web           1        0               0
+
+        {all_held}
+        """,
+    }
+  })
+}
+
+test "a machine that is told at tick 0 never asks" with scenarios {
+  arguments = "solo --show events --crashes 0 --splits 0 --cancel solo@0"
+  with_tool(() => {
+    scenarios.write_file("solo", "service web 0\nmachine solo web\n")
+    expect run_command(arguments) == CommandResult {
+      stdout: """
+        seed 1
+
+             0  solo is told to cancel
+
+        0 reboots in 1 tick
+        0 leaders took office, and inherited 0 approvals in flight
+        0 crashes and 0 splits
+        0 requests withdrawn
+        0 messages: 0 lost, 0 delayed, 0 repeated
+
+        service  copies  minimum  fewest healthy
+        web           1        0               1
+
+        {all_held}
+        """,
+    }
+  })
+}
+
+test "a machine whose cancel never comes is still named as left waiting" with scenarios {
+  arguments = "shop --broken oak --fail fir@100-300 --runs 20 --cancel hazel@1000000"
+  with_tool(() => {
+    scenarios.write_file("shop", shop)
+    expect run_command(arguments) == CommandResult {
+      stdout: """
+        20 runs
+
+        318 reboots in 24,879 ticks
+        130 leaders took office, and inherited 291 approvals in flight
+        164 crashes and 38 splits
+        20 outages
+        0 requests withdrawn
+        70,548 messages: 10,297 lost, 4,964 delayed, 4,521 repeated
+
+        service  copies  minimum  fewest healthy
+        web           5        3               2
+        api           3        2               2
+        db            3        2               2
+        cache         2        1               1
+
+        web was under its minimum in 7 runs, first with seed 1
+        hazel was left waiting in 20 runs, first with seed 1
+        larch was left waiting in 20 runs, first with seed 1
+        oak never came back in 20 runs, first with seed 1
+
+        held: no reboot is approved without a spare copy, counting logged outages
+        held: a cleared machine counts as down until it reports healthy
+        held: a decision needs a majority, and is never lost or changed
+        held: a new leader accounts for approvals in flight
+        held: once things settle, every safe reboot happens
+
+        """,
+    }
+  })
+}
+
+test "cancels that change nothing add just their events and the count" with scenarios {
+  arguments = "shop --reboots 1 --show events"
+  told = "   300  ash is told to cancel\n   300  larch is told to cancel\n"
+  with_tool(() => {
+    scenarios.write_file("shop", shop)
+    stdout = run_command(arguments).stdout
+      .replace("   311  c1 restarts\n", "{told}   311  c1 restarts\n")
+      .replace("\n1,166 messages", "\n0 requests withdrawn\n1,166 messages")
+    expect stdout.contains(told) and stdout.contains("\n8 reboots in 450 ticks\n")
+    expect run_command("{arguments} --cancel larch@300 --cancel ash@300 --cancel oak@5000")
+      == CommandResult { stdout }
+  })
+}
+
+test "a summary counts its runs' withdrawals, and names a told machine only if it's down" (
+  told_at: SettleTick,
+  first_seed: Int,
+  runs: FewRuns,
+) with scenarios {
+  arguments = "dbs --coordinators 3 --broken db@1 --cancel db@1@{told_at} --cancel db@2@{told_at}"
+  with_tool(() => {
+    scenarios.write_file("dbs", "service db 1\nmachine db@1 db\nmachine db@2 db\nmachine other\n")
+    var withdrawn = 0
+    for at in 0..runs {
+      output = run_command("{arguments} --seed={first_seed +% at} --show events").stdout
+      count = output.count(": withdraw db@")
+      withdrawn += count
+      expect output.contains("\n{count.with_noun("request", "requests")} withdrawn\n")
+      expect output.contains("\ndb@1 never came back") == output.contains("db@1 goes down")
+      expect output.contains("\ndb@2 is still waiting")
+        == did_last(output, "db@2", "asks to reboot")
+    }
+
+    summary = run_command("{arguments} --seed={first_seed} --runs {runs}").stdout
+    expect summary.contains("\n{withdrawn.with_noun("request", "requests")} withdrawn\n")
+  })
+}
+
+test "without --cancel, a seed's output is what it was before there were cancels" with scenarios {
+  arguments = "shop --fail oak@100-400 --fail larch@150-300 --fail hazel@200-350"
+  with_tool(() => {
+    scenarios.write_file("shop", shop)
+    expect run_command(arguments) == CommandResult {
+      stdout: """
+        seed 1
+
+        network     ~~~~~~~~~~~~~~~~~~~~~~~~~~~~~~~~~~~~~~~~~~............................
+        c0          ..........LLLLLxxxxxxxx...x...../////...xx............................
+        c1          ..LLLLLLLxxxx.......LLLx..............................................
+        c2          ......................................................................
+        c3          .............xxxx........LLLLLLxxxx//.....LLLLLLLLLLLLLLLLLLLLLLLLLLLL
+        c4          ......................................xxxx............................
+        ash         .....------#####........-----#####.............--####.................
+        birch       ....####...---------###.........-------------####.....................
+        cedar       ....---##........---------##.....---------#####.......................
+        elm         ...-###..-----------###...----###.....................................
+        fir         .....----###.....--------####.....--------###.........................
+        hazel       .--------xxxxxx----------------------------------####...--####....###.
+        larch       .-###..xxxxxx.....-------######.............#####.....................
+        oak         ...--xxxxxxxxxxxx---####.....---------##.....---------####............
+        web >= 3    5555333344434444555533355433443334555555553333344444455555555555555555
+        api >= 2    3333222222222223333322233322332223333333332222233222233333222233332223
+        db >= 2     3322222!!!!!!!!2233322223222222333333322333322222222232222222233332223
+        cache >= 1  2222111122211111222211122222211111222222222221111111122222222222222222
+
+        columns are 24 ticks apart
+        network       ~ faulty   . settled
+        coordinators  L leader   x crashed   / cut off   l leader, but cut off
+        machines      - waiting  # cleared, and not yet healthy again   x failed
+        services      healthy copies (+ is over 9, ! is under the minimum)
+
+        24 reboots in 1,650 ticks
+        8 leaders took office, and inherited 19 approvals in flight
+        9 crashes and 1 split
+        3 outages
+        4,488 messages: 460 lost, 257 delayed, 224 repeated
+
+        service  copies  minimum  fewest healthy
+        web           5        3               3
+        api           3        2               1
+        db            3        2               0
+        cache         2        1               1
+
+        api was under its minimum for 13 ticks
+        db was under its minimum for 210 ticks
+
+        held: no reboot is approved without a spare copy, counting logged outages
+        held: a cleared machine counts as down until it reports healthy
+        held: a decision needs a majority, and is never lost or changed
+        held: a new leader accounts for approvals in flight
+        held: once things settle, every safe reboot happens
+
+        """,
     }
   })
 }
