@@ -25,7 +25,7 @@ pub fn LogAudit.elected(edit self, disk: Storage) {
 pub fn LogAudit.is_outdated(self, term: Term) -> Bool { term < @chosen_in }
 
 // Compares what one coordinator now treats as committed with what the others have.
-pub fn LogAudit.compare(edit self, node: NodeId, disk: Storage, committed: Size) {
+pub inline fn LogAudit.compare(edit self, node: NodeId, disk: Storage, committed: Size) {
   if committed > disk.log.size { fail disagreement("a committed entry was cut from a log") }
   for at in @compared.get_or_insert(node, 0)..committed {
     if at == @chosen.size {
