@@ -2,13 +2,14 @@
 // progress.stet for rule 5.
 import /src/coordinator { Coordinator }
 import /src/fleet { MachineId }
-import /src/log { Entry, approvals, is_open_request, recoveries }
+import /src/log { Entry, approvals, is_open_request, is_withdrawn, recoveries }
 import ./minimums {
   all_logs_are_prudent, asked, can_spare, copies_left, counts_as_down, is_marked_failed, is_safe,
 }
 import ./history { agree, has, leader_has_committed, stored_is_not_abandoned }
 import ./order { asked_before }
 import ./system { System }
+import ./withdrawals
 
 // The machine is rebooting, or has been sent a go-ahead for a reboot that it hasn't come back from.
 pub spec fn may_be_down(system: System, id: MachineId) -> Bool {
@@ -134,6 +135,33 @@ pub proof fn approvals_were_asked_for(system: System, node: Coordinator, id: Mac
   claim approvals(node.replica.disk.log, id) <= asked(system.machines[id])
 
   all_logs_are_prudent(system.fleet, system.machines, system.history, node.replica.id)
+}
+
+// Rule 11: no log, committed or not, queues or approves a machine after its withdrawal.
+pub proof fn withdrawal_is_final(system: System, node: Coordinator, at: Size, id: MachineId) {
+  spec entries = node.replica.disk.log
+
+  require system.coordinators.has(node), at < entries.size, is_withdrawn(entries[..at], id)
+
+  claim entries[at].decision != :approve(id) and entries[at].decision != :enqueue(id)
+
+  all_logs_are_prudent(system.fleet, system.machines, system.history, node.replica.id)
+  prove withdrawals.heeds_withdrawals(entries)
+}
+
+// Once any coordinator has committed a machine's withdrawal, which is for good, the machine isn't
+// rebooting, has no go-ahead on its way and holds no spare copy. And it really was told to cancel.
+pub proof fn withdrawn_machine_stays_up(system: System, id: MachineId) {
+  spec chosen = system.history.chosen
+
+  require id < system.machines.size, is_withdrawn(chosen, id)
+
+  claim not may_be_down(system, id) and approvals(chosen, id) <= recoveries(chosen, id)
+  claim system.machines[id].is_told
+
+  all_logs_are_prudent(system.fleet, system.machines, system.history, 0)
+  withdrawals.withdrawn_stays_out(chosen, id)
+  cleared_machine_counts_as_down(system, id)
 }
 
 // No two coordinators ever commit different decisions at the same place in the log.

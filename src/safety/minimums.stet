@@ -5,6 +5,7 @@ import /src/ledger { Ledger, copies_up }
 import /src/log { Entry, approvals, is_withdrawn, latest_mark, recoveries, waiting }
 import /src/machine { Answer, Change, Machine, Report }
 import ./history { History, agree }
+import ./withdrawals { heeds_withdrawals, may_follow }
 
 // Each service has its minimum on the machines that these entries don't have rebooting.
 pub spec fn is_safe(fleet: Fleet, entries: [Entry]) -> Bool {
@@ -57,12 +58,12 @@ pub proof fn ledger_sees_spare_copies(ledger: Ledger, entries: [Entry], machine:
 
 // How many reboots the machine has asked for.
 pub spec fn asked(machine: Machine) -> Int {
-  machine.finished + Int(machine.phase is :asking | :rebooting)
+  machine.finished + Int(machine.phase is :asking | :rebooting | :withdrawn)
 }
 
-// How many of the machine's reboots these entries have approved or queued.
+// How many of the machine's reboots these entries have approved, queued or withdrawn.
 pub spec fn accepted(entries: [Entry], id: MachineId) -> Int {
-  approvals(entries, id) + Int(waiting(entries).has(id))
+  approvals(entries, id) + Int(waiting(entries).has(id) or is_withdrawn(entries, id))
 }
 
 // Each decision is about a machine that's in the fleet.
@@ -77,17 +78,19 @@ pub spec fn is_about(fleet: Fleet, entries: [Entry]) -> Bool {
   }
 }
 
-// The log is safe however much of it gets committed, and has no request, recovery, failure or
-// repair that didn't happen.
+// The log is safe however much of it gets committed, and has no request, recovery, cancel,
+// failure or repair that didn't happen.
 pub spec fn is_prudent(fleet: Fleet, machines: [Machine], entries: [Entry]) -> Bool {
   opaque
   is_about(fleet, entries)
     and (every size in 0..=entries.size { is_safe(fleet, entries[..size]) })
     and (every size in 0..=entries.size { ends_safely(fleet, entries[..size]) })
+    and heeds_withdrawals(entries)
     and every id, machine in machines {
       recoveries(entries, id) <= machine.finished
         and accepted(entries, id) <= asked(machine)
         and latest_mark(entries, id) <= machine.changes
+        and if is_withdrawn(entries, id) { machine.is_told }
     }
 }
 
@@ -103,6 +106,7 @@ pub spec fn is_justified(leader: Coordinator, heard: Report?, entries: [Entry]) 
       :enqueue(machine) => heard is some(:wants(reboot))
         and reboot.machine == machine
         and approvals(before, machine) < reboot.number
+        and may_follow(before, :enqueue(machine))
       :recover(machine) => leader.replica.is_leader()
         and heard is some(:healthy_after(reboot))
         and reboot.machine == machine
@@ -110,6 +114,7 @@ pub spec fn is_justified(leader: Coordinator, heard: Report?, entries: [Entry]) 
       :withdraw(machine) => heard is some(:takes_back(reboot))
         and reboot.machine == machine
         and approvals(before, machine) < reboot.number
+        and may_follow(before, :withdraw(machine))
       :mark(change) => heard == :observed(change)
       :take_office => true
     }
@@ -117,8 +122,11 @@ pub spec fn is_justified(leader: Coordinator, heard: Report?, entries: [Entry]) 
 
 pub spec fn is_truthful(report: Report, machines: [Machine]) -> Bool {
   match report {
-    :wants(reboot) | :takes_back(reboot) =>
+    :wants(reboot) =>
       reboot.machine < machines.size and reboot.number <= asked(machines[reboot.machine])
+    :takes_back(reboot) => reboot.machine < machines.size
+      and reboot.number <= asked(machines[reboot.machine])
+      and machines[reboot.machine].is_told
     :healthy_after(reboot) =>
       reboot.machine < machines.size and reboot.number <= machines[reboot.machine].finished
     :observed(change) =>
@@ -162,6 +170,9 @@ pub proof fn counts_grow(shorter: [Entry], longer: [Entry]) {
   }
 
   claim every id: Size { latest_mark(shorter, id) <= latest_mark(longer, id) }
+  claim every id: Size {
+    if is_withdrawn(shorter, id) { is_withdrawn(longer, id) }
+  }
 }
 
 pub proof fn prefix_is_prudent(
@@ -174,6 +185,7 @@ pub proof fn prefix_is_prudent(
   claim is_prudent(fleet, machines, shorter)
 
   counts_grow(shorter, longer)
+  withdrawals.prefix_heeds(shorter, longer)
   prove every id: Size { accepted(shorter, id) <= accepted(longer, id) } by {
     accepted_grows(longer, shorter.size, id)
   }
@@ -209,11 +221,16 @@ pub proof fn justified_is_prudent(
   prove every id: Size {
     approvals(entries, id) == approvals(before, id) + Int(decision == :approve(id))
       and recoveries(entries, id) == recoveries(before, id) + Int(decision == :recover(id))
+      and is_withdrawn(entries, id) == (is_withdrawn(before, id) or decision == :withdraw(id))
       and latest_mark(entries, id) == log.mark_after(latest_mark(before, id), decision, id)
   }
 
-  if decision is :approve(machine) { ledger_sees_spare_copies(leader.planned, before, machine) }
+  if decision is :approve(machine) {
+    ledger_sees_spare_copies(leader.planned, before, machine)
+    withdrawals.withdrawn_stays_out(before, machine)
+  }
 
+  withdrawals.one_more_heeds(before, entries)
   prove waiting(entries) == log.queue_after(waiting(before), decision)
   prove is_safe(fleet, before)
   prove every id, service in fleet.services {

@@ -44,7 +44,7 @@ pub proof fn queue_is_in_log_order(entries: [Entry], first: MachineId, second: M
     before = entries[..entries.size - 1]
     open_requests_are_queued(before, first)
     open_requests_are_queued(before, second)
-    if last.decision is :approve(gone) and gone != first and gone != second {
+    if last.decision is :approve(gone) | :withdraw(gone) and gone != first and gone != second {
       leaving_keeps_order(waiting(before), gone, first, second)
     }
 

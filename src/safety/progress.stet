@@ -28,8 +28,9 @@ pub spec fn copies_running(system: System, service: Int) -> Int {
 }
 
 // From any state, with any majority running, every machine that has asked gets to reboot unless
-// that would be unsafe, and every machine that has come back is free to ask again. Failed machines
-// take no part, and end up as just the ones that the committed log marks failed.
+// that would be unsafe, and every machine that has come back is free to ask again. One that was
+// told to cancel is never left waiting. Failed machines take no part, and end up as just the ones
+// that the committed log marks failed.
 pub fn settle(edit system: System, running: [Bool]) {
   proved require is_majority(system, running)
   claim terminates
@@ -44,6 +45,7 @@ pub fn settle(edit system: System, running: [Bool]) {
       and machine.changes == before.changes
       and match before.phase {
         _ if before.is_failed() => machine.phase == before.phase
+        :asking if before.is_told => machine.phase is :withdrawn | :rebooting
         :asking =>
           machine.phase == :rebooting or (machine.phase == :asking and is_needed(system, id))
         :rebooting => machine.phase == :rebooting
@@ -83,6 +85,7 @@ spec fn is_logged(system: System, leader: NodeId, id: Int) -> Bool {
   (machine, counts) = (system.machines[id], tally(system, leader, id))
   counts.mark == machine.changes and match machine.phase {
     _ if machine.is_failed() => true
+    :asking if machine.is_told => counts.is_withdrawn or counts.approved > machine.finished
     :asking => counts.is_waiting or counts.approved > machine.finished
     :reporting => counts.recovered == machine.finished
     :idle | :rebooting | :withdrawn => true
@@ -95,15 +98,20 @@ spec fn is_all_logged(system: System, leader: NodeId) -> Bool {
 
 // The machine is failed, or has had every answer that the leader's log has for it.
 spec fn is_answered(system: System, leader: NodeId, id: Int) -> Bool {
-  phase = system.machines[id].phase
-  system.machines[id].is_failed()
-    or (phase != :reporting and (phase != :asking or tally(system, leader, id).is_waiting))
+  machine = system.machines[id]
+  machine.is_failed() or match machine.phase {
+    :asking => tally(system, leader, id).is_waiting and not machine.is_told
+    :reporting => false
+    :idle | :rebooting | :withdrawn => true
+  }
 }
 
 // The leader's count of this machine is at most one step away from the truth.
 spec fn is_close(counts: Tally, machine: Machine) -> Bool {
   machine.finished + Int(machine.phase == :rebooting) <= counts.approved
-    and counts.approved + Int(counts.is_waiting) <= asked(machine)
+    and counts.approved + Int(counts.is_waiting or counts.is_withdrawn) <= asked(machine)
+    and (if counts.is_withdrawn { machine.is_told })
+    and (if machine.phase == :withdrawn { counts.is_withdrawn })
     and machine.finished - Int(machine.phase == :reporting) <= counts.recovered <= machine.finished
     and counts.mark <= machine.changes
 }
@@ -249,9 +257,13 @@ proof fn approval_changes_one_tally(before: Coordinator, after: Coordinator, id:
 spec fn has_moved_on(machine: Machine, before: Machine) -> Bool {
   machine.finished == before.finished
     and machine.changes == before.changes
+    and machine.is_told == before.is_told
     and (machine.phase == before.phase
-      or (not before.is_failed()
-        and (before.phase, machine.phase) is (:asking, :rebooting) | (:reporting, :idle)))
+      or (not before.is_failed() and match (before.phase, machine.phase) {
+        (:asking, :rebooting) | (:reporting, :idle) => true
+        (:asking, :withdrawn) => before.is_told
+        else => false
+      }))
 }
 
 spec fn has_applied_all(system: System, leader: NodeId) -> Bool {

@@ -1,5 +1,6 @@
+import random
 import /src/machine { Phase }
-import ./wild { wreck }
+import ./wild { move_at_random, wreck }
 
 test "after any wild schedule, a bare majority gives each machine another reboot" (seed: u32) {
   var (system, running) = wreck(each(1, 2, 3, 4, 5), seed)
@@ -45,4 +46,25 @@ test "after any wild outages, a bare majority makes just the reboots that are th
   system.set_failed(0, false)
   settle(edit system, running)
   expect system.machines[..3].count(machine => machine.phase == :rebooting) == 1
+}
+
+test "after any wild cancels, a bare majority leaves no told machine waiting" (seed: u32) {
+  var (system, running) = wreck(each(1, 3, 4), seed), rng = random.new(seed)
+  for id in [0, 1] {
+    system.machine_moves(id, :cancel)
+    for _ in 0..rng.below(500) { move_at_random(edit system, edit rng) }
+  }
+
+  ids: List<MachineId> = [0, 1, 2, 3]
+  for _ in 0..4 {
+    settle(edit system, running)
+    for id in ids { system.machine_moves(id, :come_back) }
+  }
+
+  // Neither of them asks again, or holds a copy that the others need.
+  settle(edit system, running)
+  for id in ids { system.machine_moves(id, :ask) }
+  settle(edit system, running)
+  expect system.machines[..2].all(machine => machine.phase is :idle | :withdrawn)
+  expect system.machines[2..].all(machine => machine.phase == :rebooting)
 }

@@ -3,7 +3,7 @@
 // is claimed of a System holds after every such sequence of steps.
 import /src/coordinator { Coordinator }
 import /src/fleet { Fleet, MachineId }
-import /src/log { recoveries }
+import /src/log { is_withdrawn, recoveries }
 import /src/machine { Answer, Machine, Report }
 import /src/moves { Move, Run, Sent, Step }
 import /src/network { Mail }
@@ -49,6 +49,20 @@ pub type System {
   // It keeps reporting that it's healthy until that has been committed.
   claim every id, machine in @machines {
     machine.finished - Int(machine.phase == :reporting) <= recoveries(@history.chosen, id)
+  }
+
+  // It keeps taking its request back until that has been committed.
+  claim every id, machine in @machines {
+    if machine.phase == :withdrawn { is_withdrawn(@history.chosen, id) }
+  }
+
+  // Rule 10: a machine that has been told to cancel stays told, and asks for no further reboot.
+  claim every method {
+    every id, before in old @machines {
+      if before.is_told {
+        @machines.get(id) is some(machine) and machine.is_told and asked(machine) == asked(before)
+      }
+    }
   }
 
   // What has been committed is never changed or taken back.
@@ -151,7 +165,7 @@ pub fn System.follow(edit self, id: NodeId, steps: [Step]) {
 }
 
 // In `observe`, the monitor reports the machine's latest failure or repair.
-pub type MachineMove = ask | come_back | report | hear(Answer) | observe
+pub type MachineMove = ask | cancel | come_back | report | hear(Answer) | observe
 
 pub fn System.machine_moves(edit self, id: MachineId, move: MachineMove) {
   proved require id < @machines.size, if move is :hear(answer) { @answers.has(answer) }
@@ -163,7 +177,11 @@ pub fn System.machine_moves(edit self, id: MachineId, move: MachineMove) {
     before = (old @machines)[other]
     comes_back =
       other == id and move == :come_back and before.phase == :rebooting and not before.is_failed()
-    asks = other == id and move == :ask and before.phase == :idle and not before.is_failed()
+    asks = other == id
+      and move == :ask
+      and before.phase == :idle
+      and not before.is_failed()
+      and not before.is_told
     machine.finished == before.finished + Int(comes_back)
       and asked(machine) == asked(before) + Int(asks)
       and if before.phase == :rebooting { comes_back or machine.phase == :rebooting }
@@ -175,8 +193,18 @@ pub fn System.machine_moves(edit self, id: MachineId, move: MachineMove) {
     machine.changes == before.changes and if before.is_failed() { machine.phase == before.phase }
   }
 
+  // Only a cancel tells a machine, even a failed one, and from then on it sends no request.
+  claim every other, machine in @machines {
+    machine.is_told == ((old @machines)[other].is_told or (other == id and move == :cancel))
+  }
+
+  claim if @machines[id].is_told {
+    every report in @reports { report is not :wants(_) or (old @reports).has(report) }
+  }
+
   match move {
     :ask => @machines[id].ask()
+    :cancel => @machines[id].cancel()
     :come_back => @machines[id].come_back()
     :report => if @machines[id].report() is some(report) { @reports.push(report) }
     :hear(answer) => @machines[id].hear(answer)

@@ -1,0 +1,48 @@
+// Why a withdrawal is the last word on its machine's reboots.
+import /src/fleet { MachineId }
+import /src/log { Decision, Entry, approvals, is_withdrawn, recoveries, waiting }
+import ./history { agree }
+
+// A machine is withdrawn once, while it isn't cleared, and after that it isn't queued or approved.
+pub spec fn may_follow(entries: [Entry], decision: Decision) -> Bool {
+  match decision {
+    :enqueue(id) | :approve(id) => not is_withdrawn(entries, id)
+    :withdraw(id) =>
+      not is_withdrawn(entries, id) and approvals(entries, id) <= recoveries(entries, id)
+    :take_office | :recover(_) | :mark(_) => true
+  }
+}
+
+pub spec fn heeds_withdrawals(entries: [Entry]) -> Bool {
+  opaque
+  every at, entry in entries { may_follow(entries[..at], entry.decision) }
+}
+
+pub proof fn prefix_heeds(shorter: [Entry], longer: [Entry]) {
+  require agree(shorter, longer, shorter.size), heeds_withdrawals(longer)
+  claim heeds_withdrawals(shorter)
+
+  prove every at in 0..shorter.size { shorter[..at] == longer[..at] }
+}
+
+pub proof fn one_more_heeds(before: [Entry], entries: [Entry]) {
+  require entries.size == before.size + 1, agree(before, entries, before.size)
+  require heeds_withdrawals(before), may_follow(before, entries[before.size].decision)
+  claim heeds_withdrawals(entries)
+
+  prove every at in 0..=before.size { before[..at] == entries[..at] }
+}
+
+pub proof fn withdrawn_stays_out(entries: [Entry], id: MachineId) {
+  require heeds_withdrawals(entries)
+  claim if is_withdrawn(entries, id) {
+    not waiting(entries).has(id) and approvals(entries, id) <= recoveries(entries, id)
+  }
+
+  if entries.last() is some(last) {
+    before = entries[..entries.size - 1]
+    prefix_heeds(before, entries)
+    withdrawn_stays_out(before, id)
+    prove may_follow(before, last.decision)
+  }
+}
