@@ -1,9 +1,10 @@
 // Rule 5: no faults can leave the cluster stuck. `settle` is one order of steps that finishes the
 // job. It only chooses which step comes next, and the real coordinators and machines do the rest.
 // A node's timers needn't allow that order, since a sitting leader may stand for election in it.
-import /src/coordinator { Coordinator }
+import /src/coordinator { Coordinator, news_in }
 import /src/fleet { MachineId }
 import /src/ledger { Tally, copies_up }
+import /src/log { Decision }
 import /src/machine { Machine, Report }
 import /src/replica { NodeId, Replica }
 import ./catch_up
@@ -189,7 +190,11 @@ fn log_report(edit system: System, running: [Bool], leader: NodeId, id: MachineI
 
   proof leader_is_close(system, running, leader, id)
   report = send_report(edit system, id) else return
+  spec before = system.coordinators[leader]
   _ = system.coordinator_moves(leader, :hear(report))
+  proof if news_in(before.replica.disk.log, report) is some(decision) {
+    decision_changes_one_tally(before, system.coordinators[leader], decision, id)
+  }
 }
 
 fn send_report(edit system: System, id: MachineId) -> Report? {
@@ -241,13 +246,19 @@ fn approve(edit system: System, running: [Bool], leader: NodeId, id: MachineId) 
   proof leader_is_close(system, running, leader, id)
   spec before = system.coordinators[leader]
   _ = system.coordinator_moves(leader, :approve_next)
-  proof approval_changes_one_tally(before, system.coordinators[leader], id)
+  proof decision_changes_one_tally(before, system.coordinators[leader], :approve(id), id)
 }
 
-proof fn approval_changes_one_tally(before: Coordinator, after: Coordinator, id: MachineId) {
+proof fn decision_changes_one_tally(
+  before: Coordinator,
+  after: Coordinator,
+  decision: Decision,
+  id: MachineId,
+) {
   require before.planned.summarizes(before.replica.disk.log),
     after.planned.summarizes(after.replica.disk.log)
-  require before.planned.fleet == after.planned.fleet, after.has_logged(before, :approve(id))
+  require before.planned.fleet == after.planned.fleet, after.has_logged(before, decision)
+  require [Decision.enqueue(id), :approve(id), :recover(id), :withdraw(id)].has(decision)
   claim every other, counts in after.planned.tallies {
     other == id or counts == before.planned.tallies[other]
   }
