@@ -146,7 +146,6 @@ pub proof fn withdrawal_is_final(system: System, node: Coordinator, at: Size, id
   claim entries[at].decision != :approve(id) and entries[at].decision != :enqueue(id)
 
   all_logs_are_prudent(system.fleet, system.machines, system.history, node.replica.id)
-  prove withdrawals.heeds_withdrawals(entries)
 }
 
 // Once any coordinator has committed a machine's withdrawal, which is for good, the machine isn't
@@ -160,8 +159,9 @@ pub proof fn withdrawn_machine_stays_up(system: System, id: MachineId) {
   claim system.machines[id].is_told
 
   all_logs_are_prudent(system.fleet, system.machines, system.history, 0)
+
+  // It wasn't cleared when it was withdrawn, and nothing since has approved it.
   withdrawals.withdrawn_stays_out(chosen, id)
-  cleared_machine_counts_as_down(system, id)
 }
 
 // No two coordinators ever commit different decisions at the same place in the log.

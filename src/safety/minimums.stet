@@ -185,7 +185,6 @@ pub proof fn prefix_is_prudent(
   claim is_prudent(fleet, machines, shorter)
 
   counts_grow(shorter, longer)
-  withdrawals.prefix_heeds(shorter, longer)
   prove every id: Size { accepted(shorter, id) <= accepted(longer, id) } by {
     accepted_grows(longer, shorter.size, id)
   }

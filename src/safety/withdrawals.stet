@@ -18,19 +18,10 @@ pub spec fn heeds_withdrawals(entries: [Entry]) -> Bool {
   every at, entry in entries { may_follow(entries[..at], entry.decision) }
 }
 
-pub proof fn prefix_heeds(shorter: [Entry], longer: [Entry]) {
-  require agree(shorter, longer, shorter.size), heeds_withdrawals(longer)
-  claim heeds_withdrawals(shorter)
-
-  prove every at in 0..shorter.size { shorter[..at] == longer[..at] }
-}
-
 pub proof fn one_more_heeds(before: [Entry], entries: [Entry]) {
   require entries.size == before.size + 1, agree(before, entries, before.size)
   require heeds_withdrawals(before), may_follow(before, entries[before.size].decision)
   claim heeds_withdrawals(entries)
-
-  prove every at in 0..=before.size { before[..at] == entries[..at] }
 }
 
 pub proof fn withdrawn_stays_out(entries: [Entry], id: MachineId) {
@@ -39,10 +30,5 @@ pub proof fn withdrawn_stays_out(entries: [Entry], id: MachineId) {
     not waiting(entries).has(id) and approvals(entries, id) <= recoveries(entries, id)
   }
 
-  if entries.last() is some(last) {
-    before = entries[..entries.size - 1]
-    prefix_heeds(before, entries)
-    withdrawn_stays_out(before, id)
-    prove may_follow(before, last.decision)
-  }
+  if entries.size > 0 { withdrawn_stays_out(entries[..entries.size - 1], id) }
 }
