@@ -15,6 +15,7 @@ hears of an approval once a majority has stored it. NOTES.md has the rules.
     tmp/main examples/shop.fleet --show events    # list all that happened
     tmp/main examples/shop.fleet --broken oak     # one machine never comes back
     tmp/main examples/shop.fleet --fail oak@100-400    # one machine fails, and is repaired
+    tmp/main examples/shop.fleet --cancel oak@400      # one machine's reboots are called off
     tmp/main examples/shop.fleet --runs 1000 --lose 40 --crashes 30    # try many seeds
     tmp/main --help
 
@@ -101,6 +102,18 @@ began. It also rewords the first rule, and names the services that dipped. These
 
 For several runs, the first line is like `db was under its minimum in 30 runs, first with seed 5`.
 
+### Cancels
+
+`--cancel oak@400` tells oak to call off its reboots as tick 400 begins, after that tick's failures.
+The name and tick are read as for `--fail`. It can be repeated, and a machine's earliest counts.
+
+From then on, oak makes no new request. If it's waiting, it asks to take its request back, over the
+same faulty network, and the leader logs `withdraw oak`. If it's rebooting, or its approval is
+logged first, it has that one reboot. A failed machine acts on a cancel once it's repaired.
+
+The chart draws oak as waiting until its withdrawal is committed. The summary has a line such as
+`1 request withdrawn`, and names a machine that was told only if it never came back.
+
 ### Speed
 
 A run goes on, a tick at a time, while a repair is due. So a late repair is slow in a large fleet,
@@ -115,7 +128,8 @@ square of the number that wait at once.
 ### Safety
 
 These hold of the coordinators' and machines' own code, for any fleet and cluster size, and any
-order of steps, restarts, outages, and lost, late or repeated messages (src/safety/guarantees.stet).
+order of steps, restarts, outages, cancels, and lost, late or repeated messages
+(src/safety/guarantees.stet).
 
 - Reboots alone never take a service below its minimum, even counting machines whose go-ahead is
   still on its way.
@@ -127,12 +141,17 @@ order of steps, restarts, outages, and lost, late or repeated messages (src/safe
 - The committed log counts a cleared machine as down until it has come back from that reboot. A
   machine never starts more reboots than that log has approved, and no log approves more than the
   machine has asked for.
+- A machine that has been told to cancel never asks for another reboot, or sends a request again
+  (src/safety/system.stet).
+- No log queues or approves a machine after its withdrawal. Once that is committed, the machine
+  isn't rebooting, has no go-ahead on its way and isn't counted as cleared, for good. A withdrawal
+  is committed only for a machine that was told to cancel.
 - Coordinators never commit different decisions. A committed decision is on a majority of disks,
   and is never lost or changed. No two coordinators lead in the same term at once.
 - A leader counts every approval and mark in its log. That log has all that has been committed by
   any coordinator who isn't in a later term.
-- Of the requests in its log that are safe, a leader approves the one that was logged first. It
-  approves none only if none is safe.
+- Of the requests in its log that are safe and not withdrawn, a leader approves the one that was
+  logged first. It approves none only if none is safe.
 - No message, however late or repeated, ends a machine's reboot or makes it ask for another. A
   failed machine doesn't ask, start a reboot or finish one (src/safety/system.stet).
 - No step of a coordinator panics, except that its term could overflow after 2^56 elections
@@ -147,12 +166,12 @@ messages that were sent, unaltered (src/network.stet).
 
 - **No faults can leave the cluster stuck** (src/safety/progress.stet). From any state that those
   steps can reach, any majority can elect a leader and finish the job without the others. Then
-  just the failed machines are marked failed. Of the rest, every one that had asked is rebooting,
-  unless one of its services really has no copy to spare, and every one that had come back is free
-  to ask again.
-- A leader logs each new request, recovery, failure and repair that it hears, and answers a report
-  about a machine's latest approval, recovery or mark once it has applied that
-  (src/coordinator.stet).
+  just the failed machines are marked failed. Of the rest, every one that was taking its request
+  back is withdrawn or rebooting. Every other that had asked is rebooting, unless one of its
+  services really has no copy to spare. Every one that had come back is done reporting.
+- A leader logs each new request, recovery, failure and repair that it hears, and each withdrawal of
+  a reboot that it hasn't approved. It answers a report about a machine's latest approval, recovery,
+  withdrawal or mark once it has applied that (src/coordinator.stet).
 - At every tick, a running node tries to take office, replicate and commit, and stands for election
   if it doesn't lead and its wait is over. It ends the tick with all that's committed applied, and
   if it leads, with no safe request left unapproved (src/node.stet).
@@ -168,9 +187,9 @@ keep asking (NOTES.md).
 If a run ends with a broken rule, the command doesn't exit with 0, or print the summary of many runs
 in which the rules held (src/main.stet).
 
-A run in which the rules held marks as left over just the machines that are failed, or aren't
-done with all their reboots (src/simulation.stet). Telling "waiting" from "down", adding up several
-runs and printing the names are only tested.
+A run in which the rules held marks as left over just the machines that are failed, or have a reboot
+that is neither done nor called off (src/simulation.stet). Telling "waiting" from "down", adding up
+several runs and printing the names are only tested.
 
 ### What the proofs assume
 
@@ -183,7 +202,8 @@ assumed that this returns too.
 
 - **That every safe reboot does happen, in good time, is checked on each run,** along with the
   other four rules, by audits that watch from outside and keep their own counts. The tests run
-  thousands of seeds, generated fleets, faults and outages, 40,000 machines, and 255 coordinators.
+  thousands of seeds, generated fleets, faults, outages and cancels, 40,000 machines, and 255
+  coordinators.
 - The audits are only tested. Tests forge messages that break each rule in a running simulation,
   and expect the run to stop and name it. Others plant a broken rule in one seed, and expect the
   command to show it and exit with 1.
@@ -193,9 +213,12 @@ assumed that this returns too.
 - The monitor is only tested, though each run checks that a committed mark is true, and that the
   monitor doesn't stop retrying too soon. So are when outages begin and end, that a failed machine
   is silent, that a run is unchanged until its first outage, and the count of ticks under a minimum.
+- Each run checks that a told machine doesn't ask, that a withdrawn one isn't approved, and that a
+  request is taken back in good time. When machines are told, that a run is unchanged until a cancel
+  changes what one does, and the count of withdrawals are only tested.
 - That the summary says when `--dead` had no effect is only tested, against the same run without it.
-- Reading the fleet file and `--fail`, the lengths of the timers and all that's printed are only
-  tested.
+- Reading the fleet file, `--fail` and `--cancel`, the lengths of the timers and all that's printed
+  are only tested.
 
 ## Where things are
 
@@ -203,7 +226,7 @@ assumed that this returns too.
 |-|-|
 | coordinator, replica, ledger, log | a coordinator's rules: deciding, Raft, and the count of who is down |
 | machine, monitor, node | a machine's rules, the monitor's, and a coordinator's timers |
-| simulation, trouble, outages, network, outcome | the simulated world |
+| simulation, trouble, outages, cancels, network, outcome | the simulated world |
 | fleet_audit, log_audit, rules | the checks on each run |
 | main, fleet, report, totals, chart, journal | the command, its input and its output |
 | moves | a coordinator's rules as data, which ties a node to the proofs |

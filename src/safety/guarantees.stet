@@ -149,7 +149,7 @@ pub proof fn withdrawal_is_final(system: System, node: Coordinator, at: Size, id
 }
 
 // Once any coordinator has committed a machine's withdrawal, which is for good, the machine isn't
-// rebooting, has no go-ahead on its way and holds no spare copy. And it really was told to cancel.
+// rebooting, has no go-ahead on its way and isn't counted as cleared. And it was told to cancel.
 pub proof fn withdrawn_machine_stays_up(system: System, id: MachineId) {
   spec chosen = system.history.chosen
 
