@@ -199,7 +199,7 @@ pub fn System.machine_moves(edit self, id: MachineId, move: MachineMove) {
   }
 
   claim if @machines[id].is_told {
-    every report in @reports { report is not :wants(_) or (old @reports).has(report) }
+    every at, report in @reports { at < (old @reports).size or report is not :wants(_) }
   }
 
   match move {
