@@ -128,75 +128,87 @@ square of the number that wait at once.
 ### Safety
 
 These hold of the coordinators' and machines' own code, for any fleet and cluster size, and any
-order of steps, restarts, outages, cancels, and lost, late or repeated messages
-(src/safety/guarantees.stet).
+order of steps, restarts, outages, cancels, and lost, late or repeated messages. The claims are in
+src/safety/guarantees.stet and src/safety/system.stet.
 
-- Reboots alone never take a service below its minimum, even counting machines whose go-ahead is
-  still on its way.
-- Once an outage is in a log, that log marks its machine failed until the outage has really ended.
-- Each approval in any log had a spare copy by the entries before it, and wasn't for a machine that
-  they marked failed. It never counts on a machine that is still in an outage that they logged, or
-  still not back from a reboot that they approved. So a repair doesn't free a reboot's place, and a
-  finished reboot doesn't clear an outage.
-- The committed log counts a cleared machine as down until it has come back from that reboot. A
-  machine never starts more reboots than that log has approved, and no log approves more than the
-  machine has asked for.
-- A machine that has been told to cancel never asks for another reboot, or sends a request again
-  (src/safety/system.stet).
-- No log queues or approves a machine after its withdrawal. Once that is committed, the machine
-  isn't rebooting, has no go-ahead on its way and isn't counted as cleared, for good. A withdrawal
-  is committed only for a machine that was told to cancel.
+Reboots:
+- Reboots alone never take a service below its minimum, even if every go-ahead that's on its way
+  arrives.
+- A cleared machine counts as down until it has come back from that reboot.
+- A machine reboots only with a committed approval, and is approved only for a reboot that it asked
+  for.
+- A leader approves the first request in its log that is still waiting and is safe. It approves none
+  only if none is safe.
+- No message, however late or repeated, ends a machine's reboot or makes it ask for another.
+
+Outages:
+- Once an outage is in a log, that log counts the machine as down until the outage has really ended.
+- A reboot is approved only if the log so far shows that the machine isn't failed, and that each of
+  its services has a copy to spare.
+- A repair doesn't free the place of an unfinished reboot, and a finished reboot doesn't clear an
+  outage.
+- A failed machine doesn't make a new request, start a reboot or finish one.
+
+Cancels:
+- A machine that has been told to cancel never makes a new request, or repeats an old one.
+- Once its withdrawal is committed, a machine is never queued, approved or rebooted again, and holds
+  no spare copy.
+- Only a machine that was told to cancel is ever withdrawn.
+
+**An outage or a withdrawal only stops the approvals that would come after it in the log.** An
+earlier approval stands. So a reboot can still take a service under its minimum while another copy
+is failed. And a machine that was told to cancel can still be approved, and reboot, for the request
+that it had already made.
+
+The log:
 - Coordinators never commit different decisions. A committed decision is on a majority of disks,
-  and is never lost or changed. No two coordinators lead in the same term at once.
-- A leader counts every approval and mark in its log. That log has all that has been committed by
-  any coordinator who isn't in a later term.
-- Of the requests in its log that are safe and not withdrawn, a leader approves the one that was
-  logged first. It approves none only if none is safe.
-- No message, however late or repeated, ends a machine's reboot or makes it ask for another. A
-  failed machine doesn't ask, start a reboot or finish one (src/safety/system.stet).
-- No step of a coordinator panics, except that its term could overflow after 2^56 elections
-  (src/safety/system.stet).
+  and is never lost or changed.
+- No two coordinators lead in the same term at once.
+- A leader counts every approval and mark in its log, committed or not. That log has every
+  decision that another coordinator holds as committed, unless that one is in a later term.
+- No step of a coordinator panics, except that its term could overflow after 2^56 elections.
 
-The simulation calls a node, which is a coordinator with timers. A node changes its coordinator only
-by those same steps, and sends just the messages that they make (src/node.stet). A crash keeps the
-disk, and forgets the role, what was committed and the ledgers. The simulated network gives out only
-messages that were sent, unaltered (src/network.stet).
+The simulation runs that same code. Its coordinators have timers, but take only the steps that the
+proofs cover, and send only those steps' messages (src/node.stet). A crash keeps the disk, and
+forgets who leads, what was committed and who is down. The simulated network delivers only messages
+that were sent, unaltered (src/network.stet).
 
 ### Progress
 
-- **No faults can leave the cluster stuck** (src/safety/progress.stet). From any state that those
-  steps can reach, any majority can elect a leader and finish the job without the others. Then
-  just the failed machines are marked failed. Of the rest, every one that was taking its request
-  back is withdrawn or rebooting. Every other that had asked is rebooting, unless one of its
-  services really has no copy to spare. Every one that had come back is done reporting.
-- A leader logs each new request, recovery, failure and repair that it hears, and each withdrawal of
-  a reboot that it hasn't approved. It answers a report about a machine's latest approval, recovery,
-  withdrawal or mark once it has applied that (src/coordinator.stet).
-- At every tick, a running node tries to take office, replicate and commit, and stands for election
-  if it doesn't lead and its wait is over. It ends the tick with all that's committed applied, and
-  if it leads, with no safe request left unapproved (src/node.stet).
+- **No faults can leave the cluster stuck** (src/safety/progress.stet). Whatever has happened, any
+  majority of the coordinators has a way to elect a leader and catch up, without the others. Then
+  just the failed machines are marked failed, and of the working machines:
+  - each that was waiting is rebooting, unless one of its services really has no copy to spare
+  - each that was taking its request back is withdrawn or rebooting
+  - each that had come back from a reboot is free to ask again.
+- A leader logs each new request, recovery, failure and repair that it hears of. It logs a
+  withdrawal unless it has already approved that reboot. If a machine or the monitor misses its
+  answer and reports again, the leader answers again (src/coordinator.stet).
+- At every tick, a running coordinator does all that's due. It takes office if it has won, and
+  stands for election if its wait for a leader is over. If it leads, it approves every safe request,
+  and tries to copy and commit its log. It applies all that it knows is committed (src/node.stet).
 
-**That stops short of "eventually".** It shows that one order of the coordinators' steps always gets
-there. That needn't be an order that nodes would follow: it may have a sitting leader stand for
-election again, which no timer does. So it isn't proved that the timers, the monitor's retries and
-the network get there, or how soon. Nor does it stop a machine from being overtaken while others
-keep asking (NOTES.md).
+**That stops short of "eventually".** It shows that some order of steps always gets there, but not
+that the real timers, retries and network do, or how soon. That order may even have a sitting leader
+stand for election again, which no timer does. Nor does it stop a machine from being overtaken while
+others keep asking (NOTES.md).
 
 ### The command
 
-If a run ends with a broken rule, the command doesn't exit with 0, or print the summary of many runs
-in which the rules held (src/main.stet).
+If a run reports a broken rule, the command doesn't exit with 0, or print the summary of many runs
+in which the rules held (src/main.stet). Noticing that a rule was broken is only tested.
 
-A run in which the rules held marks as left over just the machines that are failed, or have a reboot
-that is neither done nor called off (src/simulation.stet). Telling "waiting" from "down", adding up
-several runs and printing the names are only tested.
+A run in which the rules held names the machines that are left over. One part of that is proved: a
+machine in the run's result counts as left over just when it's failed, is waiting or rebooting, or
+still has a reboot to ask for (src/simulation.stet). The rest is only tested: that the result has
+every machine as it really was, that none that was told to cancel is left waiting, telling "waiting"
+from "down", adding up several runs, and printing the names.
 
 ### What the proofs assume
 
 Disks keep what was written, nobody forges a message, and the monitor reports only failures and
-repairs that have happened. The claims about a node cover the calls that return. They name each step
-by `moves.make`, which makes the same call on a copy of the coordinator, and `stet prove` lists as
-assumed that this returns too.
+repairs that have happened. The claims in src/node.stet cover only the calls that return. To name a
+step, they repeat it on a copy of the coordinator (`moves.make`), and assume that this returns too.
 
 ## What's checked on every run, or only tested
 
