@@ -63,3 +63,66 @@ examples/shop.fleet.
 4. **A machine can lose its services to a typing slip, with no warning.** `machine c#1 db` is read as
    a machine `c` that runs nothing, and so is a name joined to its service by a no-break space. Its
    reboots are then never held back, and only the count of copies shows it.
+
+## 2027-01-06, second review, of 1359233
+
+One new bug: the real coordinators can be reported as breaking rule 5. No panic or broken safety
+rule was found. The code is the same as in the review above, so its findings are still open.
+
+### What was tried
+
+- Long spells of heavy loss: `--lose` from 40 to 95 with `--settle` from 30,000 to 3,000,000, mostly
+  with just a bare majority left by `--dead`.
+- 175,000 short runs with 1 to 101 coordinators, among them bare majorities, the highest rates of
+  crashes and outages, the longest `--max-delay`, and seeds that wrap around. The rules held in all.
+- Many services: 20,000 pairs of machines, 20,000 services on each of 20 machines, and 100,000
+  services on 3,000 machines. None took over 24 s, though the last takes 14 s even with
+  `--reboots 0`. Also `--reboots 20000`, and a repair at tick 1,000,000 with 255 coordinators (41 s).
+- A fleet file cut short at each byte, written twice, empty or reached through a link, a folder in
+  its place, and names such as `service`, `machine`, `network` and `c0`.
+
+### Bug: after a long spell of heavy loss, a healthy majority is reported as stuck
+
+    tmp/main examples/shop.fleet --coordinators 3 --dead 1 --lose 70 --settle 1000000
+
+**It should end with 24 reboots, five "held" lines and exit code 0.** From tick 1,000,000 the network
+has no faults, and two of the three coordinators are running. SPEC.md says that every safe reboot
+then eventually happens, and rule 5 in NOTES.md says the same.
+
+**It exited with 1,** in about a second:
+
+    2 reboots in 1,004,082 ticks
+    ...
+    BROKEN: once things settle, every safe reboot happens
+      ash could go on, but nothing has since tick 16795
+
+`--show events` has c0 taking office at tick 1,000,024, and nothing after that. The run does overstay
+the limit in NOTES.md, but the cluster isn't stuck. In a scratch copy with only that limit raised,
+the same run commits again at tick 1,004,429, and finishes all 24 reboots at 1,005,289.
+
+It's common once `--settle` is that late. With the command above and seeds 1 to 100:
+
+| `--lose` | 40 | 50 | 60 | 70 |
+|-|-|-|-|-|
+| Seeds that exit with 1 | 1 | 12 | 32 | 27 |
+
+All 72 of those runs finish in the scratch copy, within 10,000 ticks of settling. These also report
+rule 5 as broken, for the same fleet:
+
+- `--coordinators 3 --dead 1 --lose 60 --settle 500000 --seed 7`
+- `--coordinators 4 --dead 1 --lose 45 --settle 1000000 --seed 88`
+- `--dead 2 --lose 50 --settle 3000000`, with the usual five coordinators
+
+It wasn't seen with a `--settle` of 400,000 or less, or in 100 seeds without `--dead`.
+
+### For the owner to decide
+
+These follow the tickets, but could mislead. The commands are for examples/shop.fleet.
+
+1. **A service that is under its minimum for good is described as if it had recovered.** With
+   `--fail oak@100 --fail larch@100`, the summary says `db was under its minimum for 922 ticks`, but
+   db ends with 1 copy of the 2 that it needs. The number only says when the run stopped, and is
+   7,383 with `--reboots 30`. Should the line say that db is still under?
+2. **A `--fail` whose tick is never reached goes unnamed,** like the cancel in the review above.
+   `--fail oak@5000` ends after 1,364 ticks, and says that no reboot was approved without a spare
+   copy, "counting logged outages". Only `0 outages` shows that none was rehearsed.
