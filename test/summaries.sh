@@ -102,3 +102,19 @@ api           3        2               2
 db            3        2               2
 cache         2        1               1
 END
+
+# The two survivors' logs differ by over a thousand terms, so they take 4,400 ticks to catch up.
+expect_summary "$shop" --coordinators 3 --dead 1 --lose 70 --settle 1000000 --show nothing <<'END'
+seed 1
+
+24 reboots in 1,005,289 ticks
+2,430 leaders took office, and inherited 4,911 approvals in flight
+5,915 crashes and 2,352 splits
+1,429,957 messages: 999,113 lost, 45,257 delayed, 41,665 repeated
+
+service  copies  minimum  fewest healthy
+web           5        3               3
+api           3        2               2
+db            3        2               2
+cache         2        1               1
+END
