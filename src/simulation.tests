@@ -154,7 +154,7 @@ fn World.wait(edit self, ticks: Size) {
 }
 
 fn World.forge(edit self, to: NodeId, term: Size, message: replica.Message) {
-  _ = @nodes[to].receive(@now, replica.Packet { from: (to + 1) % 3, to, term, message })
+  _ = @nodes[to].receive(@now, replica.Packet { from: (to + 1) % @nodes.size, to, term, message })
 }
 
 // Gives these coordinators a log from term 100, and says that its first entries are committed.
@@ -169,6 +169,7 @@ fn World.dictate(edit self, ids: [NodeId], decisions: [log.Decision], committed:
 // The coordinator will take office in this term at the next tick, with a vote that nobody gave.
 fn World.rig_election(edit self, id: NodeId, term: Size) {
   @forge(id, term - 1, :vote)
+  @leading[id] = false
   _ = @nodes[id].tick(@now + 1000)
   @forge(id, term, :vote)
 }
@@ -376,6 +377,88 @@ test "elections that get nothing else done aren't progress" {
   world.dictate([0, 1], [:take_office, :enqueue(0)], 2)
   world.wait(1)
   expect world.last_progress == world.now - 1
+}
+
+type Terms = Int where 0 <= it <= 2000
+
+// What a long spell of faults can leave, just as it ends: each coordinator has led this many terms,
+// and has an entry from each that no other has.
+fn diverged_world(terms: [Terms], dead: u8, seed: Int) -> World {
+  scenario = Scenario {
+    coordinators: u8(terms.size),
+    reboots: 1,
+    faults: Faults { lost: 100 },
+    settles_at: u32(terms.sum(count => Int(count))),
+    dead,
+  }
+
+  var world = World(fleet_of(overlapping), scenario, seed)
+  for id, count in terms {
+    for _ in 0..count {
+      world.rig_election(id, world.latest_term() + 2)
+      world.wait(1)
+    }
+  }
+
+  // Real voters would know the term, and wouldn't vote in an earlier one again.
+  for id in 0..terms.size { world.forge(id, world.latest_term(), :vote) }
+  world
+}
+
+fn World.latest_term(self) -> Size {
+  @nodes.map(node => node.coordinator.replica.disk.term).max() else panic("there are no nodes")
+}
+
+test "a cluster that's catching up isn't called stuck, however far apart its logs are" (
+  terms: [Terms; 3],
+  seed: u32,
+) {
+  (size, dead) = each((2, 0), (3, 0), (3, 1))
+  var world = diverged_world(terms[..size], u8(dead), seed)
+  outcome = world.play_out()
+  expect outcome.ending == :finished and outcome.reboots() == 4
+}
+
+type Interruptions = Int where 0 <= it <= 12
+
+test "nor is it if late mail from a dead coordinator keeps making it start again" (
+  interruptions: Interruptions,
+  seed: u32,
+) {
+  var world = diverged_world([500, 500, 500], 1, seed)
+  for _ in 0..interruptions {
+    world.wait(1500)  // Catching up takes about 2,000 ticks.
+    [from] = world.crashed() else panic("one coordinator is dead")
+    term = world.latest_term() + 1
+    message = replica.Message.ask_for_vote(replica.LogEnd { term: 0, size: 0 })
+    world.network.send(world.now, :peer(replica.Packet { from, to: (from + 1) % 3, term, message }))
+  }
+
+  outcome = world.play_out()
+  expect outcome.ending == :finished and outcome.reboots() == 4
+}
+
+type ElectionInterval = Int where 1 <= it <= 40
+
+test "a stuck cluster is caught just as soon, however often it elects a leader" (
+  interval: ElectionInterval,
+  seed: u32,
+) {
+  // A lone coordinator commits each new leader's entry, and a larger cluster commits none.
+  var world = diverged_world(List.filled(each(1, 3), Terms(10)), 0, seed)
+  world.wait(1)
+  world.network = Network(random.new(1), Faults { lost: 100 })
+  var quiet = copy world
+  expected = quiet.play_out()
+  :violated(Violation { rule: :progress, detail }) = expected.ending else panic("it isn't stuck")
+
+  while world.now < expected.ticks {
+    if world.now % interval == 0 { world.rig_election(0, world.latest_term() + 2) }
+    world.wait(1)
+  }
+
+  expect world.log_audit.leaders.size > 1000 / interval
+  world.expect_caught(:progress, detail)
 }
 
 // The tests below look at the coordinators and the network, and not just at what the run reports.
