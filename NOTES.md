@@ -22,6 +22,8 @@ None.
 10. A machine that has been told to cancel never makes a new request.
 11. Once its withdrawal is committed, a machine is never approved again, whoever leads and whatever
     is lost, late or repeated.
+12. However long the faults lasted, a cluster that's catching up isn't reported as stuck. One that's
+    really stuck is reported, even if it keeps electing leaders.
 
 ## Other rules
 - A machine runs one copy of each of its services, and may run none. A service is declared above
@@ -45,9 +47,10 @@ None.
 - Half of the crashes wait for a leader with an uncommitted approval, so a run may have fewer than
   `--crashes` suggests. `--dead` takes leaders first, and has to leave a majority.
 - Rule 5 counts as broken if a settled cluster has work to do and makes no progress for 1,000 ticks,
-  plus 200 for each coordinator, 2 for each machine and each outage so far, and 1 for each committed
-  entry and each leader so far. Waiting for a repair isn't work. A failure, a repair or the cancel
-  of a waiting machine starts the count again.
+  plus 200 for each coordinator, 2 for each machine and each outage, 1 for each committed entry and
+  7 for each leader, all as of when the count starts. Waiting for a repair isn't work, and an
+  election isn't progress. A failure, a repair, the cancel of a waiting machine, or a dead
+  coordinator's late message that brings a later term starts the count again.
 
 ### Outages
 - One machine's outages count as one if they overlap or touch, whether they're random or from

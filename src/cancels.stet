@@ -20,6 +20,6 @@ fn World.tell_to_cancel(edit self, id: MachineId) {
   // had nothing to do.
   if @machines[id].machine.phase == :asking {
     @machines[id].due = @now
-    @last_progress = @now
+    @note_progress()
   }
 }

@@ -74,7 +74,7 @@ fn World.repair(edit self, id: MachineId) {
 }
 
 fn World.announce_change(edit self, id: MachineId) {
-  @last_progress = @now
+  @note_progress()
   @fleet_audit.failed_or_repaired(id, @machines[id].machine.is_failed())
   @monitor.see(@now, @machines[id].machine.latest_change())
 }

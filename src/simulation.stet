@@ -11,7 +11,7 @@ import ./monitor { Monitor }
 import ./network { Faults, Mail, Network, Tick }
 import ./node { Node }
 import ./outcome { Election, Ending, Event, Happening, Outcome, Standing }
-import ./replica { NodeId }
+import ./replica { NodeId, Packet }
 import ./rules { Violation }
 
 // How long machines take, in ticks.
@@ -84,6 +84,7 @@ type World {
   log_audit: LogAudit = LogAudit(),
   leading: List<Bool>,  // whether each node was a leader when it was last inspected
   last_progress: Tick = 0,
+  deadline: Tick,  // after which a cluster that has work to do is stuck
   events: List<Event> = [],
 }
 
@@ -108,6 +109,7 @@ fn World.new(fleet: Frozen<Fleet>, scenario: Scenario, seed: Int) -> World {
     cancels: scenario.cancels.sorted_by(cancel => (cancel.tick, cancel.machine)),
     fleet_audit: FleetAudit(fleet),
     leading: List.filled(size, false),
+    deadline: scenario.settles_at,
   }
 }
 
@@ -135,15 +137,27 @@ fn World.run_to_end(edit self) -> Ending {
 }
 
 fn World.check_for_stall(self, machine: MachineId, what: Str) {
-  if @now > max(@last_progress, @scenario.settles_at) + @patience() {
+  if @now > @deadline {
     detail = "{@fleet_audit.name_of(machine)} {what}, but nothing has since tick {@last_progress}"
     fail Violation { rule: :progress, detail }
   }
 }
 
-// How long a settled cluster may go without progress. That's time for dozens of elections, and to
-// copy the whole log to a follower, which a new leader has to do before it can commit anything.
-fn World.patience(self) -> Int { 1000 + 200 * @nodes.size + @max_log_size() }
+fn World.note_progress(edit self) {
+  @last_progress = @now
+  @renew_deadline()
+}
+
+// The deadline is set in advance, so that a stuck cluster can't put it off by electing leaders.
+fn World.renew_deadline(edit self) { @deadline = max(@now, @scenario.settles_at) + @patience() }
+
+// How long a settled cluster may go without progress. That's time for dozens of elections, and for
+// what a new leader has to do before it can commit anything: find where a follower's log parts from
+// its own, going back one earlier leader's entries in each round trip, and then copy the whole log.
+fn World.patience(self) -> Int {
+  round_trip = 2 * network.usual_latency
+  1000 + 200 * @nodes.size + round_trip * @log_audit.leaders.size + @max_log_size()
+}
 
 // Beyond what's committed, a log has at most a request and its approval or withdrawal for each
 // machine, two marks for each outage, and an entry for each leader. The logs aren't measured, or
@@ -193,7 +207,10 @@ fn World.step(edit self) {
 
 fn World.deliver(edit self, mail: Mail) {
   reply = match mail {
-    :peer(packet) => @nodes[packet.to].receive(@now, packet)
+    :peer(packet) => {
+      if @is_setback(packet) { @renew_deadline() }
+      @nodes[packet.to].receive(@now, packet)
+    }
     :report(to, report) => @nodes[to].hear(report)
     :answer(:marked(change)) => {
       if @monitor.hear(change) { @fleet_audit.monitor_stopped_reporting(change) }
@@ -205,13 +222,22 @@ fn World.deliver(edit self, mail: Mail) {
   if reply is some(sent) { @network.send(@now, sent) }
 }
 
+// A later term in a dead coordinator's delayed mail forces an election, and so the catching up
+// starts again. The dead send no more, so this can't go on for ever.
+fn World.is_setback(self, packet: Packet) -> Bool {
+  receiver = @nodes[packet.to]
+  not @nodes[packet.from].is_running
+    and receiver.is_running
+    and packet.term > receiver.coordinator.replica.disk.term
+}
+
 fn World.deliver_answer(edit self, answer: machine.Answer) {
   id = answer.machine()
   before = @machines[id].machine.phase
   @machines[id].machine.hear(answer)
   if @machines[id].machine.phase == before { return }
 
-  @last_progress = @now
+  @note_progress()
   if @machines[id].machine.phase == :rebooting {
     @machines[id].due = @now + @rng.between(min_reboot_time, max_reboot_time)
     @record(:went_down(id))
@@ -272,7 +298,7 @@ fn World.inspect(edit self, id: NodeId) {
   if @log_audit.chosen.size > known { @check_stored(known) }
   for at in known..@log_audit.chosen.size {
     entry = @log_audit.chosen[at]
-    if entry.decision != :take_office { @last_progress = @now }
+    if entry.decision != :take_office { @note_progress() }
     @record(:committed(entry))
     @fleet_audit.committed(entry.decision)
   }

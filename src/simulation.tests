@@ -339,7 +339,10 @@ test "a machine that is stuck at any stage of its reboot is caught" {
   expect outcome.ending is :violated(Violation { rule: :progress, .. })
 
   // NOTES.md gives this limit.
-  limit = 1000 + 200 + 2 + world.log_audit.chosen.size + outcome.elections().size
+  earlier = outcome.events.filter(event => event.tick <= world.last_progress)
+  entries = earlier.count(event => event.what is :committed(_))
+  leaders = earlier.count(event => event.what is :elected(_))
+  limit = 1000 + 200 + 2 + entries + 7 * leaders
   expect outcome.ticks == world.last_progress + limit + 1
 }
 
@@ -838,7 +841,7 @@ test "a cluster that can't log an outage is caught, even while a repair is due" 
   expect outcome.ending == :violated(Violation { rule: :progress, detail })
 
   // NOTES.md gives this limit, with one outage, one entry and one leader.
-  expect outcome.ticks == 5000 + (1000 + 200 + 2 + 2 + 1 + 1) + 1
+  expect outcome.ticks == 5000 + (1000 + 200 + 2 + 2 + 1 + 7) + 1
 }
 
 test "an approval that ignores a logged outage is caught" {

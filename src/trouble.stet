@@ -48,6 +48,7 @@ fn World.settle(edit self) {
   if @trouble.heals_at is not none { @heal() }
   @network.settle()
   @record(:settled)
+  @renew_deadline()
 
   for place, id in @shuffled_nodes().sorted_by(id => not @nodes[id].is_leader()) {
     if place < @scenario.dead { @crash(id) } else if not @nodes[id].is_running { @restart(id) }

@@ -27,3 +27,8 @@ expect_reboots 30,000 large --dead 2
 # The network settles with 80,000 entries uncommitted, which take nearly 3,000 ticks to copy.
 awk 'BEGIN { for (m = 0; m < 40000; m++) print "machine m" m }' > backlog
 expect_reboots 40,000 backlog --reboots 1 --coordinators 2 --lose 75 --seed 7 --show nothing
+
+# Long spells of loss leave the survivors' logs thousands of terms apart.
+shop="$(dirname "$0")/../examples/shop.fleet"
+expect_reboots 24 "$shop" --dead 2 --lose 50 --settle 3000000 --show nothing
+expect_reboots 240 "$shop" --coordinators 3 --dead 1 --lose 70 --settle 1000000 --runs 10
