@@ -746,3 +746,17 @@ test "without --cancel, a seed's output is what it was before there were cancels
     }
   })
 }
+
+test "a slip that would lose a machine's services exits with 2, and names its line" with scenarios {
+  comments = "#ticket#12:\u{a0}any text may be in a comment\nservice db 1\t#one#copy\nmachine é db # a\u{a0}note\n"
+  (text, line) = each(
+    ("service db 1\nmachine a db\nmachine b db\nmachine c#1 db\n", 4),
+    ("{comments}machine b db\nmachine c\u{a0}db\n", 5),
+  )
+  with_tool(() => {
+    scenarios.write_file("slip", text)
+    result = run_command("slip")
+    expect result.exit_code == 2 and result.stdout == ""
+    expect result.stderr.starts_with("reboots: slip: line {line}: ")
+  })
+}
