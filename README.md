@@ -20,9 +20,16 @@ hears of an approval once a majority has stored it. NOTES.md has the rules.
     tmp/main --help
 
 A fleet file has lines of `service NAME MINIMUM` and `machine NAME SERVICE...`, and `#` starts a
-comment. Faults go on until the tick that `--settle` gives, and the same `--seed` gives the same
-run. The exit code is 0 if the rules held, 1 if one was broken, 2 for bad input, and 3 if the
-output couldn't be written. The first run above draws this:
+comment, which may hold any text. So that a slip can't lose a machine's services, the fleet is
+refused, with the line's number, if:
+- a line's first `#` directly follows a word, with no space or tab between, as in `machine c#1 db`
+- a name has any Unicode white space, such as a no-break space, or a zero-width space (U+200B).
+
+A machine may run nothing. `machine c #1 db` runs nothing, since `#1 db` is a comment.
+
+Faults go on until the tick that `--settle` gives, and the same `--seed` gives the same run. The
+exit code is 0 if the rules held, 1 if one was broken, 2 for bad input, and 3 if the output couldn't
+be written. The first run above draws this:
 
     network     ~~~~~~~~~~~~~~~~~~~~~~~~~~~~~~~~~~~~~~~~~~~~~~~~~~...................
     c0          .......................................//////.xxxxxxxxxxxxxxxxxxxxxxx

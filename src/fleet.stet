@@ -53,7 +53,11 @@ type Draft {
   }
 
 fn Draft.add_line(edit self, line: Str) {
-  (content, _) = line.cut('#')
+  (content, comment) = line.cut('#')
+  if comment is not none and ends_in_word(content) {
+    refuse("a # needs a space or a tab before it")
+  }
+
   words = content.words().list()
   match words {
     [] => {}
@@ -61,6 +65,12 @@ fn Draft.add_line(edit self, line: Str) {
     ["machine", name, ..] => @add_host(name, words[2..])
     else => refuse("expected `service NAME MINIMUM` or `machine NAME SERVICE...`")
   }
+}
+
+// Whether it has a last word, with no space or tab after that.
+fn ends_in_word(text: Str) -> Bool {
+  end = text.trim_end().size
+  end > 0 and not text.bytes[end..].any(byte => byte is ' ' | '\t')
 }
 
 fn Draft.add_service(edit self, name: Str, digits: Str) {
@@ -77,6 +87,7 @@ fn Draft.add_host(edit self, name: Str, service_names: [Str]) {
   if @host_names.has(name) { refuse("machine {name} is declared twice") }
   var services = List<ServiceId>()
   for service in service_names {
+    check_one_word(service)
     id = @service_ids.get(service) else refuse("service {service} isn't declared above")
     if services.has(id) { refuse("machine {name} lists {service} twice") }
     services.push(id)
@@ -102,6 +113,16 @@ fn Draft.finish(self) -> Fleet {
 // Names are printed in reports, where a control character could garble the terminal.
 fn check_name(name: Str) {
   if name.chars.any(c => c.is_unsafe_to_print()) { refuse("a name has a control character") }
+  check_one_word(name)
+}
+
+// Only ASCII parts a line's words, so any other space would join what looks like two names.
+fn check_one_word(name: Str) {
+  for c in name.chars {
+    if c.is_space() or c == '\u{200b}' {
+      refuse("a name has a space in it (U+{Int(c).hex(4).upper_ascii()})")
+    }
+  }
 }
 
 fn refuse(message: Str) -> never { fail InvalidFleet { message } }
