@@ -192,6 +192,11 @@ const all_held = """
 
   """
 
+const all_held_with_outages = all_held.replace(
+  "no service goes below its minimum",
+  "no reboot is approved without a spare copy, counting logged outages",
+)
+
 const stalled = """
   service db 2
   service queue 1
@@ -758,5 +763,38 @@ test "a slip that would lose a machine's services exits with 2, and names its li
     result = run_command("slip")
     expect result.exit_code == 2 and result.stdout == ""
     expect result.stderr.starts_with("reboots: slip: line {line}: ")
+  })
+}
+
+test "a service that ends under its minimum is told from those that recovered" with scenarios {
+  outages = "--fail oak@100 --fail larch@100 --fail ash@200-300 --fail birch@200-300"
+  with_tool(() => {
+    scenarios.write_file("shop", shop)
+    expect run_command("shop {outages} --show nothing") == CommandResult {
+      stdout: """
+        seed 1
+
+        15 reboots in 1,036 ticks
+        3 leaders took office, and inherited 5 approvals in flight
+        4 crashes and 3 splits
+        4 outages
+        2,960 messages: 595 lost, 246 delayed, 209 repeated
+
+        service  copies  minimum  fewest healthy
+        web           5        3               2
+        api           3        2               2
+        db            3        2               1
+        cache         2        1               0
+
+        web was under its minimum for 7 ticks
+        db was under its minimum for 936 ticks, and still is
+        cache was under its minimum for 100 ticks
+        hazel is still waiting: db has no copy to spare
+        larch never came back, and still counts as down
+        oak never came back, and still counts as down
+
+        {all_held_with_outages}
+        """,
+    }
   })
 }
