@@ -798,3 +798,74 @@ test "a service that ends under its minimum is told from those that recovered" w
     }
   })
 }
+
+// What befalls one machine of a generated run.
+data Fate { is_broken: Bool, fails_at: SettleTick?, is_repaired: Bool, told_at: SettleTick? }
+
+// Neither its services nor its machines are in the alphabet's order.
+const trio = "service web 1\nservice db 1\nmachine yew web\nmachine ash web db\nmachine oak db\n"
+const trio_machines = ["yew", "ash", "oak"]
+const trio_services = [("web", ["yew", "ash"]), ("db", ["ash", "oak"])]
+
+// Writes the fleet, and returns the arguments that run it.
+fn install_trio(fates: [Fate; 3]) -> Text {
+  scenarios.write_file("trio", trio)
+  var arguments = "trio --coordinators 3 --reboots 2 --settle 300"
+  for at, fate in fates {
+    name = trio_machines[at]
+    if fate.is_broken { arguments += " --broken {name}" }
+    if fate.told_at is some(tick) { arguments += " --cancel {name}@{tick}" }
+    if fate.fails_at is some(tick) {
+      arguments += " --fail {name}@{tick}"
+      if fate.is_repaired { arguments += "-{tick + 200}" }
+    }
+  }
+
+  arguments
+}
+
+// The line that a summary has for what happened with these seeds, if there are any.
+fn line_for_seeds(what: Str, seeds: [Int]) -> Text {
+  first = seeds.first() else return ""
+  "{what} in {seeds.size.with_noun("run", "runs")}, first with seed {first}\n"
+}
+
+fn lines_with(output: Str, words: Str) -> Text {
+  output.lines().filter(line => line.contains(words)).map(line => "{line}\n").join("")
+}
+
+// Whether the machine was left failed or cleared, by what `--show events` printed.
+fn ended_down(output: Str, name: Str) -> Bool {
+  output.count(" {name} fails\n") > output.count(" {name} is repaired\n")
+    or output.count(" approve {name}\n") > output.count(" {name} reports healthy\n")
+}
+
+test "a summary says just which services its runs' events left under their minimum" (
+  fates: [Fate; 3],
+  first_seed: Int,
+  runs: FewRuns,
+) with scenarios {
+  with_tool(() => {
+    arguments = install_trio(fates)
+    seeds = List.filled_by(runs, at => first_seed +% at)
+    alone = seeds.map(seed => run_command("{arguments} --seed={seed} --show events").stdout)
+
+    var expected = ""
+    for (service, hosts) in trio_services {
+      var dipped = List<Int>(), ended = List<Int>()
+      for at, output in alone {
+        line = lines_with(output, "{service} was under its minimum for ")
+        is_under = hosts.all(name => ended_down(output, name))
+        expect line.ends_with(", and still is\n") == is_under
+        if not line.is_empty() { dipped.push(seeds[at]) }
+        if is_under { ended.push(seeds[at]) }
+      }
+
+      expected += line_for_seeds("{service} was under its minimum", dipped)
+      expected += line_for_seeds("{service} ended under its minimum", ended)
+    }
+
+    summary = run_command("{arguments} --seed={first_seed} --runs {runs}")
+    expect summary.exit_code == 0 and lines_with(summary.stdout, "under its minimum") == expected
+  })
+}
