@@ -24,6 +24,7 @@ None.
     is lost, late or repeated.
 12. However long the faults lasted, a cluster that's catching up isn't reported as stuck. One that's
     really stuck is reported, even if it keeps electing leaders.
+13. A summary in which the rules held says exactly which services ended under their minimum.
 
 ## Other rules
 - A machine runs one copy of each of its services, and may run none. A service is declared above

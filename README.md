@@ -109,6 +109,9 @@ began. It also rewords the first rule, and names the services that dipped. These
 
 For several runs, the first line is like `db was under its minimum in 30 runs, first with seed 5`.
 
+If a service is under its minimum when the run ends, its line ends with `, and still is`. For several
+runs, it gets a second line, like `db ended under its minimum in 33 runs, first with seed 1`.
+
 ### Cancels
 
 `--cancel oak@400` tells oak to call off its reboots as tick 400 begins, after that tick's failures.

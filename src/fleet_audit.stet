@@ -73,6 +73,15 @@ pub fn FleetAudit.tick_ended(edit self) {
   }
 }
 
+pub fn FleetAudit.under_minimum(self) -> Set<ServiceId> {
+  var services = Set<ServiceId>()
+  for id, copies in @healthy {
+    if copies < @fleet.services[id].minimum { services.add(id) }
+  }
+
+  services
+}
+
 pub fn FleetAudit.told_to_cancel(edit self, machine: MachineId) { @told.add(machine) }
 
 pub fn FleetAudit.asked(edit self, machine: MachineId) {

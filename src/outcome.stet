@@ -14,6 +14,7 @@ pub data Outcome {
   lowest: List<Int>,  // each service's fewest healthy copies
   // how many ended with it under its minimum, if any did
   ticks_under: Map<ServiceId, Size> = Map(),
+  ended_under: Set<ServiceId> = Set(),  // the services that were still under at the end
   machines: List<Standing>,
 }
 

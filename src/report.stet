@@ -86,7 +86,8 @@ fn dips(fleet: Fleet, outcome: Outcome) -> Text {
   var text = ""
   for id, service in fleet.services {
     ticks = outcome.ticks_under.get(id) else continue
-    text += "{service.name} was under its minimum for {ticks.with_noun("tick", "ticks")}\n"
+    still = if outcome.ended_under.has(id) { ", and still is" } else { "" }
+    text += "{service.name} was under its minimum for {ticks.with_noun("tick", "ticks")}{still}\n"
   }
 
   text
@@ -95,8 +96,13 @@ fn dips(fleet: Fleet, outcome: Outcome) -> Text {
 fn dips_in_any(fleet: Fleet, totals: Totals) -> Text {
   var text = ""
   for id, service in fleet.services {
-    occurrences = totals.dipped.get(id) else continue
-    text += "{service.name} was under its minimum {in_runs(occurrences)}\n"
+    if totals.dipped.get(id) is some(occurrences) {
+      text += "{service.name} was under its minimum {in_runs(occurrences)}\n"
+    }
+
+    if totals.ended_under.get(id) is some(occurrences) {
+      text += "{service.name} ended under its minimum {in_runs(occurrences)}\n"
+    }
   }
 
   text

@@ -110,7 +110,8 @@ test "several runs add up their outages and dips" {
 
 test "a run that broke a rule counts its outages, and says nothing of dips" {
   ending = Ending.violated(Violation { rule: :minimum, detail: "why" })
-  text = describe(fleet_of(two_services), with_outages, 1, dipped(ending))
+  outcome = Outcome { ..dipped(ending), ended_under: Set.of([fleet.ServiceId(1)]) }
+  text = describe(fleet_of(two_services), with_outages, 1, outcome)
   expect text.contains("\n1 outage\n") and text.ends_with("""
     0
 

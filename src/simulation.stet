@@ -343,6 +343,7 @@ fn World.outcome(self, ending: Ending) -> Outcome {
     traffic: @network.traffic,
     lowest: @fleet_audit.lowest,
     ticks_under: @fleet_audit.ticks_under,
+    ended_under: @fleet_audit.under_minimum(),
     machines: @machines.map(timed => Standing {
       finished: timed.machine.finished,
       phase: timed.machine.phase,

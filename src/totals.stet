@@ -17,6 +17,7 @@ pub data Totals {
   traffic: Traffic = Traffic {},
   lowest: List<Int>,  // each service's fewest healthy copies, in any run
   dipped: Map<ServiceId, Occurrences> = Map(),
+  ended_under: Map<ServiceId, Occurrences> = Map(),
   left_waiting: Map<MachineId, Occurrences> = Map(),
   never_back: Map<MachineId, Occurrences> = Map(),
 }
@@ -45,9 +46,8 @@ pub fn Totals.add(edit self, seed: Int, outcome: Outcome) {
   @traffic.repeated += outcome.traffic.repeated
   @traffic.delayed += outcome.traffic.delayed
   for id, copies in outcome.lowest { @lowest[id] = min(@lowest[id], copies) }
-  for id, _ in outcome.ticks_under {
-    @dipped.get_or_insert(id, Occurrences { first_seed: seed }).runs += 1
-  }
+  for id, _ in outcome.ticks_under { count_run(edit @dipped, id, seed) }
+  for id in outcome.ended_under { count_run(edit @ended_under, id, seed) }
 
   for id, machine in outcome.machines {
     holdup = machine.holdup() else continue
@@ -56,6 +56,10 @@ pub fn Totals.add(edit self, seed: Int, outcome: Outcome) {
       :never_back => @never_back
     }
 
-    by_machine.get_or_insert(id, Occurrences { first_seed: seed }).runs += 1
+    count_run(edit by_machine, id, seed)
   }
+}
+
+fn count_run(edit by_id: Map<Size, Occurrences>, id: Size, seed: Int) {
+  by_id.get_or_insert(id, Occurrences { first_seed: seed }).runs += 1
 }
