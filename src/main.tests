@@ -869,3 +869,33 @@ test "a summary says just which services its runs' events left under their minim
     expect summary.exit_code == 0 and lines_with(summary.stdout, "under its minimum") == expected
   })
 }
+
+test "a reboot that a cancel didn't stop is named" with scenarios {
+  arguments = "shop --fail oak@150-2000 --cancel oak@500 --settle 0 --seed 7 --show nothing"
+  with_tool(() => {
+    scenarios.write_file("shop", shop)
+    expect run_command(arguments) == CommandResult {
+      stdout: """
+        seed 7
+
+        22 reboots in 2,680 ticks
+        1 leader took office, and inherited 0 approvals in flight
+        0 crashes and 0 splits
+        1 outage
+        0 requests withdrawn
+        7,048 messages: 0 lost, 0 delayed, 0 repeated
+
+        service  copies  minimum  fewest healthy
+        web           5        3               3
+        api           3        2               2
+        db            3        2               1
+        cache         2        1               1
+
+        db was under its minimum for 19 ticks
+        oak went down after it was told to cancel
+
+        {all_held_with_outages}
+        """,
+    }
+  })
+}

@@ -4,12 +4,14 @@ set -eu
 
 shop="$(dirname "$0")/../examples/shop.fleet"
 
+first_rule='no service goes below its minimum'
+
 # Expects the summary on standard input, and then that every rule held.
 expect_summary() {
   cat > expected
-  cat >> expected <<'END'
+  cat >> expected <<END
 
-held: no service goes below its minimum
+held: $first_rule
 held: a cleared machine counts as down until it reports healthy
 held: a decision needs a majority, and is never lost or changed
 held: a new leader accounts for approvals in flight
@@ -117,4 +119,49 @@ web           5        3               3
 api           3        2               2
 db            3        2               2
 cache         2        1               1
+END
+
+expect_summary "$shop" --cancel oak@300 --runs 1000 <<'END'
+1,000 runs
+
+21,918 reboots in 1,348,264 ticks
+6,327 leaders took office, and inherited 13,564 approvals in flight
+8,179 crashes and 2,331 splits
+285 requests withdrawn
+3,623,223 messages: 490,951 lost, 244,829 delayed, 223,469 repeated
+
+service  copies  minimum  fewest healthy
+web           5        3               3
+api           3        2               2
+db            3        2               2
+cache         2        1               1
+
+oak went down after it was told to cancel in 124 runs, first with seed 7
+END
+
+first_rule='no reboot is approved without a spare copy, counting logged outages'
+expect_summary "$shop" --broken oak --cancel oak@100 --cancel ash@100 --fail larch@400 \
+  --runs 100 <<'END'
+100 runs
+
+1,358 reboots in 112,431 ticks
+613 leaders took office, and inherited 1,241 approvals in flight
+786 crashes and 229 splits
+100 outages
+53 requests withdrawn
+275,898 messages: 44,514 lost, 21,288 delayed, 19,251 repeated
+
+service  copies  minimum  fewest healthy
+web           5        3               3
+api           3        2               2
+db            3        2               1
+cache         2        1               1
+
+db was under its minimum in 49 runs, first with seed 1
+db ended under its minimum in 33 runs, first with seed 1
+ash went down after it was told to cancel in 13 runs, first with seed 13
+oak went down after it was told to cancel in 9 runs, first with seed 1
+hazel was left waiting in 100 runs, first with seed 1
+larch never came back in 100 runs, first with seed 1
+oak never came back in 33 runs, first with seed 1
 END
