@@ -899,3 +899,67 @@ test "a reboot that a cancel didn't stop is named" with scenarios {
     }
   })
 }
+
+fn went_down_once_told(output: Str, name: Str) -> Bool {
+  (_, some(later)) = output.cut_text(" {name} is told to cancel\n") else return false
+  later.contains(" {name} goes down\n")
+}
+
+// The lines that come between those about services being under and those about machines left over.
+fn between_dips_and_left_over(output: Str) -> Text {
+  (_, some(rest)) = output.cut_text("fewest healthy\n") else panic("no table of services")
+  [_, news, _] = rest.split_text("\n\n").list() else return ""
+  left_over = news.lines().filter(line => line.contains("waiting") or line.contains("never came"))
+  "{news}\n".trim_prefix(lines_with(news, "under its minimum"))
+    .trim_suffix(left_over.map(line => "{line}\n").join(""))
+}
+
+test "a summary says just which machines its runs' events took down after their cancels" (
+  fates: [Fate; 3],
+  first_seed: Int,
+  runs: FewRuns,
+) with scenarios {
+  with_tool(() => {
+    // A machine is often waiting at this tick.
+    arguments = "{install_trio(fates)} --cancel yew@100 --cancel oak@100"
+    seeds = List.filled_by(runs, at => first_seed +% at)
+    alone = seeds.map(seed => run_command("{arguments} --seed={seed} --show events").stdout)
+    for output in alone {
+      late = trio_machines.filter(name => went_down_once_told(output, name))
+      expect between_dips_and_left_over(output)
+        == late.map(name => "{name} went down after it was told to cancel\n").join("")
+    }
+
+    var expected = ""
+    for name in trio_machines {
+      var found = List<Int>()
+      for at, output in alone {
+        if went_down_once_told(output, name) { found.push(seeds[at]) }
+      }
+
+      expected += line_for_seeds("{name} went down after it was told to cancel", found)
+    }
+
+    summary = run_command("{arguments} --seed={first_seed} --runs {runs}")
+    expect summary.exit_code == 0 and between_dips_and_left_over(summary.stdout) == expected
+  })
+}
+
+// Without a cancel, it goes down at tick 114.
+test "a machine that goes down in the tick of its cancel is named, but not one that was down"
+    with scenarios {
+  (tick, line) = each((114, "solo went down after it was told to cancel\n"), (115, ""))
+  with_tool(() => {
+    scenarios.write_file("solo", "service web 0\nmachine solo web\n")
+    output = run_command("solo --show events --cancel solo@{tick}").stdout
+    expect output.contains(" 114  solo goes down\n") and between_dips_and_left_over(output) == line
+  })
+}
+
+test "a run that breaks a rule says nothing of a reboot after a cancel" with scenarios {
+  with_bad_seeds(() => {
+    output = run_command("pair --seed 8 --cancel a@97 --cancel b@97 --show events").stdout
+    expect ["a", "b"].any(name => went_down_once_told(output, name))
+    expect output.ends_with(" 1\n\nBROKEN: no service goes below its minimum\n  planted in 8\n")
+  })
+}
