@@ -13,7 +13,7 @@ None.
 5. Once faults and outages stop and a majority is running, every reboot that is then safe happens,
    unless it was called off.
 6. A summary in which the rules held names every machine that any of its runs left waiting or down,
-   and no other machine.
+   and no other machine, except in the lines of rule 13.
 7. If `--dead` killed nobody in a run in which the rules held, the summary says so.
 8. Once an outage is in the log, its machine counts as down until that outage has really ended,
    whoever leads and whatever is lost, late or repeated. It isn't approved in that time.
@@ -24,7 +24,8 @@ None.
     is lost, late or repeated.
 12. However long the faults lasted, a cluster that's catching up isn't reported as stuck. One that's
     really stuck is reported, even if it keeps electing leaders.
-13. A summary in which the rules held says exactly which services ended under their minimum.
+13. A summary in which the rules held says exactly which services ended under their minimum, and
+    which machines went down after they were told to cancel.
 
 ## Other rules
 - A machine runs one copy of each of its services, and may run none. A service is declared above
@@ -33,8 +34,9 @@ None.
 - A machine whose service has no copy to spare waits for good, and the run still passes.
 - The summary of several runs lists machines in the fleet file's order, with "left waiting" before
   "never came back". Each line gives the first such seed that was tried.
-- A run that breaks a rule says nothing of machines that were left over, of services that dipped, or
-  of `--dead`. Nor does `--dead` get a line for deaths that come too late to matter.
+- A run that breaks a rule says nothing of machines that were left over, of services that dipped, of
+  reboots after a cancel, or of `--dead`. Nor does `--dead` get a line for deaths that come too late
+  to matter.
 - Requests are in the log too, so their order survives a change of leader.
 - A request that isn't safe yet may be overtaken without limit. No safe reboot is held back for it.
   That includes the request of a machine that is marked failed, which keeps its place.

@@ -122,7 +122,11 @@ same faulty network, and the leader logs `withdraw oak`. If it's rebooting, or i
 logged first, it has that one reboot. A failed machine acts on a cancel once it's repaired.
 
 The chart draws oak as waiting until its withdrawal is committed. The summary has a line such as
-`1 request withdrawn`, and names a machine that was told only if it never came back.
+`1 request withdrawn`. It names a machine that was told only if it never came back, or if the cancel
+didn't stop it from going down, even in the same tick. One that was already down gets no such line.
+This is from `--cancel oak@300 --runs 1000`, and for one run the line ends at `cancel`:
+
+    oak went down after it was told to cancel in 124 runs, first with seed 7
 
 ### Speed
 

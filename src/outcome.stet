@@ -72,3 +72,28 @@ pub fn Outcome.has_settled(self) -> Bool { @events.any(event => event.what == :s
 pub fn Outcome.elections(self) -> List<Election> {
   @events.filter_map(event => if event.what is :elected(election) { election } else { none })
 }
+
+pub fn Outcome.down_after_cancel(self) -> Set<MachineId> {
+  claim every id: MachineId { result.has(id) == goes_down_once_told(@events, id) }
+
+  var told = Set<MachineId>(), down = Set<MachineId>()
+  for at, event in @events {
+    invariant every id: MachineId { told.has(id) == is_told_in(@events[..at], id) }
+    invariant every id: MachineId { down.has(id) == goes_down_once_told(@events[..at], id) }
+
+    if event.what is :told_to_cancel(id) { told.add(id) }
+    if event.what is :went_down(id) and told.has(id) { down.add(id) }
+  }
+
+  down
+}
+
+pub spec fn goes_down_once_told(events: [Event], id: MachineId) -> Bool {
+  any at, event in events {
+    event.what == :went_down(id) and is_told_in(events[..at], id)
+  }
+}
+
+spec fn is_told_in(events: [Event], id: MachineId) -> Bool {
+  any event in events { event.what == :told_to_cancel(id) }
+}

@@ -12,7 +12,7 @@ pub fn describe(fleet: Fleet, scenario: Scenario, seed: Int, outcome: Outcome) -
   paragraphs([
     counts(scenario, totals) + deaths_untried(scenario.dead, outcome),
     services(fleet, totals),
-    dips(fleet, outcome) + left_over(fleet, outcome),
+    dips(fleet, outcome) + late_cancels(fleet, outcome) + left_over(fleet, outcome),
     verdict(scenario, outcome.ending),
   ])
 }
@@ -23,7 +23,9 @@ pub fn describe_all(fleet: Fleet, scenario: Scenario, totals: Totals) -> Text {
     "{totals.runs.with_noun("run", "runs")}\n",
     counts(scenario, totals) + deaths_untried_in_any(scenario.dead, totals),
     services(fleet, totals),
-    dips_in_any(fleet, totals) + left_over_in_any(fleet, totals),
+    dips_in_any(fleet, totals)
+      + late_cancels_in_any(fleet, totals)
+      + left_over_in_any(fleet, totals),
     verdict(scenario, :finished),
   ])
 }
@@ -103,6 +105,30 @@ fn dips_in_any(fleet: Fleet, totals: Totals) -> Text {
     if totals.ended_under.get(id) is some(occurrences) {
       text += "{service.name} ended under its minimum {in_runs(occurrences)}\n"
     }
+  }
+
+  text
+}
+
+// The reboots that a cancel didn't stop.
+fn late_cancels(fleet: Fleet, outcome: Outcome) -> Text {
+  if outcome.ending != :finished { return "" }
+  down = outcome.down_after_cancel()
+  var text = ""
+  for id, host in fleet.hosts {
+    if down.has(id) {
+      text += "{host.name} went down after it was told to cancel\n"
+    }
+  }
+
+  text
+}
+
+fn late_cancels_in_any(fleet: Fleet, totals: Totals) -> Text {
+  var text = ""
+  for id, host in fleet.hosts {
+    occurrences = totals.down_after_cancel.get(id) else continue
+    text += "{host.name} went down after it was told to cancel {in_runs(occurrences)}\n"
   }
 
   text

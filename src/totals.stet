@@ -18,6 +18,7 @@ pub data Totals {
   lowest: List<Int>,  // each service's fewest healthy copies, in any run
   dipped: Map<ServiceId, Occurrences> = Map(),
   ended_under: Map<ServiceId, Occurrences> = Map(),
+  down_after_cancel: Map<MachineId, Occurrences> = Map(),
   left_waiting: Map<MachineId, Occurrences> = Map(),
   never_back: Map<MachineId, Occurrences> = Map(),
 }
@@ -48,6 +49,7 @@ pub fn Totals.add(edit self, seed: Int, outcome: Outcome) {
   for id, copies in outcome.lowest { @lowest[id] = min(@lowest[id], copies) }
   for id, _ in outcome.ticks_under { count_run(edit @dipped, id, seed) }
   for id in outcome.ended_under { count_run(edit @ended_under, id, seed) }
+  for id in outcome.down_after_cancel() { count_run(edit @down_after_cancel, id, seed) }
 
   for id, machine in outcome.machines {
     holdup = machine.holdup() else continue
