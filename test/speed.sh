@@ -21,9 +21,19 @@ expect_within() {
   shift 3
   cost=$(cost_of fleet $(seq -f "$format" "$@"))
   grep -q "^$reboots reboots in" out || { echo "$format: expected $reboots reboots"; exit 1; }
-  [ "$cost" -le "$limit" ] || { echo "$format for $*: $cost ms, and $limit ms without"; exit 1; }
+  [ "$cost" -le "$limit" ] || { echo "$format for $*: $cost ms, over $limit ms"; exit 1; }
 }
 
 write_fleet 40000
 plain=$(cost_of fleet)
 expect_within "$plain" 60,000 '--broken=m%g' 0 19999
+
+# Each option that names machines is tried, wherever in the fleet they are. These runs are short, so
+# the limit leaves room for noise. Work that grows with the square of their number is far beyond it.
+write_fleet 20000
+plain=$(cost_of fleet)
+for option in '--cancel=m%g@100' '--fail=m%g@100' '--broken=m%g'; do
+  for half in '0 9999' '10000 19999' '0 2 19999'; do
+    expect_within $((2 * plain)) '3[0-9],[0-9]*' "$option" $half
+  done
+done
