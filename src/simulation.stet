@@ -73,6 +73,7 @@ type World {
   network: Network,
   nodes: List<Node>,
   machines: List<TimedMachine>,
+  is_broken: List<Bool>,  // for each machine
   monitor: Monitor = Monitor(),
   trouble: Trouble = Trouble {},
   outages: Outages,
@@ -96,12 +97,16 @@ fn World.new(fleet: Frozen<Fleet>, scenario: Scenario, seed: Int) -> World {
     due: rng.below(max_idle_time),
   })
 
+  var is_broken = List.filled(machines.size, false)
+  for id in scenario.broken { is_broken[id] = true }
+
   World {
     scenario,
     rng,
     network: Network(random.stream(seed, 1), scenario.faults),
     nodes: List.filled_by(size, id => Node(fleet, id, size, random.stream(seed, 2 + id))),
     machines,
+    is_broken,
     outages: Outages {
       rng: random.stream(seed, outage_stream),
       planned: scenario.planned_outages.sorted_by(outage => outage.start),
@@ -174,7 +179,7 @@ fn World.first_unfinished(self) -> MachineId? {
       :idle => timed.machine.finished < @scenario.reboots and not timed.machine.is_told
       :asking if timed.machine.is_told => true
       :asking => @fleet_audit.is_cleared(id) or @fleet_audit.blocker(id) is none
-      :rebooting => not @scenario.broken.has(id)
+      :rebooting => not @is_broken[id]
       :reporting => true
       :withdrawn => false
     }
@@ -265,7 +270,11 @@ fn World.wake(edit self, id: MachineId) {
       @fleet_audit.asked(id)
     }
     :rebooting => {
-      if @scenario.broken.has(id) { return }
+      if @is_broken[id] {
+        @machines[id].due = far_future
+        return
+      }
+
       @machines[id].machine.come_back()
       @record(:came_back(id))
       @fleet_audit.came_back(id)
