@@ -65,6 +65,20 @@ test "options that make no sense exit with 2" with scenarios {
   })
 }
 
+test "a count that can't be 0 is refused with a range that starts at 1" with scenarios {
+  (arguments, message) = each(
+    ("--coordinators 256", "from 1 to 255"),
+    ("--coordinators -1", "from 1 to 255"),
+    ("--coordinators 0", "at least 1"),
+    ("--runs 99999999999", "from 1 to 4294967295"),
+    ("--runs 0", "at least 1"),
+  )
+  with_tool(() => {
+    result = run_command("pair {arguments}")
+    expect result.exit_code == 2 and result.stdout == "" and result.stderr.contains(message)
+  })
+}
+
 test "a fleet that can't be read exits with 2" with scenarios {
   with_tool(() => {
     expect run_command("x")
