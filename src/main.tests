@@ -79,6 +79,20 @@ test "a count that can't be 0 is refused with a range that starts at 1" with sce
   })
 }
 
+// This leaves out --dead, whose limit depends on --coordinators, and --seed, which has no range.
+test "an option takes just the range that its refusal gives" with scenarios {
+  options = "runs coordinators reboots lose repeat delay max-delay crashes splits outages settle"
+  option = each(options.words().list())
+  with_tool(() => {
+    refusal = run_command("missing --{option} 99999999999").stderr
+    [low, high] = refusal.words().filter_map(word => word.to_int()) else panic("no range")
+    for value in [low - 1, low, high, high + 1] {
+      is_taken = run_command("missing --{option} {value}").stderr.contains("no such file")
+      expect is_taken == (low <= value <= high)
+    }
+  })
+}
+
 test "a fleet that can't be read exits with 2" with scenarios {
   with_tool(() => {
     expect run_command("x")
