@@ -20,7 +20,7 @@ fn legend(has_outages: Bool) -> Text {
 }
 
 pub fn draw(fleet: Fleet, scenario: Scenario, outcome: Outcome) -> Text {
-  cluster_size = Int(scenario.coordinators)
+  cluster_size = scenario.coordinators
   var scene = Scene {
     nodes: List.filled(cluster_size, '.'),
     machines: List.filled(fleet.hosts.size, '.'),

@@ -41,7 +41,10 @@ Options is cli.Cli {
   cancels as "--cancel MACHINE@TICK"
 }
 
-type Runs = u32 where it >= 1, "must be at least 1"
+// It isn't a u32, or cli would refuse a larger number with that type's range, which starts at 0.
+type Runs = Int
+  where it != 0, "must be at least 1", 1 <= it <= 4_294_967_295, "must be from 1 to 4294967295"
+
 type View = chart | events | nothing
 
 const last_tick = 1_000_000  // that --fail or --cancel may give
@@ -126,7 +129,7 @@ fn run(options: Options, simulate: fn(Frozen<Fleet>, Scenario, Int) -> Outcome) 
   scenario = scenario_for(described, options)
   var totals = Totals(described)
   for offset in 0..options.runs {
-    seed = options.seed +% Int(offset)  // The seed after the largest is the smallest.
+    seed = options.seed +% offset  // The seed after the largest is the smallest.
     outcome = simulate(described, scenario, seed)
     if options.runs == 1 or outcome.ending != :finished {
       summary = report.describe(described, scenario, seed, outcome)

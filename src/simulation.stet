@@ -23,7 +23,9 @@ const retry_interval = 20
 // A machine that will have no more reboots is next due then, so that no tick spends time on it.
 const far_future = 1 << 50
 
-pub type ClusterSize = u8 where it >= 1, "must be at least 1"
+pub type ClusterSize = Int
+  where it != 0, "must be at least 1", 1 <= it <= 255, "must be from 1 to 255"
+
 pub type PerThousand = Int where 0 <= it <= 1000
 
 pub data Scenario {
@@ -90,7 +92,7 @@ type World {
 }
 
 fn World.new(fleet: Frozen<Fleet>, scenario: Scenario, seed: Int) -> World {
-  size = Int(scenario.coordinators)
+  size = scenario.coordinators
   var rng = random.stream(seed, 0)
   machines = List.filled_by(fleet.hosts.size, id => TimedMachine {
     machine: Machine(id),

@@ -65,7 +65,7 @@ fn stormy(coordinators: ClusterSize) -> Scenario {
     crashes: 20,
     splits: 10,
     settles_at: 1500,
-    dead: (coordinators - 1) / 2,
+    dead: u8((coordinators - 1) / 2),
   }
 }
 
@@ -388,7 +388,7 @@ type Terms = Int where 0 <= it <= 2000
 // and has an entry from each that no other has.
 fn diverged_world(terms: [Terms], dead: u8, seed: Int) -> World {
   scenario = Scenario {
-    coordinators: u8(terms.size),
+    coordinators: terms.size,
     reboots: 1,
     faults: Faults { lost: 100 },
     settles_at: u32(terms.sum(count => Int(count))),
