@@ -218,6 +218,10 @@ still has a reboot to ask for (src/simulation.stet). The rest is only tested: th
 every machine as it really was, that none that was told to cancel is left waiting, telling "waiting"
 from "down", adding up several runs, and printing the names.
 
+A machine counts as going down after its cancel just when the run's events have it go down after
+it's told (src/outcome.stet). Recording those events, adding up several runs and printing the lines
+are only tested.
+
 ### What the proofs assume
 
 Disks keep what was written, nobody forges a message, and the monitor reports only failures and
@@ -233,6 +237,9 @@ step, they repeat it on a copy of the coordinator (`moves.make`), and assume tha
 - The audits are only tested. Tests forge messages that break each rule in a running simulation,
   and expect the run to stop and name it. Others plant a broken rule in one seed, and expect the
   command to show it and exit with 1.
+- That a cluster that's catching up isn't reported as stuck is only tested, on logs that are
+  thousands of terms apart and after millions of ticks of loss. So is that a stuck one is reported,
+  however often it elects a leader.
 - The rest of the simulated world is only tested: that each message goes to its addressee, that
   machines ask, retry and come back, that each option's faults really happen, and that half of the
   crashes wait for a leader with an uncommitted approval.
@@ -242,6 +249,7 @@ step, they repeat it on a copy of the coordinator (`moves.make`), and assume tha
 - Each run checks that a told machine doesn't ask, that a withdrawn one isn't approved, and that a
   request is taken back in good time. When machines are told, that a run is unchanged until a cancel
   changes what one does, and the count of withdrawals are only tested.
+- Which services ended under their minimum is only tested, against each run's events.
 - That the summary says when `--dead` had no effect is only tested, against the same run without it.
 - Reading the fleet file, `--fail` and `--cancel`, the lengths of the timers and all that's printed
   are only tested.
