@@ -13,7 +13,6 @@ pub type Fleet {
   pub readonly services: List<Service>,
   pub readonly hosts: List<Host>,
   pub readonly copies: List<Int>,  // of each service, when every machine is up
-  host_ids: Map<Text, MachineId>,
 }
   claim every host in @hosts {
     host.services.all_distinct(id => id) and every id in host.services { id < @services.size }
@@ -23,7 +22,11 @@ pub type Fleet {
   // With every machine up, every service has its minimum.
   claim every id, service in @services { service.minimum <= @copies[id] }
 
-pub fn Fleet.find_machine(self, name: Str) -> MachineId? { @host_ids.get(name) }
+pub fn Fleet.machines_by_name(self) -> Map<Text, MachineId> {
+  var ids = Map<Text, MachineId>()
+  for id, host in @hosts { ids[host.name] = id }
+  ids
+}
 
 pub data InvalidFleet { message: Text }
 
@@ -44,7 +47,7 @@ type Draft {
   services: List<Service> = [],
   hosts: List<Host> = [],
   service_ids: Map<Text, ServiceId> = Map(),
-  host_ids: Map<Text, MachineId> = Map(),
+  host_names: Set<Text> = Set(),
 }
   claim every _, id in @service_ids { id < @services.size }
   claim every host in @hosts {
@@ -83,7 +86,7 @@ fn Draft.add_service(edit self, name: Str, digits: Str) {
 
 fn Draft.add_host(edit self, name: Str, service_names: [Str]) {
   check_name(name)
-  if @host_ids.has(name) { refuse("machine {name} is declared twice") }
+  if @host_names.has(name) { refuse("machine {name} is declared twice") }
   var services = List<ServiceId>()
   for service in service_names {
     check_one_word(service)
@@ -92,7 +95,7 @@ fn Draft.add_host(edit self, name: Str, service_names: [Str]) {
     services.push(id)
   }
 
-  @host_ids[name] = @hosts.size
+  @host_names.add(name)
   @hosts.push(Host { name, services })
 }
 
@@ -106,7 +109,7 @@ fn Draft.finish(self) -> Fleet {
     }
   }
 
-  Fleet { services: @services, hosts: @hosts, copies, host_ids: @host_ids }
+  Fleet { services: @services, hosts: @hosts, copies }
 }
 
 // Names are printed in reports, where a control character could garble the terminal.

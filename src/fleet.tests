@@ -5,7 +5,7 @@ test "reads services and machines, and skips comments and blank lines" {
   expect fleet.services == [Service { name: "web", minimum: 1 }, Service { name: "db", minimum: 0 }]
   expect fleet.hosts.map(host => host.services) == [[0, 1], [0], []]
   expect fleet.copies == [2, 1]
-  expect fleet.find_machine("b") == 1 and fleet.find_machine("web") is none
+  expect fleet.machines_by_name().get("b") == 1 and fleet.machines_by_name().get("web") is none
 }
 
 fn refusal(text: Str) -> Text {

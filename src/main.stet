@@ -62,16 +62,16 @@ fn print(text: Str) {
   }
 }
 
-fn machine_named(fleet: Fleet, option: Str, name: Str) -> MachineId {
-  fleet.find_machine(name) else fail Failure.bad_input("{option}: no machine is named {name}")
+fn machine_named(ids: Map<Text, MachineId>, option: Str, name: Str) -> MachineId {
+  ids.get(name) else fail Failure.bad_input("{option}: no machine is named {name}")
 }
 
 // Reads MACHINE@START or MACHINE@START-END. The name may have an @ of its own.
-fn parse_outage(fleet: Fleet, text: Str) -> Outage {
+fn parse_outage(ids: Map<Text, MachineId>, text: Str) -> Outage {
   (name, some(ticks)) = text.cut_last('@') else fail malformed_outage(text)
   (first, last) = ticks.cut('-')
   start = parse_tick(first) else fail malformed_outage(text)
-  machine = machine_named(fleet, "--fail", name)
+  machine = machine_named(ids, "--fail", name)
   digits = last else return Outage { machine, start, end: none }
   end = parse_tick(digits) else fail malformed_outage(text)
   if end <= start {
@@ -82,10 +82,10 @@ fn parse_outage(fleet: Fleet, text: Str) -> Outage {
 }
 
 // Reads MACHINE@TICK. The name may have an @ of its own.
-fn parse_cancel(fleet: Fleet, text: Str) -> Cancel {
+fn parse_cancel(ids: Map<Text, MachineId>, text: Str) -> Cancel {
   (name, some(digits)) = text.cut_last('@') else fail malformed_cancel(text)
   tick = parse_tick(digits) else fail malformed_cancel(text)
-  Cancel { machine: machine_named(fleet, "--cancel", name), tick }
+  Cancel { machine: machine_named(ids, "--cancel", name), tick }
 }
 
 fn parse_tick(digits: Str) -> Tick? {
@@ -103,12 +103,13 @@ fn malformed_cancel(text: Str) -> Failure {
 }
 
 fn scenario_for(fleet: Fleet, options: Options) -> Scenario {
+  ids = fleet.machines_by_name()
   Scenario {
     coordinators: options.coordinators,
     reboots: options.reboots,
-    broken: options.broken.map(name => machine_named(fleet, "--broken", name)),
-    planned_outages: options.failures.map(text => parse_outage(fleet, text)),
-    cancels: options.cancels.map(text => parse_cancel(fleet, text)),
+    broken: options.broken.map(name => machine_named(ids, "--broken", name)),
+    planned_outages: options.failures.map(text => parse_outage(ids, text)),
+    cancels: options.cancels.map(text => parse_cancel(ids, text)),
     faults: Faults {
       lost: options.lose,
       repeated: options.repeat,
