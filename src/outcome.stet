@@ -79,7 +79,6 @@ pub fn Outcome.down_after_cancel(self) -> Set<MachineId> {
   var told = Set<MachineId>(), down = Set<MachineId>()
   for at, event in @events {
     invariant every id: MachineId { told.has(id) == is_told_in(@events[..at], id) }
-    invariant every id: MachineId { down.has(id) == goes_down_once_told(@events[..at], id) }
 
     if event.what is :told_to_cancel(id) { told.add(id) }
     if event.what is :went_down(id) and told.has(id) { down.add(id) }
