@@ -30,6 +30,8 @@ None.
 ## Other rules
 - A machine runs one copy of each of its services, and may run none. A service is declared above
   the machines that run it.
+- A form feed or a lone carriage return parts words, so it's never in a name. It doesn't do as the
+  space or tab between a word and a `#`.
 - A fleet with no machines, or with a service that starts under its minimum, is refused.
 - A machine whose service has no copy to spare waits for good, and the run still passes.
 - The summary of several runs lists machines in the fleet file's order, with "left waiting" before
