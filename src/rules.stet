@@ -1,4 +1,4 @@
-// The rules that every run is checked against, as NOTES.md numbers them.
+// Rules 1 to 5 of NOTES.md, which every run is checked against.
 
 pub table Rule | promise: Str {
   minimum      | "no service goes below its minimum"

@@ -137,7 +137,7 @@ pub proof fn approvals_were_asked_for(system: System, node: Coordinator, id: Mac
   all_logs_are_prudent(system.fleet, system.machines, system.history, node.replica.id)
 }
 
-// Rule 11: no log, committed or not, queues or approves a machine after its withdrawal.
+// Rule 9: no log, committed or not, queues or approves a machine after its withdrawal.
 pub proof fn withdrawal_is_final(system: System, node: Coordinator, at: Size, id: MachineId) {
   spec entries = node.replica.disk.log
 

@@ -56,7 +56,7 @@ pub type System {
     if machine.phase == :withdrawn { is_withdrawn(@history.chosen, id) }
   }
 
-  // Rule 10: a machine that has been told to cancel stays told, and asks for no further reboot.
+  // Rule 8: a machine that has been told to cancel stays told, and asks for no further reboot.
   claim every method {
     every id, before in old @machines {
       if before.is_told {
