@@ -464,6 +464,35 @@ test "a stuck cluster is caught just as soon, however often it elects a leader" 
   world.expect_caught(:progress, detail)
 }
 
+test "a cluster whose votes get through, and whose appends never do, is caught" (seed: u32) {
+  var world = World(fleet_of(overlapping), Scenario { coordinators: 3, reboots: 1 }, seed)
+
+  // NOTES.md gives this limit, with three coordinators and four machines.
+  for _ in 0..=1000 + 200 * 3 + 2 * 4 {
+    for mail in world.network.deliver(world.now) {
+      if mail is not :peer(Packet { message: :append(_), .. }) { world.deliver(mail) }
+    }
+
+    world.wait(1)
+  }
+
+  expect world.log_audit.leaders.size > 20
+  world.expect_caught(:progress, "m0 could go on, but nothing has since tick 0")
+}
+
+test "mail starts the count again only if it brings a later term from the dead to the living" {
+  (is_sender_dead, is_receiver_dead, term) = (each(false, true), each(false, true), each(0, 1))
+  var world = World(fleet_of(overlapping), Scenario { coordinators: 5, reboots: 1 }, 1)
+  world.wait(10)  // Nobody has stood for election yet.
+  if is_sender_dead { world.crash(0) }
+  if is_receiver_dead { world.crash(1) }
+
+  before = world.deadline
+  world.deliver(:peer(Packet { from: 0, to: 1, term, message: :vote }))
+  starts_again = is_sender_dead and not is_receiver_dead and term == 1
+  expect world.deadline == if starts_again { before + 10 } else { before }
+}
+
 // The tests below look at the coordinators and the network, and not just at what the run reports.
 
 fn World.ids_where(self, is_wanted: fn(Node) -> Bool) -> List<NodeId> {
