@@ -1,0 +1,255 @@
+// What the summary says of machines.
+import server/scenarios { CommandResult, run_command }
+import /src/main { shop, with_bad_seeds, with_tool }
+import ./drawn { Fate, FewRuns, install_trio, line_for_seeds, trio_machines }
+import ./printout { all_held, all_held_with_outages, did_last, lines_with }
+
+// The tests below are about machines that are left waiting or down.
+
+test "a broken machine keeps its twin waiting" with scenarios {
+  with_tool(() => {
+    result = run_command("pair --broken b")
+    expect result.exit_code == 0 and result.stdout.contains("b never came back")
+    expect result.stdout.contains("a is still waiting: web has no copy to spare")
+  })
+}
+
+const stalled = """
+  service db 2
+  service queue 1
+  machine pine db
+  machine alder db
+  machine yew db
+  machine maple queue
+  machine spare
+  """
+
+test "several runs name the machines that any of them left waiting or down" with scenarios {
+  with_tool(() => {
+    scenarios.write_file("stalled", stalled)
+    options = "--broken pine --broken alder --reboots 1 --dead 1 --settle 150 --seed=-2 --runs 4"
+    expect run_command("stalled {options}") == CommandResult {
+      stdout: """
+        4 runs
+
+        8 reboots in 895 ticks
+        8 leaders took office, and inherited 7 approvals in flight
+        8 crashes and 1 split
+        1,890 messages: 217 lost, 111 delayed, 91 repeated
+
+        service  copies  minimum  fewest healthy
+        db            3        2               2
+        queue         1        1               1
+
+        pine was left waiting in 1 run, first with seed 1
+        pine never came back in 3 runs, first with seed -2
+        alder was left waiting in 3 runs, first with seed -2
+        alder never came back in 1 run, first with seed 1
+        maple was left waiting in 4 runs, first with seed -2
+
+        {all_held}
+        """,
+    }
+  })
+}
+
+test "the first seed is the first one tried, even if a later one is smaller" with scenarios {
+  with_tool(() => {
+    output = run_command("pair --broken b --seed {Int.max_value()} --runs 2").stdout
+    expect output.contains("\nb never came back in 2 runs, first with seed {Int.max_value()}\n")
+  })
+}
+
+test "a machine whose cancel never comes is still named as left waiting" with scenarios {
+  arguments = "shop --broken oak --fail fir@100-300 --runs 20 --cancel hazel@1000000"
+  with_tool(() => {
+    scenarios.write_file("shop", shop)
+    expect run_command(arguments) == CommandResult {
+      stdout: """
+        20 runs
+
+        318 reboots in 24,879 ticks
+        130 leaders took office, and inherited 291 approvals in flight
+        164 crashes and 38 splits
+        20 outages
+        0 requests withdrawn
+        70,548 messages: 10,297 lost, 4,964 delayed, 4,521 repeated
+
+        service  copies  minimum  fewest healthy
+        web           5        3               2
+        api           3        2               2
+        db            3        2               2
+        cache         2        1               1
+
+        web was under its minimum in 7 runs, first with seed 1
+        hazel was left waiting in 20 runs, first with seed 1
+        larch was left waiting in 20 runs, first with seed 1
+        oak never came back in 20 runs, first with seed 1
+
+        held: no reboot is approved without a spare copy, counting logged outages
+        held: a cleared machine counts as down until it reports healthy
+        held: a decision needs a majority, and is never lost or changed
+        held: a new leader accounts for approvals in flight
+        held: once things settle, every safe reboot happens
+
+        """,
+    }
+  })
+}
+
+// A machine in a generated fleet, whose two services each need one healthy copy.
+data Member { runs_web: Bool, runs_db: Bool, is_broken: Bool }
+type Members = List<Member> where it.size <= 4
+
+// The fleet's order isn't the alphabet's. Its first two machines give each service a copy.
+const names = ["web_host", "db_host", "yew", "ash", "oak", "elm"]
+
+// Writes the fleet, and returns the arguments that run it.
+fn install_fleet(members: Members) -> Text {
+  var text = "service web 1\nservice db 1\nmachine web_host web\nmachine db_host db\n"
+  var arguments = "drawn --coordinators 3 --reboots 2 --settle 150"
+  for at, member in members {
+    name = names[2 + at]
+    text += "machine {name}"
+    if member.runs_web { text += " web" }
+    if member.runs_db { text += " db" }
+    text += "\n"
+    if member.is_broken { arguments += " --broken {name}" }
+  }
+
+  scenarios.write_file("drawn", text)
+  arguments
+}
+
+test "a summary names just the machines that its runs left waiting or down" (
+  members: Members,
+  first_seed: Int,
+  runs: FewRuns,
+) with scenarios {
+  with_tool(() => {
+    arguments = install_fleet(members)
+    seeds = List.filled_by(runs, at => first_seed +% at)
+    alone = seeds.map(seed => run_command("{arguments} --seed={seed} --show events").stdout)
+
+    var expected = ""
+    for name in names {
+      for (action, of_one, of_several) in [
+        ("asks to reboot", "is still waiting", "was left waiting"),
+        ("goes down", "never came back", "never came back"),
+      ] {
+        var found = List<Int>()
+        for at, output in alone {
+          is_left = did_last(output, name, action)
+          expect output.contains("\n{name} {of_one}") == is_left
+          if is_left { found.push(seeds[at]) }
+        }
+
+        if found.first() is some(seed) {
+          count = found.size.with_noun("run", "runs")
+          expected += "{name} {of_several} in {count}, first with seed {seed}\n"
+        }
+      }
+    }
+
+    // What follows the number of runs, the counts and the services.
+    summary = run_command("{arguments} --seed={first_seed} --runs {runs}").stdout
+    rest = summary.split_text("\n\n").list()[3..].join("\n\n")
+    expect rest == if expected.is_empty() { all_held } else { "{expected}\n{all_held}" }
+  })
+}
+
+// The tests below are about machines that go down after their cancels.
+
+test "a reboot that a cancel didn't stop is named" with scenarios {
+  arguments = "shop --fail oak@150-2000 --cancel oak@500 --settle 0 --seed 7 --show nothing"
+  with_tool(() => {
+    scenarios.write_file("shop", shop)
+    expect run_command(arguments) == CommandResult {
+      stdout: """
+        seed 7
+
+        22 reboots in 2,680 ticks
+        1 leader took office, and inherited 0 approvals in flight
+        0 crashes and 0 splits
+        1 outage
+        0 requests withdrawn
+        7,048 messages: 0 lost, 0 delayed, 0 repeated
+
+        service  copies  minimum  fewest healthy
+        web           5        3               3
+        api           3        2               2
+        db            3        2               1
+        cache         2        1               1
+
+        db was under its minimum for 19 ticks
+        oak went down after it was told to cancel
+
+        {all_held_with_outages}
+        """,
+    }
+  })
+}
+
+fn went_down_once_told(output: Str, name: Str) -> Bool {
+  (_, some(later)) = output.cut_text(" {name} is told to cancel\n") else return false
+  later.contains(" {name} goes down\n")
+}
+
+// The lines that come between those about services being under and those about machines left over.
+fn between_dips_and_left_over(output: Str) -> Text {
+  (_, some(rest)) = output.cut_text("fewest healthy\n") else panic("no table of services")
+  [_, news, _] = rest.split_text("\n\n").list() else return ""
+  left_over = news.lines().filter(line => line.contains("waiting") or line.contains("never came"))
+  "{news}\n".trim_prefix(lines_with(news, "under its minimum"))
+    .trim_suffix(left_over.map(line => "{line}\n").join(""))
+}
+
+// Without a cancel, it goes down at tick 114.
+test "a machine that goes down in the tick of its cancel is named, but not one that was down"
+    with scenarios {
+  (tick, line) = each((114, "solo went down after it was told to cancel\n"), (115, ""))
+  with_tool(() => {
+    scenarios.write_file("solo", "service web 0\nmachine solo web\n")
+    output = run_command("solo --show events --cancel solo@{tick}").stdout
+    expect output.contains(" 114  solo goes down\n") and between_dips_and_left_over(output) == line
+  })
+}
+
+test "a run that breaks a rule says nothing of a reboot after a cancel" with scenarios {
+  with_bad_seeds(() => {
+    output = run_command("pair --seed 8 --cancel a@97 --cancel b@97 --show events").stdout
+    expect ["a", "b"].any(name => went_down_once_told(output, name))
+    expect output.ends_with(" 1\n\nBROKEN: no service goes below its minimum\n  planted in 8\n")
+  })
+}
+
+test "a summary says just which machines its runs' events took down after their cancels" (
+  fates: [Fate; 3],
+  first_seed: Int,
+  runs: FewRuns,
+) with scenarios {
+  with_tool(() => {
+    // A machine is often waiting at this tick.
+    arguments = "{install_trio(fates)} --cancel yew@100 --cancel oak@100"
+    seeds = List.filled_by(runs, at => first_seed +% at)
+    alone = seeds.map(seed => run_command("{arguments} --seed={seed} --show events").stdout)
+    for output in alone {
+      late = trio_machines.filter(name => went_down_once_told(output, name))
+      expect between_dips_and_left_over(output)
+        == late.map(name => "{name} went down after it was told to cancel\n").join("")
+    }
+
+    var expected = ""
+    for name in trio_machines {
+      var found = List<Int>()
+      for at, output in alone {
+        if went_down_once_told(output, name) { found.push(seeds[at]) }
+      }
+
+      expected += line_for_seeds("{name} went down after it was told to cancel", found)
+    }
+
+    summary = run_command("{arguments} --seed={first_seed} --runs {runs}")
+    expect summary.exit_code == 0 and between_dips_and_left_over(summary.stdout) == expected
+  })
+}
