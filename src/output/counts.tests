@@ -1,44 +1,38 @@
 // The summary's counts, and the line about --dead below them.
 import server/scenarios { CommandResult, run_command }
 import /src/main { shop, with_bad_seeds, with_tool }
-import ./drawn { EarlyTick, FewRuns }
+import ./drawn { EarlyTick, Seeds, run_batch }
 import ./printout { all_held, did_last }
 
 test "several runs are added up, each with its own seed" with scenarios {
   with_tool(() => {
-    var ticks = 0
-    for seed in 7..10 {
-      words = run_command("pair --show nothing --seed {seed}").stdout.lines()[2].words().list()
-      ticks += words[3].replace(",", "").to_int() else panic("no count of ticks")
-    }
-
-    result = run_command("pair --seed 7 --runs 3")
-    expect result.exit_code == 0 and result.stdout.count("held: ") == 5
-    expect result.stdout.starts_with("3 runs\n\n18 reboots in {ticks.with_commas()} ticks\n")
+    batch = run_batch("pair", Seeds { first: 7, count: 3 }, view: "nothing")
+    ticks = batch.alone.sum(
+      output => output.lines()[2].words().get(3)?.replace(",", "").to_int() else panic("no ticks")
+    )
+    expect batch.together.count("held: ") == 5
+    expect batch.together.starts_with("3 runs\n\n18 reboots in {ticks.with_commas()} ticks\n")
   })
 }
 
 test "a summary counts its runs' withdrawals, and names a told machine only if it's down" (
   told_at: EarlyTick,
-  first_seed: Int,
-  runs: FewRuns,
+  seeds: Seeds,
 ) with scenarios {
   arguments = "dbs --coordinators 3 --broken db@1 --cancel db@1@{told_at} --cancel db@2@{told_at}"
   with_tool(() => {
     scenarios.write_file("dbs", "service db 1\nmachine db@1 db\nmachine db@2 db\nmachine other\n")
+    batch = run_batch(arguments, seeds)
     var withdrawn = 0
-    for at in 0..runs {
-      output = run_command("{arguments} --seed={first_seed +% at} --show events").stdout
-      count = output.count(": withdraw db@")
+    for run in batch.alone {
+      count = run.count(": withdraw db@")
       withdrawn += count
-      expect output.contains("\n{count.with_noun("request", "requests")} withdrawn\n")
-      expect output.contains("\ndb@1 never came back") == output.contains("db@1 goes down")
-      expect output.contains("\ndb@2 is still waiting")
-        == did_last(output, "db@2", "asks to reboot")
+      expect run.contains("\n{count.with_noun("request", "requests")} withdrawn\n")
+      expect run.contains("\ndb@1 never came back") == run.contains("db@1 goes down")
+      expect run.contains("\ndb@2 is still waiting") == did_last(run, "db@2", "asks to reboot")
     }
 
-    summary = run_command("{arguments} --seed={first_seed} --runs {runs}").stdout
-    expect summary.contains("\n{withdrawn.with_noun("request", "requests")} withdrawn\n")
+    expect batch.together.contains("\n{withdrawn.with_noun("request", "requests")} withdrawn\n")
   })
 }
 
@@ -80,39 +74,32 @@ fn below_counts(output: Str) -> Text {
   lines
 }
 
-fn events_of(arguments: Str) -> Text {
-  output = run_command("{arguments} --show events").stdout
+fn events_of(output: Str) -> Text {
   output.split_text("\n\n").get(1) else panic("no list of events")
 }
 
 test "a summary says that --dead had no effect just when leaving it out changes nothing" (
   dead: Dead,
   settle: EarlyTick,
-  first_seed: Int,
-  runs: FewRuns,
+  seeds: Seeds,
 ) with scenarios {
   arguments = "pair --reboots 1 --settle {settle}"
-  options = "--dead {dead} --show {each("chart", "events", "nothing")}"
   with_tool(() => {
-    var untried = 0
-    for at in 0..runs {
-      one = "{arguments} --seed={first_seed +% at}"
-      warning = below_counts(run_command("{one} {options}").stdout)
-      if dead > 0 and events_of("{one} --dead {dead}") == events_of(one) {
-        untried += 1
-        expect warning == "--dead had no effect: the run ended before the network settled\n"
-      } else {
-        expect warning == ""
-      }
-    }
+    plain = run_batch(arguments, seeds).alone
+    deadly = run_batch("{arguments} --dead {dead}", seeds).alone
+    had_no_effect =
+      List.filled_by(seeds.count, at => dead > 0 and events_of(deadly[at]) == events_of(plain[at]))
+    runs = had_no_effect.count(it => it).with_noun("run", "runs")
+    of_one = "--dead had no effect: the run ended before the network settled\n"
+    of_several = "--dead had no effect in {runs}, which ended before the network settled\n"
 
-    all = "{arguments} --seed={first_seed} --runs {runs}"
-    warning = below_counts(run_command("{all} {options}").stdout)
-    if untried > 0 {
-      count = untried.with_noun("run", "runs")
-      expect warning == "--dead had no effect in {count}, which ended before the network settled\n"
-    } else {
-      expect warning == ""
+    for view in ["chart", "events", "nothing"] {
+      batch = run_batch("{arguments} --dead {dead}", seeds, view)
+      for at, run in batch.alone {
+        expect below_counts(run) == if had_no_effect[at] { of_one } else { "" }
+      }
+
+      expect below_counts(batch.together) == if had_no_effect.has(true) { of_several } else { "" }
     }
   })
 }

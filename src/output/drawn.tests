@@ -1,10 +1,8 @@
 // Draws runs of the command, for the tests in this folder.
-import server/scenarios
+import server/scenarios { run_command }
 
 // Some runs of a small fleet end before such a tick, and some after it.
 pub type EarlyTick = Int where 0 <= it <= 600
-
-pub type FewRuns = Int where 2 <= it <= 4
 
 // What befalls one machine of a generated run.
 pub data Fate { is_broken: Bool, fails_at: EarlyTick?, is_repaired: Bool, told_at: EarlyTick? }
@@ -33,8 +31,31 @@ pub fn install_trio(fates: [Fate; 3]) -> Text {
   arguments
 }
 
-// The line that a summary has for what happened with these seeds, if there are any.
-pub fn line_for_seeds(what: Str, seeds: [Int]) -> Text {
-  first = seeds.first() else return ""
-  "{what} in {seeds.size.with_noun("run", "runs")}, first with seed {first}\n"
+pub type FewRuns = Int where 2 <= it <= 4
+pub data Seeds { first: Int, count: FewRuns }
+
+// What a command prints for each of some seeds, and for all of them with --runs.
+pub data Batch { seeds: List<Int>, alone: List<Text>, together: Text }
+
+pub fn run_batch(arguments: Str, drawn: Seeds, view: Str = "events") -> Batch {
+  seeds = List.filled_by(drawn.count, at => drawn.first +% at)
+  command = "{arguments} --show {view}"
+  Batch {
+    seeds,
+    alone: seeds.map(seed => output_of("{command} --seed={seed}")),
+    together: output_of("{command} --seed={drawn.first} --runs {drawn.count}"),
+  }
+}
+
+fn output_of(arguments: Str) -> Text {
+  result = run_command(arguments)
+  expect result.exit_code == 0
+  result.stdout
+}
+
+// The line that --runs has to print for what `happened` in some of the seeds, if it did in any.
+pub fn Batch.line_for(self, what: Str, happened: fn(Text) -> Bool) -> Text {
+  first = @alone.find_where(output => happened(output)) else return ""
+  runs = @alone.count(output => happened(output)).with_noun("run", "runs")
+  "{what} in {runs}, first with seed {@seeds[first]}\n"
 }

@@ -1,7 +1,7 @@
 // What the summary says of machines.
 import server/scenarios { CommandResult, run_command }
 import /src/main { shop, with_bad_seeds, with_tool }
-import ./drawn { Fate, FewRuns, install_trio, line_for_seeds, trio_machines }
+import ./drawn { Fate, Seeds, install_trio, run_batch, trio_machines }
 import ./printout { all_held, all_held_with_outages, did_last, lines_with }
 
 // The tests below are about machines that are left waiting or down.
@@ -123,37 +123,26 @@ fn install_fleet(members: Members) -> Text {
 
 test "a summary names just the machines that its runs left waiting or down" (
   members: Members,
-  first_seed: Int,
-  runs: FewRuns,
+  seeds: Seeds,
 ) with scenarios {
   with_tool(() => {
-    arguments = install_fleet(members)
-    seeds = List.filled_by(runs, at => first_seed +% at)
-    alone = seeds.map(seed => run_command("{arguments} --seed={seed} --show events").stdout)
-
+    batch = run_batch(install_fleet(members), seeds)
     var expected = ""
     for name in names {
       for (action, of_one, of_several) in [
         ("asks to reboot", "is still waiting", "was left waiting"),
         ("goes down", "never came back", "never came back"),
       ] {
-        var found = List<Int>()
-        for at, output in alone {
-          is_left = did_last(output, name, action)
-          expect output.contains("\n{name} {of_one}") == is_left
-          if is_left { found.push(seeds[at]) }
+        for run in batch.alone {
+          expect run.contains("\n{name} {of_one}") == did_last(run, name, action)
         }
 
-        if found.first() is some(seed) {
-          count = found.size.with_noun("run", "runs")
-          expected += "{name} {of_several} in {count}, first with seed {seed}\n"
-        }
+        expected += batch.line_for("{name} {of_several}", run => did_last(run, name, action))
       }
     }
 
     // What follows the number of runs, the counts and the services.
-    summary = run_command("{arguments} --seed={first_seed} --runs {runs}").stdout
-    rest = summary.split_text("\n\n").list()[3..].join("\n\n")
+    rest = batch.together.split_text("\n\n").list()[3..].join("\n\n")
     expect rest == if expected.is_empty() { all_held } else { "{expected}\n{all_held}" }
   })
 }
@@ -225,31 +214,20 @@ test "a run that breaks a rule says nothing of a reboot after a cancel" with sce
 
 test "a summary says just which machines its runs' events took down after their cancels" (
   fates: [Fate; 3],
-  first_seed: Int,
-  runs: FewRuns,
+  seeds: Seeds,
 ) with scenarios {
   with_tool(() => {
     // A machine is often waiting at this tick.
-    arguments = "{install_trio(fates)} --cancel yew@100 --cancel oak@100"
-    seeds = List.filled_by(runs, at => first_seed +% at)
-    alone = seeds.map(seed => run_command("{arguments} --seed={seed} --show events").stdout)
-    for output in alone {
-      late = trio_machines.filter(name => went_down_once_told(output, name))
-      expect between_dips_and_left_over(output)
-        == late.map(name => "{name} went down after it was told to cancel\n").join("")
+    batch = run_batch("{install_trio(fates)} --cancel yew@100 --cancel oak@100", seeds)
+    what = "went down after it was told to cancel"
+    for run in batch.alone {
+      down = trio_machines.filter(name => went_down_once_told(run, name))
+      expect between_dips_and_left_over(run) == down.map(name => "{name} {what}\n").join("")
     }
 
-    var expected = ""
-    for name in trio_machines {
-      var found = List<Int>()
-      for at, output in alone {
-        if went_down_once_told(output, name) { found.push(seeds[at]) }
-      }
-
-      expected += line_for_seeds("{name} went down after it was told to cancel", found)
-    }
-
-    summary = run_command("{arguments} --seed={first_seed} --runs {runs}")
-    expect summary.exit_code == 0 and between_dips_and_left_over(summary.stdout) == expected
+    expected = trio_machines.map(
+      name => batch.line_for("{name} {what}", run => went_down_once_told(run, name))
+    )
+    expect between_dips_and_left_over(batch.together) == expected.join("")
   })
 }

@@ -1,7 +1,7 @@
 // What the summary says of services.
 import server/scenarios { CommandResult, run_command }
 import /src/main { shop, with_tool }
-import ./drawn { EarlyTick, Fate, FewRuns, install_trio, line_for_seeds, trio_services }
+import ./drawn { EarlyTick, Fate, Seeds, install_trio, run_batch, trio_services }
 import ./printout { all_held_with_outages, did_last, lines_with }
 
 test "the example fleet is rebooted, and each service goes down to its minimum" with scenarios {
@@ -76,83 +76,72 @@ fn ticks_with_both_down(output: Str) -> Int {
 
 type OutageRate = Int where 0 <= it <= 10
 
-test "a summary's outages, dips and lost machines are those of its runs' events" (
+test "a summary's outages, ticks under and lost machines are those of its runs' events" (
   outages: OutageRate,
   lost_at: EarlyTick,
-  first_seed: Int,
-  runs: FewRuns,
+  seeds: Seeds,
 ) with scenarios {
   arguments =
     "pair --coordinators 3 --reboots 2 --settle 400 --outages {outages} --fail b@{lost_at}"
   with_tool(() => {
-    var begun = 0, dipped = List<Int>(), lost = List<Int>()
-    for at in 0..runs {
-      seed = first_seed +% at
-      output = run_command("{arguments} --seed={seed} --show events").stdout
-      expect output.contains("\n{output.count(" fails\n").with_noun("outage", "outages")}\n")
-      begun += output.count(" fails\n")
+    batch = run_batch(arguments, seeds)
+    var begun = 0
+    for run in batch.alone {
+      count = run.count(" fails\n")
+      begun += count
+      expect run.contains("\n{count.with_noun("outage", "outages")}\n")
 
-      ticks = ticks_with_both_down(output)
+      ticks = ticks_with_both_down(run)
       if ticks > 0 {
-        dipped.push(seed)
         line = "web was under its minimum for {ticks.with_noun("tick", "ticks")}"
-        expect output.contains(" 0\n\n{line}\n")
+        expect run.contains(" 0\n\n{line}\n")
       } else {
-        expect not output.contains("was under")
+        expect not run.contains("was under")
       }
 
-      is_lost = did_last(output, "b", "fails")
-      if is_lost { lost.push(seed) }
-      expect output.contains("\nb never came back") == is_lost
-        and not output.contains("\nb is still")
+      expect run.contains("\nb never came back") == did_last(run, "b", "fails")
+      expect not run.contains("\nb is still")
     }
 
-    summary = run_command("{arguments} --seed={first_seed} --runs {runs}").stdout
+    summary = batch.together
     expect summary.contains("\n{begun.with_noun("outage", "outages")}\n")
     expect not summary.contains("b was left waiting")
-    for (seeds, what) in [(dipped, "web was under its minimum"), (lost, "b never came back")] {
-      if seeds.first() is some(seed) {
-        count = seeds.size.with_noun("run", "runs")
-        expect summary.contains("\n{what} in {count}, first with seed {seed}\n")
-      } else {
-        expect not summary.contains(what)
-      }
-    }
+    expect lines_with(summary, "was under")
+      == batch.line_for("web was under its minimum", run => ticks_with_both_down(run) > 0)
+    expect lines_with(summary, "never came back")
+      == batch.line_for("b never came back", run => did_last(run, "b", "fails"))
   })
 }
 
-// Whether the machine was left failed or cleared, by what `--show events` printed.
-fn ended_down(output: Str, name: Str) -> Bool {
-  output.count(" {name} fails\n") > output.count(" {name} is repaired\n")
-    or output.count(" approve {name}\n") > output.count(" {name} reports healthy\n")
+// Whether the run's events left each of these machines failed or cleared.
+fn all_ended_down(run: Str, names: [Str]) -> Bool {
+  names.all(name => {
+    run.count(" {name} fails\n") > run.count(" {name} is repaired\n")
+      or run.count(" approve {name}\n") > run.count(" {name} reports healthy\n")
+  })
 }
 
 test "a summary says just which services its runs' events left under their minimum" (
   fates: [Fate; 3],
-  first_seed: Int,
-  runs: FewRuns,
+  seeds: Seeds,
 ) with scenarios {
   with_tool(() => {
-    arguments = install_trio(fates)
-    seeds = List.filled_by(runs, at => first_seed +% at)
-    alone = seeds.map(seed => run_command("{arguments} --seed={seed} --show events").stdout)
-
+    batch = run_batch(install_trio(fates), seeds)
     var expected = ""
     for (service, hosts) in trio_services {
-      var dipped = List<Int>(), ended = List<Int>()
-      for at, output in alone {
-        line = lines_with(output, "{service} was under its minimum for ")
-        is_under = hosts.all(name => ended_down(output, name))
-        expect line.ends_with(", and still is\n") == is_under
-        if not line.is_empty() { dipped.push(seeds[at]) }
-        if is_under { ended.push(seeds[at]) }
+      was_under = "{service} was under its minimum"
+      for run in batch.alone {
+        line = lines_with(run, "{was_under} for ")
+        expect line.ends_with(", and still is\n") == all_ended_down(run, hosts)
       }
 
-      expected += line_for_seeds("{service} was under its minimum", dipped)
-      expected += line_for_seeds("{service} ended under its minimum", ended)
+      expected += batch.line_for(was_under, run => run.contains("{was_under} for "))
+      expected += batch.line_for(
+        "{service} ended under its minimum",
+        run => all_ended_down(run, hosts),
+      )
     }
 
-    summary = run_command("{arguments} --seed={first_seed} --runs {runs}")
-    expect summary.exit_code == 0 and lines_with(summary.stdout, "under its minimum") == expected
+    expect lines_with(batch.together, "under its minimum") == expected
   })
 }
