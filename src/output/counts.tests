@@ -2,16 +2,14 @@
 import server/scenarios { CommandResult, run_command }
 import /src/main { shop, with_bad_seeds, with_tool }
 import ./drawn { EarlyTick, Seeds, run_batch }
-import ./printout { all_held, did_last }
+import ./printout { Printout, all_held }
 
 test "several runs are added up, each with its own seed" with scenarios {
   with_tool(() => {
     batch = run_batch("pair", Seeds { first: 7, count: 3 }, view: "nothing")
-    ticks = batch.alone.sum(
-      output => output.lines()[2].words().get(3)?.replace(",", "").to_int() else panic("no ticks")
-    )
-    expect batch.together.count("held: ") == 5
-    expect batch.together.starts_with("3 runs\n\n18 reboots in {ticks.with_commas()} ticks\n")
+    ticks = batch.alone.sum(run => run.ticks())
+    expect batch.together.heading == "3 runs\n" and batch.together.verdict == all_held
+    expect batch.together.counts[0] == "18 reboots in {ticks.with_commas()} ticks"
   })
 }
 
@@ -25,14 +23,14 @@ test "a summary counts its runs' withdrawals, and names a told machine only if i
     batch = run_batch(arguments, seeds)
     var withdrawn = 0
     for run in batch.alone {
-      count = run.count(": withdraw db@")
+      count = run.times("withdraw db@1") + run.times("withdraw db@2")
       withdrawn += count
-      expect run.contains("\n{count.with_noun("request", "requests")} withdrawn\n")
-      expect run.contains("\ndb@1 never came back") == run.contains("db@1 goes down")
-      expect run.contains("\ndb@2 is still waiting") == did_last(run, "db@2", "asks to reboot")
+      expect run.counts.has("{count.with_noun("request", "requests")} withdrawn")
+      expect run.has_finding("db@1 never came back") == (run.times("db@1 goes down") > 0)
+      expect run.has_finding("db@2 is still waiting") == run.did_last("db@2", "asks to reboot")
     }
 
-    expect batch.together.contains("\n{withdrawn.with_noun("request", "requests")} withdrawn\n")
+    expect batch.together.counts.has("{withdrawn.with_noun("request", "requests")} withdrawn")
   })
 }
 
@@ -67,17 +65,6 @@ test "a run says that --dead had no effect if it ends just before the network se
 
 type Dead = Int where 0 <= it <= 2
 
-// The lines between the count of messages and the next paragraph.
-fn below_counts(output: Str) -> Text {
-  (_, some(counts)) = output.cut_text(" repeated\n") else panic("no count of messages")
-  (lines, _) = counts.cut_text("\nservice ")
-  lines
-}
-
-fn events_of(output: Str) -> Text {
-  output.split_text("\n\n").get(1) else panic("no list of events")
-}
-
 test "a summary says that --dead had no effect just when leaving it out changes nothing" (
   dead: Dead,
   settle: EarlyTick,
@@ -88,7 +75,7 @@ test "a summary says that --dead had no effect just when leaving it out changes 
     plain = run_batch(arguments, seeds).alone
     deadly = run_batch("{arguments} --dead {dead}", seeds).alone
     had_no_effect =
-      List.filled_by(seeds.count, at => dead > 0 and events_of(deadly[at]) == events_of(plain[at]))
+      List.filled_by(seeds.count, at => dead > 0 and deadly[at].view == plain[at].view)
     runs = had_no_effect.count(it => it).with_noun("run", "runs")
     of_one = "--dead had no effect: the run ended before the network settled\n"
     of_several = "--dead had no effect in {runs}, which ended before the network settled\n"
@@ -96,10 +83,10 @@ test "a summary says that --dead had no effect just when leaving it out changes 
     for view in ["chart", "events", "nothing"] {
       batch = run_batch("{arguments} --dead {dead}", seeds, view)
       for at, run in batch.alone {
-        expect below_counts(run) == if had_no_effect[at] { of_one } else { "" }
+        expect run.warning == if had_no_effect[at] { of_one } else { "" }
       }
 
-      expect below_counts(batch.together) == if had_no_effect.has(true) { of_several } else { "" }
+      expect batch.together.warning == if had_no_effect.has(true) { of_several } else { "" }
     }
   })
 }
@@ -108,7 +95,7 @@ test "a run that breaks a rule says nothing of --dead, or of who was left" with 
   seeds = each("--seed 8", "--seed 6 --runs 3")
   with_bad_seeds(() => {
     output = run_command("pair {seeds} --dead 1 --settle 100000 --broken b --show nothing").stdout
-    expect below_counts(output) == ""
+    expect Printout(output).warning == ""
     expect output.ends_with(" 1\n\nBROKEN: no service goes below its minimum\n  planted in 8\n")
   })
 }

@@ -1,5 +1,6 @@
 // Draws runs of the command, for the tests in this folder.
 import server/scenarios { run_command }
+import ./printout { Printout }
 
 // Some runs of a small fleet end before such a tick, and some after it.
 pub type EarlyTick = Int where 0 <= it <= 600
@@ -35,27 +36,27 @@ pub type FewRuns = Int where 2 <= it <= 4
 pub data Seeds { first: Int, count: FewRuns }
 
 // What a command prints for each of some seeds, and for all of them with --runs.
-pub data Batch { seeds: List<Int>, alone: List<Text>, together: Text }
+pub data Batch { seeds: List<Int>, alone: List<Printout>, together: Printout }
 
 pub fn run_batch(arguments: Str, drawn: Seeds, view: Str = "events") -> Batch {
   seeds = List.filled_by(drawn.count, at => drawn.first +% at)
   command = "{arguments} --show {view}"
   Batch {
     seeds,
-    alone: seeds.map(seed => output_of("{command} --seed={seed}")),
-    together: output_of("{command} --seed={drawn.first} --runs {drawn.count}"),
+    alone: seeds.map(seed => printout_of("{command} --seed={seed}")),
+    together: printout_of("{command} --seed={drawn.first} --runs {drawn.count}"),
   }
 }
 
-fn output_of(arguments: Str) -> Text {
+fn printout_of(arguments: Str) -> Printout {
   result = run_command(arguments)
   expect result.exit_code == 0
-  result.stdout
+  Printout(result.stdout)
 }
 
 // The line that --runs has to print for what `happened` in some of the seeds, if it did in any.
-pub fn Batch.line_for(self, what: Str, happened: fn(Text) -> Bool) -> Text {
-  first = @alone.find_where(output => happened(output)) else return ""
-  runs = @alone.count(output => happened(output)).with_noun("run", "runs")
+pub fn Batch.line_for(self, what: Str, happened: fn(Printout) -> Bool) -> Text {
+  first = @alone.find_where(run => happened(run)) else return ""
+  runs = @alone.count(run => happened(run)).with_noun("run", "runs")
   "{what} in {runs}, first with seed {@seeds[first]}\n"
 }

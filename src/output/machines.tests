@@ -2,7 +2,7 @@
 import server/scenarios { CommandResult, run_command }
 import /src/main { shop, with_bad_seeds, with_tool }
 import ./drawn { Fate, Seeds, install_trio, run_batch, trio_machines }
-import ./printout { all_held, all_held_with_outages, did_last, lines_with }
+import ./printout { Printout, all_held, all_held_with_outages }
 
 // The tests below are about machines that are left waiting or down.
 
@@ -134,16 +134,14 @@ test "a summary names just the machines that its runs left waiting or down" (
         ("goes down", "never came back", "never came back"),
       ] {
         for run in batch.alone {
-          expect run.contains("\n{name} {of_one}") == did_last(run, name, action)
+          expect run.has_finding("{name} {of_one}") == run.did_last(name, action)
         }
 
-        expected += batch.line_for("{name} {of_several}", run => did_last(run, name, action))
+        expected += batch.line_for("{name} {of_several}", run => run.did_last(name, action))
       }
     }
 
-    // What follows the number of runs, the counts and the services.
-    rest = batch.together.split_text("\n\n").list()[3..].join("\n\n")
-    expect rest == if expected.is_empty() { all_held } else { "{expected}\n{all_held}" }
+    expect batch.together.findings == expected and batch.together.verdict == all_held
   })
 }
 
@@ -179,18 +177,17 @@ test "a reboot that a cancel didn't stop is named" with scenarios {
   })
 }
 
-fn went_down_once_told(output: Str, name: Str) -> Bool {
-  (_, some(later)) = output.cut_text(" {name} is told to cancel\n") else return false
-  later.contains(" {name} goes down\n")
+fn went_down_after_cancel(run: Printout, name: Str) -> Bool {
+  events = run.events()
+  told = events.find_where(event => event.text == "{name} is told to cancel") else return false
+  events[told..].any(event => event.text == "{name} goes down")
 }
 
-// The lines that come between those about services being under and those about machines left over.
-fn between_dips_and_left_over(output: Str) -> Text {
-  (_, some(rest)) = output.cut_text("fewest healthy\n") else panic("no table of services")
-  [_, news, _] = rest.split_text("\n\n").list() else return ""
-  left_over = news.lines().filter(line => line.contains("waiting") or line.contains("never came"))
-  "{news}\n".trim_prefix(lines_with(news, "under its minimum"))
-    .trim_suffix(left_over.map(line => "{line}\n").join(""))
+// These lines come between those about services and those about machines that are left over.
+fn expect_down_after_cancel(printout: Printout, lines: Str) {
+  services = printout.findings_with(["under its minimum"])
+  left_over = printout.findings_with(["waiting", "never came back"])
+  expect printout.findings == services + lines + left_over
 }
 
 // Without a cancel, it goes down at tick 114.
@@ -200,14 +197,15 @@ test "a machine that goes down in the tick of its cancel is named, but not one t
   with_tool(() => {
     scenarios.write_file("solo", "service web 0\nmachine solo web\n")
     output = run_command("solo --show events --cancel solo@{tick}").stdout
-    expect output.contains(" 114  solo goes down\n") and between_dips_and_left_over(output) == line
+    expect output.contains(" 114  solo goes down\n")
+    expect_down_after_cancel(Printout(output), line)
   })
 }
 
 test "a run that breaks a rule says nothing of a reboot after a cancel" with scenarios {
   with_bad_seeds(() => {
     output = run_command("pair --seed 8 --cancel a@97 --cancel b@97 --show events").stdout
-    expect ["a", "b"].any(name => went_down_once_told(output, name))
+    expect ["a", "b"].any(name => went_down_after_cancel(Printout(output), name))
     expect output.ends_with(" 1\n\nBROKEN: no service goes below its minimum\n  planted in 8\n")
   })
 }
@@ -221,13 +219,13 @@ test "a summary says just which machines its runs' events took down after their 
     batch = run_batch("{install_trio(fates)} --cancel yew@100 --cancel oak@100", seeds)
     what = "went down after it was told to cancel"
     for run in batch.alone {
-      down = trio_machines.filter(name => went_down_once_told(run, name))
-      expect between_dips_and_left_over(run) == down.map(name => "{name} {what}\n").join("")
+      down = trio_machines.filter(name => went_down_after_cancel(run, name))
+      expect_down_after_cancel(run, down.map(name => "{name} {what}\n").join(""))
     }
 
     expected = trio_machines.map(
-      name => batch.line_for("{name} {what}", run => went_down_once_told(run, name))
+      name => batch.line_for("{name} {what}", run => went_down_after_cancel(run, name))
     )
-    expect between_dips_and_left_over(batch.together) == expected.join("")
+    expect_down_after_cancel(batch.together, expected.join(""))
   })
 }

@@ -2,7 +2,7 @@
 import server/scenarios { CommandResult, run_command }
 import /src/main { shop, with_tool }
 import ./drawn { EarlyTick, Fate, Seeds, install_trio, run_batch, trio_services }
-import ./printout { all_held_with_outages, did_last, lines_with }
+import ./printout { Printout, all_held_with_outages }
 
 test "the example fleet is rebooted, and each service goes down to its minimum" with scenarios {
   with_tool(() => {
@@ -52,16 +52,14 @@ test "a service that ends under its minimum is told from those that recovered" w
   })
 }
 
-// How many ticks ended with both of the pair down, by what `--show events` printed.
-fn ticks_with_both_down(output: Str) -> Int {
+// How many ticks ended with both of the pair down, by the run's events.
+fn ticks_with_both_down(run: Printout) -> Int {
   var cleared = Set<Text>(), failed = Set<Text>(), previous = 0, total = 0
-  for line in (output.split_text("\n\n").get(1) else panic("no list of events")).lines() {
-    words = line.words().list()
-    tick = words[0].to_int() else panic("no tick")
-    if cleared.union(failed).size == 2 { total += tick - previous }
-    previous = tick
-    match words[1..] {
-      [_, _, _, _, "approve", name] => _ = cleared.add(name)
+  for event in run.events() {
+    if cleared.union(failed).size == 2 { total += event.tick - previous }
+    previous = event.tick
+    match event.text.words().list() {
+      ["approve", name] => _ = cleared.add(name)
       [name, "reports", "healthy"] => _ = cleared.swap_remove(name)
       [name, "fails"] => _ = failed.add(name)
       [name, "is", "repaired"] => _ = failed.swap_remove(name)
@@ -69,9 +67,7 @@ fn ticks_with_both_down(output: Str) -> Int {
     }
   }
 
-  ticks = output.split_text("\n\n").get(2)?.words().get(3)?.replace(",", "").to_int()
-    else panic("no ticks")
-  if cleared.union(failed).size == 2 { total + ticks - previous } else { total }
+  if cleared.union(failed).size == 2 { total + run.ticks() - previous } else { total }
 }
 
 type OutageRate = Int where 0 <= it <= 10
@@ -87,37 +83,37 @@ test "a summary's outages, ticks under and lost machines are those of its runs' 
     batch = run_batch(arguments, seeds)
     var begun = 0
     for run in batch.alone {
-      count = run.count(" fails\n")
+      count = run.times("a fails") + run.times("b fails")
       begun += count
-      expect run.contains("\n{count.with_noun("outage", "outages")}\n")
+      expect run.counts.has(count.with_noun("outage", "outages"))
 
       ticks = ticks_with_both_down(run)
       if ticks > 0 {
         line = "web was under its minimum for {ticks.with_noun("tick", "ticks")}"
-        expect run.contains(" 0\n\n{line}\n")
+        expect run.services.ends_with(" 0\n") and run.findings.starts_with("{line}\n")
       } else {
-        expect not run.contains("was under")
+        expect not run.findings.contains("was under")
       }
 
-      expect run.contains("\nb never came back") == did_last(run, "b", "fails")
-      expect not run.contains("\nb is still")
+      expect run.has_finding("b never came back") == run.did_last("b", "fails")
+      expect not run.has_finding("b is still")
     }
 
     summary = batch.together
-    expect summary.contains("\n{begun.with_noun("outage", "outages")}\n")
-    expect not summary.contains("b was left waiting")
-    expect lines_with(summary, "was under")
+    expect summary.counts.has(begun.with_noun("outage", "outages"))
+    expect not summary.has_finding("b was left waiting")
+    expect summary.findings_with(["was under"])
       == batch.line_for("web was under its minimum", run => ticks_with_both_down(run) > 0)
-    expect lines_with(summary, "never came back")
-      == batch.line_for("b never came back", run => did_last(run, "b", "fails"))
+    expect summary.findings_with(["never came back"])
+      == batch.line_for("b never came back", run => run.did_last("b", "fails"))
   })
 }
 
 // Whether the run's events left each of these machines failed or cleared.
-fn all_ended_down(run: Str, names: [Str]) -> Bool {
+fn all_ended_down(run: Printout, names: [Str]) -> Bool {
   names.all(name => {
-    run.count(" {name} fails\n") > run.count(" {name} is repaired\n")
-      or run.count(" approve {name}\n") > run.count(" {name} reports healthy\n")
+    run.times("{name} fails") > run.times("{name} is repaired")
+      or run.times("approve {name}") > run.times("{name} reports healthy")
   })
 }
 
@@ -131,17 +127,17 @@ test "a summary says just which services its runs' events left under their minim
     for (service, hosts) in trio_services {
       was_under = "{service} was under its minimum"
       for run in batch.alone {
-        line = lines_with(run, "{was_under} for ")
+        line = run.findings_with(["{was_under} for "])
         expect line.ends_with(", and still is\n") == all_ended_down(run, hosts)
       }
 
-      expected += batch.line_for(was_under, run => run.contains("{was_under} for "))
+      expected += batch.line_for(was_under, run => run.has_finding("{was_under} for "))
       expected += batch.line_for(
         "{service} ended under its minimum",
         run => all_ended_down(run, hosts),
       )
     }
 
-    expect lines_with(batch.together, "under its minimum") == expected
+    expect batch.together.findings_with(["under its minimum"]) == expected
   })
 }
