@@ -5,30 +5,52 @@ import ./printout { Printout }
 // Some runs of a small fleet end before such a tick, and some after it.
 pub type EarlyTick = Int where 0 <= it <= 600
 
-// What befalls one machine of a generated run.
-pub data Fate { is_broken: Bool, fails_at: EarlyTick?, is_repaired: Bool, told_at: EarlyTick? }
+// A machine in a drawn fleet, and what befalls it.
+pub data Member {
+  runs: [Bool; 2],  // each of the services
+  is_broken: Bool,
+  fails_at: EarlyTick?,
+  is_repaired: Bool,
+  told_at: EarlyTick?,
+}
 
-// Neither its services nor its machines are in the alphabet's order.
-pub const trio =
-  "service web 1\nservice db 1\nmachine yew web\nmachine ash web db\nmachine oak db\n"
+pub type Members = List<Member> where 2 <= it.size <= 6
 
-pub const trio_machines = ["yew", "ash", "oak"]
-pub const trio_services = [("web", ["yew", "ash"]), ("db", ["ash", "oak"])]
+// Neither list is in the alphabet's order.
+pub const service_names = ["web", "db"]
+pub const machine_names = ["yew", "ash", "oak", "elm", "pine", "fir"]
+
+// Each service needs one healthy copy, so the first two machines always run one each.
+fn runs_service(members: Members, machine: Size, service: Size) -> Bool {
+  machine == service or members[machine].runs[service]
+}
+
+pub fn hosts_of(members: Members, service: Size) -> List<Str> {
+  var hosts = List<Str>()
+  for machine in 0..members.size {
+    if runs_service(members, machine, service) { hosts.push(machine_names[machine]) }
+  }
+
+  hosts
+}
 
 // Writes the fleet, and returns the arguments that run it.
-pub fn install_trio(fates: [Fate; 3]) -> Text {
-  scenarios.write_file("trio", trio)
-  var arguments = "trio --coordinators 3 --reboots 2 --settle 300"
-  for at, fate in fates {
-    name = trio_machines[at]
-    if fate.is_broken { arguments += " --broken {name}" }
-    if fate.told_at is some(tick) { arguments += " --cancel {name}@{tick}" }
-    if fate.fails_at is some(tick) {
+pub fn install_fleet(members: Members) -> Text {
+  var text = service_names.map(name => "service {name} 1\n").join("")
+  var arguments = "drawn --coordinators 3 --reboots 2"
+  for machine, member in members {
+    name = machine_names[machine]
+    services = [0, 1].filter(service => runs_service(members, machine, service))
+    text += "machine {name} {services.map(service => service_names[service]).join(" ")}\n"
+    if member.is_broken { arguments += " --broken {name}" }
+    if member.told_at is some(tick) { arguments += " --cancel {name}@{tick}" }
+    if member.fails_at is some(tick) {
       arguments += " --fail {name}@{tick}"
-      if fate.is_repaired { arguments += "-{tick + 200}" }
+      if member.is_repaired { arguments += "-{tick + 200}" }
     }
   }
 
+  scenarios.write_file("drawn", text)
   arguments
 }
 

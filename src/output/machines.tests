@@ -1,7 +1,7 @@
 // What the summary says of machines.
 import server/scenarios { CommandResult, run_command }
 import /src/main { shop, with_bad_seeds, with_tool }
-import ./drawn { Fate, Seeds, install_trio, run_batch, trio_machines }
+import ./drawn { Member, Members, Seeds, install_fleet, machine_names, run_batch }
 import ./printout { Printout, all_held, all_held_with_outages }
 
 // The tests below are about machines that are left waiting or down.
@@ -97,38 +97,16 @@ test "a machine whose cancel never comes is still named as left waiting" with sc
   })
 }
 
-// A machine in a generated fleet, whose two services each need one healthy copy.
-data Member { runs_web: Bool, runs_db: Bool, is_broken: Bool }
-type Members = List<Member> where it.size <= 4
-
-// The fleet's order isn't the alphabet's. Its first two machines give each service a copy.
-const names = ["web_host", "db_host", "yew", "ash", "oak", "elm"]
-
-// Writes the fleet, and returns the arguments that run it.
-fn install_fleet(members: Members) -> Text {
-  var text = "service web 1\nservice db 1\nmachine web_host web\nmachine db_host db\n"
-  var arguments = "drawn --coordinators 3 --reboots 2 --settle 150"
-  for at, member in members {
-    name = names[2 + at]
-    text += "machine {name}"
-    if member.runs_web { text += " web" }
-    if member.runs_db { text += " db" }
-    text += "\n"
-    if member.is_broken { arguments += " --broken {name}" }
-  }
-
-  scenarios.write_file("drawn", text)
-  arguments
-}
-
 test "a summary names just the machines that its runs left waiting or down" (
   members: Members,
   seeds: Seeds,
 ) with scenarios {
+  // With no outage or cancel, a machine's last event says where it was left.
+  undisturbed = members.map(member => Member { ..member, fails_at: none, told_at: none })
   with_tool(() => {
-    batch = run_batch(install_fleet(members), seeds)
+    batch = run_batch("{install_fleet(undisturbed)} --settle 150", seeds)
     var expected = ""
-    for name in names {
+    for name in machine_names {
       for (action, of_one, of_several) in [
         ("asks to reboot", "is still waiting", "was left waiting"),
         ("goes down", "never came back", "never came back"),
@@ -211,19 +189,20 @@ test "a run that breaks a rule says nothing of a reboot after a cancel" with sce
 }
 
 test "a summary says just which machines its runs' events took down after their cancels" (
-  fates: [Fate; 3],
+  members: Members,
   seeds: Seeds,
 ) with scenarios {
   with_tool(() => {
     // A machine is often waiting at this tick.
-    batch = run_batch("{install_trio(fates)} --cancel yew@100 --cancel oak@100", seeds)
+    cancels = "--cancel yew@100 --cancel {machine_names[members.size - 1]}@100"
+    batch = run_batch("{install_fleet(members)} --settle 300 {cancels}", seeds)
     what = "went down after it was told to cancel"
     for run in batch.alone {
-      down = trio_machines.filter(name => went_down_after_cancel(run, name))
+      down = machine_names.filter(name => went_down_after_cancel(run, name))
       expect_down_after_cancel(run, down.map(name => "{name} {what}\n").join(""))
     }
 
-    expected = trio_machines.map(
+    expected = machine_names.map(
       name => batch.line_for("{name} {what}", run => went_down_after_cancel(run, name))
     )
     expect_down_after_cancel(batch.together, expected.join(""))

@@ -1,7 +1,7 @@
 // What the summary says of services.
 import server/scenarios { CommandResult, run_command }
 import /src/main { shop, with_tool }
-import ./drawn { EarlyTick, Fate, Seeds, install_trio, run_batch, trio_services }
+import ./drawn { EarlyTick, Members, Seeds, hosts_of, install_fleet, run_batch, service_names }
 import ./printout { Printout, all_held_with_outages }
 
 test "the example fleet is rebooted, and each service goes down to its minimum" with scenarios {
@@ -118,13 +118,14 @@ fn all_ended_down(run: Printout, names: [Str]) -> Bool {
 }
 
 test "a summary says just which services its runs' events left under their minimum" (
-  fates: [Fate; 3],
+  members: Members,
   seeds: Seeds,
 ) with scenarios {
   with_tool(() => {
-    batch = run_batch(install_trio(fates), seeds)
+    batch = run_batch("{install_fleet(members)} --settle 300", seeds)
     var expected = ""
-    for (service, hosts) in trio_services {
+    for id, service in service_names {
+      hosts = hosts_of(members, id)
       was_under = "{service} was under its minimum"
       for run in batch.alone {
         line = run.findings_with(["{was_under} for "])
