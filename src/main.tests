@@ -218,6 +218,24 @@ test "a cancel that makes no sense exits with 2, and names --cancel" with scenar
   })
 }
 
+test "an outage or a cancel is refused for its first tick, then its name, and then its end"
+    with scenarios {
+  outage_form = "MACHINE@START or MACHINE@START-END, with ticks from 0 to 1,000,000"
+  cancel_form = "MACHINE@TICK, with a tick from 0 to 1,000,000"
+  (arguments, message) = each(
+    ("--fail pine@soon", "--fail: pine@soon isn't {outage_form}"),
+    ("--fail pine@100-soon", "--fail: no machine is named pine"),
+    ("--fail a@100-soon", "--fail: a@100-soon isn't {outage_form}"),
+    ("--fail a@100-100", "--fail: a@100-100 has to end after it starts"),
+    ("--cancel pine@100-400", "--cancel: pine@100-400 isn't {cancel_form}"),
+    ("--cancel pine@100", "--cancel: no machine is named pine"),
+  )
+  with_tool(() => {
+    expect run_command("pair {arguments}")
+      == CommandResult { exit_code: 2, stderr: "reboots: {message}\n" }
+  })
+}
+
 test "a fleet that can't be read exits with 2" with scenarios {
   with_tool(() => {
     expect run_command("x")
@@ -225,6 +243,16 @@ test "a fleet that can't be read exits with 2" with scenarios {
     expect run_command("typo") == CommandResult {
       exit_code: 2,
       stderr: "reboots: typo: line 1: service wbe isn't declared above\n",
+    }
+  })
+}
+
+test "a fleet that starts under a minimum exits with 2" with scenarios {
+  with_tool(() => {
+    scenarios.write_file("short", "service db 2\nmachine a db\nmachine b\n")
+    expect run_command("short") == CommandResult {
+      exit_code: 2,
+      stderr: "reboots: short: service db needs 2 healthy, but has only 1\n",
     }
   })
 }

@@ -2,7 +2,7 @@
 import server/scenarios { CommandResult, run_command }
 import /src/main { shop, with_bad_seeds, with_tool }
 import ./drawn { EarlyTick, Seeds, run_batch }
-import ./printout { Printout, all_held }
+import ./printout { Printout, all_held, all_held_with_outages }
 
 test "several runs are added up, each with its own seed" with scenarios {
   with_tool(() => {
@@ -60,6 +60,34 @@ test "a run says that --dead had no effect if it ends just before the network se
           {all_held}
           """,
       }
+  })
+}
+
+test "a run with no reboots ends before any death, outage or cancel" with scenarios {
+  options = "--reboots 0 --dead 1 --fail oak@0 --cancel ash@0 --show nothing"
+  with_tool(() => {
+    scenarios.write_file("shop", shop)
+    expect run_command("shop {options}") == CommandResult {
+      stdout: """
+        seed 1
+
+        0 reboots in 0 ticks
+        0 leaders took office, and inherited 0 approvals in flight
+        0 crashes and 0 splits
+        0 outages
+        0 requests withdrawn
+        0 messages: 0 lost, 0 delayed, 0 repeated
+        --dead had no effect: the run ended before the network settled
+
+        service  copies  minimum  fewest healthy
+        web           5        3               5
+        api           3        2               3
+        db            3        2               3
+        cache         2        1               2
+
+        {all_held_with_outages}
+        """,
+    }
   })
 }
 

@@ -155,6 +155,30 @@ test "a reboot that a cancel didn't stop is named" with scenarios {
   })
 }
 
+test "a machine can go down after its cancel and never come back, with no services" with scenarios {
+  options = "--coordinators 3 --dead 1 --settle 400 --reboots 2 --broken b --cancel b@100"
+  with_tool(() => {
+    scenarios.write_file("bare", "machine b\nmachine a\n")
+    expect run_command("bare {options} --seed 5 --runs 12") == CommandResult {
+      stdout: """
+        12 runs
+
+        24 reboots in 5,901 ticks
+        33 leaders took office, and inherited 21 approvals in flight
+        32 crashes and 10 splits
+        1 request withdrawn
+        4,233 messages: 656 lost, 271 delayed, 275 repeated
+        --dead had no effect in 4 runs, which ended before the network settled
+
+        b went down after it was told to cancel in 2 runs, first with seed 11
+        b never came back in 4 runs, first with seed 5
+
+        {all_held}
+        """,
+    }
+  })
+}
+
 fn went_down_after_cancel(run: Printout, name: Str) -> Bool {
   events = run.events()
   told = events.find_where(event => event.text == "{name} is told to cancel") else return false

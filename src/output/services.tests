@@ -52,6 +52,40 @@ test "a service that ends under its minimum is told from those that recovered" w
   })
 }
 
+test "a service that ends two copies short is still under its minimum" with scenarios {
+  options = "--fail oak@100 --fail larch@100 --fail hazel@100 --show nothing"
+  with_tool(() => {
+    scenarios.write_file("shop", shop)
+    expect run_command("shop {options}") == CommandResult {
+      stdout: """
+        seed 1
+
+        10 reboots in 723 ticks
+        2 leaders took office, and inherited 3 approvals in flight
+        2 crashes and 1 split
+        3 outages
+        2,040 messages: 306 lost, 180 delayed, 166 repeated
+
+        service  copies  minimum  fewest healthy
+        web           5        3               3
+        api           3        2               1
+        db            3        2               0
+        cache         2        1               1
+
+        api was under its minimum for 49 ticks
+        db was under its minimum for 623 ticks, and still is
+        cedar is still waiting: api has no copy to spare
+        elm is still waiting: api has no copy to spare
+        hazel never came back, and still counts as down
+        larch never came back, and still counts as down
+        oak never came back, and still counts as down
+
+        {all_held_with_outages}
+        """,
+    }
+  })
+}
+
 // How many ticks ended with both of the pair down, by the run's events.
 fn ticks_with_both_down(run: Printout) -> Int {
   var cleared = Set<Text>(), failed = Set<Text>(), previous = 0, total = 0

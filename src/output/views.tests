@@ -1,7 +1,7 @@
 // The chart and the list of events, which the command prints above its summary.
 import server/scenarios { CommandResult, run_command }
 import /src/main { shop, with_tool }
-import ./printout { all_held }
+import ./printout { all_held, all_held_with_outages }
 
 test "--show chooses what comes before the summary" with scenarios {
   with_tool(() => {
@@ -68,6 +68,96 @@ test "a chart draws failed machines, and a service that's under its minimum" wit
         held: a new leader accounts for approvals in flight
         held: once things settle, every safe reboot happens
 
+        """,
+    }
+  })
+}
+
+test "a chart draws a leader that's cut off, a withdrawal and more than nine copies"
+    with scenarios {
+  hosts = List.filled_by(11, id => "machine w{id} web\n").join("")
+  options = "--coordinators 3 --reboots 1 --splits 20 --cancel w3@160 --seed 4"
+  with_tool(() => {
+    scenarios.write_file("wide", "service web 8\n{hosts}machine spare #1 web\n")
+    expect run_command("wide {options}") == CommandResult {
+      stdout: """
+        seed 4
+
+        network   ~~~~~~~~~~~~~~~~~~~~~~~~~~~~~~~~~~~~~~~~~~~~~~~~~~~~~~~~~~~~~~~~
+        c0        ...../////xxxxxx......//...////////////////xxxxxxxxxxxxx.///////
+        c1        ....LLLLLLLLLLLLLLLL...........xxxxxxxxxxx......................
+        c2        .......................LLLLLLLLLLLLLLLLLLLLLLLLLLLLlllllLLLLLLLL
+        w0        ......------------##########....................................
+        w1        ....................---------------------------###############..
+        w2        ..........------------------###############.....................
+        w3        .....................---........................................
+        w4        .....-###########...............................................
+        w5        .............-------------------------------#########...........
+        w6        ...........------------------#########..........................
+        w7        ................----------------------------#########...........
+        w8        .----################...........................................
+        w9        ........-----------------##############.........................
+        w10       .----######################.....................................
+        spare     .....................---########................................
+        web >= 8  +++++9888888888889888999988998888888889+++++999888888+++++++++++
+
+        columns are 7 ticks apart
+        network       ~ faulty   . settled
+        coordinators  L leader   x crashed   / cut off   l leader, but cut off
+        machines      - waiting  # cleared, and not yet healthy again
+        services      healthy copies (+ is over 9, ! is under the minimum)
+
+        11 reboots in 441 ticks
+        2 leaders took office, and inherited 3 approvals in flight
+        3 crashes and 5 splits
+        1 request withdrawn
+        669 messages: 182 lost, 51 delayed, 46 repeated
+
+        service  copies  minimum  fewest healthy
+        web          11        8               8
+
+        {all_held}
+        """,
+    }
+  })
+}
+
+test "the events list marks, and a withdrawal whose request never reached the log" with scenarios {
+  options = "--coordinators 3 --reboots 1 --lose 40 --settle 200 --fail yew@60-260 --cancel ash@120"
+  with_tool(() => {
+    scenarios.write_file("dbs", "service db 1\nmachine yew db\nmachine ash db\n")
+    expect run_command("dbs {options} --seed 1 --show events") == CommandResult {
+      stdout: """
+        seed 1
+
+            60  yew fails
+            78  ash asks to reboot
+            80  c1 leads term 3, with 0 approvals in flight
+            85  committed from term 3: take office
+           113  committed from term 3: mark yew failed
+           120  ash is told to cancel
+           131  committed from term 3: withdraw ash
+           200  the network settles
+           260  yew is repaired
+           264  committed from term 3: mark yew repaired
+           305  yew asks to reboot
+           311  committed from term 3: enqueue yew
+           311  committed from term 3: approve yew
+           312  yew goes down
+           361  yew reports healthy
+           366  committed from term 3: recover yew
+
+        1 reboot in 368 ticks
+        1 leader took office, and inherited 0 approvals in flight
+        0 crashes and 0 splits
+        1 outage
+        1 request withdrawn
+        348 messages: 54 lost, 13 delayed, 8 repeated
+
+        service  copies  minimum  fewest healthy
+        db            2        1               1
+
+        {all_held_with_outages}
         """,
     }
   })
