@@ -1,5 +1,5 @@
 // Runs coordinators and machines on the simulated network, a tick at a time, under audit.
-part trouble, outages, cancels
+part trouble, outages, cancels, stall
 
 import random { Rng }
 import ./coordinator { Coordinator }
@@ -86,8 +86,7 @@ type World {
   fleet_audit: FleetAudit,
   log_audit: LogAudit = LogAudit(),
   leading: List<Bool>,  // whether each node was a leader when it was last inspected
-  last_progress: Tick = 0,
-  deadline: Tick,  // after which a cluster that has work to do is stuck
+  stall: StallClock,
   events: List<Event> = [],
 }
 
@@ -116,7 +115,7 @@ fn World.new(fleet: Frozen<Fleet>, scenario: Scenario, seed: Int) -> World {
     cancels: scenario.cancels.sorted_by(cancel => (cancel.tick, cancel.machine)),
     fleet_audit: FleetAudit(fleet),
     leading: List.filled(size, false),
-    deadline: scenario.settles_at,
+    stall: StallClock { deadline: scenario.settles_at },
   }
 }
 
@@ -141,36 +140,6 @@ fn World.run_to_end(edit self) -> Ending {
 
   @check_stored(0)
   :finished
-}
-
-fn World.check_for_stall(self, machine: MachineId, what: Str) {
-  if @now > @deadline {
-    detail = "{@fleet_audit.name_of(machine)} {what}, but nothing has since tick {@last_progress}"
-    fail Violation { rule: :progress, detail }
-  }
-}
-
-fn World.note_progress(edit self) {
-  @last_progress = @now
-  @renew_deadline()
-}
-
-// The deadline is set in advance, so that a stuck cluster can't put it off by electing leaders.
-fn World.renew_deadline(edit self) { @deadline = max(@now, @scenario.settles_at) + @patience() }
-
-// How long a settled cluster may go without progress. That's time for dozens of elections, and for
-// what a new leader has to do before it can commit anything: find where a follower's log parts from
-// its own, going back one earlier leader's entries in each round trip, and then copy the whole log.
-fn World.patience(self) -> Int {
-  round_trip = 2 * network.usual_latency
-  1000 + 200 * @nodes.size + round_trip * @log_audit.leaders.size + @max_log_size()
-}
-
-// Beyond what's committed, a log has at most a request and its approval or withdrawal for each
-// machine, two marks for each outage, and an entry for each leader. The logs aren't measured, or
-// one that kept growing would never be stuck.
-fn World.max_log_size(self) -> Int {
-  @log_audit.chosen.size + 2 * @machines.size + 2 * @outages.begun + @log_audit.leaders.size
 }
 
 // A machine that has more to do, and could safely do it.
@@ -215,7 +184,7 @@ fn World.step(edit self) {
 fn World.deliver(edit self, mail: Mail) {
   reply = match mail {
     :peer(packet) => {
-      if @is_setback(packet) { @renew_deadline() }
+      @allow_for_setback(packet)
       @nodes[packet.to].receive(@now, packet)
     }
     :report(to, report) => @nodes[to].hear(report)
@@ -227,15 +196,6 @@ fn World.deliver(edit self, mail: Mail) {
   }
 
   if reply is some(sent) { @network.send(@now, sent) }
-}
-
-// A later term in a dead coordinator's delayed mail forces an election, and so the catching up
-// starts again. The dead send no more, so this can't go on for ever.
-fn World.is_setback(self, packet: Packet) -> Bool {
-  receiver = @nodes[packet.to]
-  not @nodes[packet.from].is_running
-    and receiver.is_running
-    and packet.term > receiver.coordinator.replica.disk.term
 }
 
 fn World.deliver_answer(edit self, answer: machine.Answer) {
