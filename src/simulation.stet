@@ -1,5 +1,5 @@
 // Runs coordinators and machines on the simulated network, a tick at a time, under audit.
-part trouble, outages, cancels, stall
+part timers, trouble, outages, cancels, inspection, stall
 
 import random { Rng }
 import ./coordinator { Coordinator }
@@ -13,15 +13,6 @@ import ./node { Node }
 import ./outcome { Election, Ending, Event, Happening, Outcome, Standing }
 import ./replica { NodeId, Packet }
 import ./rules { Violation }
-
-// How long machines take, in ticks.
-const max_idle_time = 150
-const min_reboot_time = 40
-const max_reboot_time = 120
-const retry_interval = 20
-
-// A machine that will have no more reboots is next due then, so that no tick spends time on it.
-const far_future = 1 << 50
 
 pub type ClusterSize = Int
   where it != 0, "must be at least 1", 1 <= it <= 255, "must be from 1 to 255"
@@ -65,9 +56,6 @@ pub fn run(fleet: Frozen<Fleet>, scenario: Scenario, seed: Int) -> Outcome {
   var world = World(fleet, scenario, seed)
   world.play_out()
 }
-
-// A machine, and when it next acts by itself.
-type TimedMachine { machine: Machine, due: Tick }
 
 type World {
   scenario: Scenario,
@@ -198,110 +186,9 @@ fn World.deliver(edit self, mail: Mail) {
   if reply is some(sent) { @network.send(@now, sent) }
 }
 
-fn World.deliver_answer(edit self, answer: machine.Answer) {
-  id = answer.machine()
-  before = @machines[id].machine.phase
-  @machines[id].machine.hear(answer)
-  if @machines[id].machine.phase == before { return }
-
-  @note_progress()
-  if @machines[id].machine.phase == :rebooting {
-    @machines[id].due = @now + @rng.between(min_reboot_time, max_reboot_time)
-    @record(:went_down(id))
-    @fleet_audit.went_down(id)
-  } else if @machines[id].machine.phase == :withdrawn {
-    @machines[id].due = far_future
-    @fleet_audit.stopped_withdrawing(id)
-  } else {
-    @machines[id].due = @now + @rng.below(max_idle_time)
-    @fleet_audit.stopped_reporting(id)
-  }
-}
-
-fn World.wake(edit self, id: MachineId) {
-  if @machines[id].machine.is_failed() { return }
-  match @machines[id].machine.phase {
-    :idle => {
-      if @machines[id].machine.finished == @scenario.reboots or @machines[id].machine.is_told {
-        @machines[id].due = far_future
-        return
-      }
-
-      @machines[id].machine.ask()
-      @record(:asked(id))
-      @fleet_audit.asked(id)
-    }
-    :rebooting => {
-      if @is_broken[id] {
-        @machines[id].due = far_future
-        return
-      }
-
-      @machines[id].machine.come_back()
-      @record(:came_back(id))
-      @fleet_audit.came_back(id)
-    }
-    :withdrawn => return
-    :asking | :reporting => {}
-  }
-
-  report = @machines[id].machine.report() else panic("a machine that has woken has a report")
-  @send_report(report)
-  @machines[id].due = @now + retry_interval
-}
-
 // Its sender doesn't know who leads, so it goes to every coordinator.
 fn World.send_report(edit self, report: Report) {
   for to in 0..@nodes.size { @network.send(@now, :report(to, report)) }
-}
-
-// Shows the audits what has changed in one node, before any mail that it sent can arrive.
-fn World.inspect(edit self, id: NodeId) {
-  is_leader = @nodes[id].is_leader()
-  if is_leader != @leading[id] {
-    @leading[id] = is_leader
-    if is_leader { @inspect_new_leader(id) } else { @record(:deposed(id)) }
-  }
-
-  known = @log_audit.chosen.size
-  replica = @nodes[id].coordinator.replica
-  @log_audit.compare(id, replica.disk, replica.committed)
-  if @log_audit.chosen.size > known { @check_stored(known) }
-  for at in known..@log_audit.chosen.size {
-    entry = @log_audit.chosen[at]
-    if entry.decision != :take_office { @note_progress() }
-    @record(:committed(entry))
-    @fleet_audit.committed(entry.decision)
-  }
-}
-
-fn World.inspect_new_leader(edit self, id: NodeId) {
-  leader = @nodes[id].coordinator
-  term = leader.replica.disk.term
-  @log_audit.elected(leader.replica.disk)
-  was_down = down_at_handover(leader)
-  if not @log_audit.is_outdated(term) {
-    @fleet_audit.handed_over(machine => was_down[machine])
-    @fleet_audit.outages_handed_over(machine => leader.planned.tallies[machine].is_marked_failed())
-  }
-
-  @record(:elected(Election { leader: id, term, in_flight: was_down.count(is_down => is_down) }))
-}
-
-// Whether a new leader counted each machine as cleared when it took office. It has made approvals
-// of its own since, in the same tick.
-fn down_at_handover(leader: Coordinator) -> List<Bool> {
-  disk = leader.replica.disk
-  var was_down = leader.planned.tallies.map(tally => tally.is_cleared())
-  for entry in disk.log[disk.log.partition_point(entry => entry.term < disk.term)..] {
-    if entry.decision is :approve(machine) { was_down[machine] = false }
-  }
-
-  was_down
-}
-
-fn World.check_stored(self, start: Size) {
-  @log_audit.check_stored(@nodes.map(node => node.coordinator.replica.disk.log[..]), start)
 }
 
 fn World.record(edit self, what: Happening) { @events.push(Event { tick: @now, what }) }
