@@ -5,10 +5,6 @@ part of simulation
 const min_outage_time = 50
 const max_outage_time = 400
 
-// Outages have their own random numbers, so that they change nothing until the first one begins.
-// This stream comes after those of the largest cluster's nodes.
-const outage_stream = 2 + 255
-
 // An outage with no end is for good.
 pub data Outage { machine: MachineId, start: Tick, end: Tick? }
 

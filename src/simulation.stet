@@ -14,8 +14,18 @@ import ./outcome { Election, Ending, Event, Happening, Outcome, Standing }
 import ./replica { NodeId, Packet }
 import ./rules { Violation }
 
+const max_cluster_size = 255
+
+// Each source of chance has its own stream of the seed's random numbers, so that outages, for one,
+// change nothing until the first one begins. To renumber a stream would change every seed's run.
+const world_stream = 0  // for the machines' timers, crashes and splits
+const network_stream = 1
+const first_node_stream = 2
+const outage_stream = first_node_stream + max_cluster_size
+
+// The range rules out 0 too. `it != 0` is only there to give `--coordinators 0` its own message.
 pub type ClusterSize = Int
-  where it != 0, "must be at least 1", 1 <= it <= 255, "must be from 1 to 255"
+  where it != 0, "must be at least 1", 1 <= it <= max_cluster_size, "must be from 1 to 255"
 
 pub type PerThousand = Int where 0 <= it <= 1000
 
@@ -80,7 +90,7 @@ type World {
 
 fn World.new(fleet: Frozen<Fleet>, scenario: Scenario, seed: Int) -> World {
   size = scenario.coordinators
-  var rng = random.stream(seed, 0)
+  var rng = random.stream(seed, world_stream)
   machines = List.filled_by(fleet.hosts.size, id => TimedMachine {
     machine: Machine(id),
     due: rng.below(max_idle_time),
@@ -92,8 +102,11 @@ fn World.new(fleet: Frozen<Fleet>, scenario: Scenario, seed: Int) -> World {
   World {
     scenario,
     rng,
-    network: Network(random.stream(seed, 1), scenario.faults),
-    nodes: List.filled_by(size, id => Node(fleet, id, size, random.stream(seed, 2 + id))),
+    network: Network(random.stream(seed, network_stream), scenario.faults),
+    nodes: List.filled_by(
+      size,
+      id => Node(fleet, id, size, random.stream(seed, first_node_stream + id)),
+    ),
     machines,
     is_broken,
     outages: Outages {
