@@ -90,42 +90,44 @@ type Layout = List<[Bool; 3]> where 1 <= it.size <= 6
 type Spare = Int where 0 <= it <= 2
 type SmallCluster = u8 where 1 <= it <= 5
 
-fn fleet_from(layout: Layout, spares: [Spare; 3]) -> Frozen<Fleet> {
+// Any fleet and any weather.
+data Setup { layout: Layout, spares: [Spare; 3], coordinators: SmallCluster, faults: Faults }
+
+fn Setup.fleet(self) -> Frozen<Fleet> {
   var text = ""
-  for id, spare in spares {
-    text += "service s{id} {max(layout.count(runs => runs[id]) - spare, 0)}\n"
+  for id, spare in @spares {
+    text += "service s{id} {max(@layout.count(runs => runs[id]) - spare, 0)}\n"
   }
 
-  for id, runs in layout {
+  for id, runs in @layout {
     text += "machine m{id} {[0, 1, 2].filter(s => runs[s]).map(s => "s{s}").join(" ")}\n"
   }
 
   fleet_of(text)
 }
 
+fn Setup.scenario(self) -> Scenario {
+  Scenario { ..stormy(@coordinators), reboots: 2, faults: @faults, settles_at: 600 }
+}
+
+// Whether one of the machine's services has no copy to spare, once the `lost` machines are gone.
+fn Setup.is_needed(self, id: MachineId, lost: [MachineId] = []) -> Bool {
+  [0, 1, 2].any(
+    service => @layout[id][service] and lost.count(it => @layout[it][service]) >= @spares[service]
+  )
+}
+
 test "in any fleet and any weather, just the machines that can be spared reboot" (
-  layout: Layout,
-  spares: [Spare; 3],
-  coordinators: SmallCluster,
-  faults: Faults,
+  setup: Setup,
   crashes: PerThousand,
   splits: PerThousand,
   seed: u32,
 ) {
-  scenario = Scenario {
-    ..stormy(coordinators),
-    reboots: 2,
-    faults,
-    crashes,
-    splits,
-    settles_at: 600,
-  }
-
-  outcome = run(fleet_from(layout, spares), scenario, seed)
+  scenario = Scenario { ..setup.scenario(), crashes, splits }
+  outcome = run(setup.fleet(), scenario, seed)
   expect outcome.ending == :finished
-  for id, runs in layout {
-    is_needed = [0, 1, 2].any(service => runs[service] and spares[service] == 0)
-    expect outcome.machines[id].finished == if is_needed { 0 } else { 2 }
+  for id in 0..setup.layout.size {
+    expect outcome.machines[id].finished == if setup.is_needed(id) { 0 } else { 2 }
   }
 }
 
@@ -332,13 +334,13 @@ test "the dead include the leader, and stay down while the rest finish" (seed: u
   world.wait(200)
   leaders = world.ids_where(node => node.is_leader())
   world.wait(1)
-  dead = world.ids_where(node => not node.is_running)
+  dead = world.crashed()
   expect dead.size == scenario.dead and (leaders.is_empty() or dead.any(id => leaders.has(id)))
 
   remains = dead.map(id => world.nodes[id].coordinator)
   outcome = world.play_out()
   expect outcome.ending == :finished and outcome.reboots() == 12
-  expect world.ids_where(node => not node.is_running) == dead
+  expect world.crashed() == dead
   expect dead.map(id => world.nodes[id].coordinator) == remains
 }
 
@@ -370,7 +372,7 @@ test "the leaders, crashes and splits that a run reports are just those that hap
     }
 
     seen = world.events.size
-    expect world.ids_where(node => not node.is_running) == crashed.sorted()
+    expect world.crashed() == crashed.sorted()
     expect world.ids_where(node => node.is_leader()) == leaders.sorted()
     expect world.network.cut_off == cut_off
   }
@@ -398,7 +400,7 @@ test "a crash that waits strikes a leader whose approval isn't committed yet" (s
   world.trouble.is_ambush_set = true
   while world.nodes.all(node => node.is_running) and world.now < 10_000 { world.wait(1) }
 
-  [victim] = world.ids_where(node => not node.is_running) else panic("one crash was due")
+  [victim] = world.crashed() else panic("one crash was due")
   in_flight = world.nodes[victim].coordinator.replica.disk.log[world.log_audit.chosen.size..]
   expect in_flight.any(entry => entry.decision is :approve(_))
   expect not world.trouble.is_ambush_set
@@ -605,8 +607,11 @@ test "a run goes just as it would without outages until the first one begins" (s
 
 type OutageRate = Int where 0 <= it <= 50
 type Start = Int where 0 <= it <= 800
-data Loss { machine: u8, start: Start }
-type Losses = List<Loss> where it.size <= 2
+
+// Whom a drawn outage or cancel strikes, and when.
+data Target { index: u8, tick: Start }
+
+fn Target.machine_in(self, fleet: Fleet) -> MachineId { Int(@index) % fleet.hosts.size }
 
 // Checks from the events alone that failed machines do nothing, and that each approval left the
 // minimum on machines that were neither cleared nor in an outage that the log had.
@@ -640,37 +645,25 @@ fn expect_no_harm(fleet: Fleet, events: [Event]) {
   }
 }
 
+type Losses = List<Target> where it.size <= 2
+
 test "with outages in any fleet and any weather, just the reboots that are safe happen" (
-  layout: Layout,
-  spares: [Spare; 3],
-  coordinators: SmallCluster,
-  faults: Faults,
+  setup: Setup,
   outages: OutageRate,
   losses: Losses,
   seed: u32,
 ) {
-  fleet = fleet_from(layout, spares)
-  planned_outages = losses.map(loss => outage(Int(loss.machine) % layout.size, loss.start, none))
-  scenario = Scenario {
-    ..stormy(coordinators),
-    reboots: 2,
-    faults,
-    outages,
-    planned_outages,
-    settles_at: 600,
-  }
-
+  fleet = setup.fleet()
+  planned_outages = losses.map(loss => outage(loss.machine_in(fleet), loss.tick, none))
+  scenario = Scenario { ..setup.scenario(), outages, planned_outages }
   outcome = run(fleet, scenario, seed)
   expect outcome.ending == :finished
   expect_no_harm(fleet, outcome.events)
 
-  ids: List<MachineId> = List.filled_by(layout.size, id => id)
+  ids: List<MachineId> = List.filled_by(setup.layout.size, id => id)
   lost = ids.filter(id => outcome.machines[id].is_failed)
-  for id, runs in layout {
-    is_needed = [0, 1, 2].any(
-      service => runs[service] and lost.count(it => layout[it][service]) >= spares[service]
-    )
-    expect lost.has(id) or is_needed or outcome.machines[id].finished == 2
+  for id in 0..setup.layout.size {
+    expect lost.has(id) or setup.is_needed(id, lost) or outcome.machines[id].finished == 2
 
     // A loss begins early if a random outage runs into it, and the run may end before its own
     // start.
@@ -832,8 +825,6 @@ test "a run goes just as it would without a cancel, until that changes what a ma
   }
 }
 
-type Cancels = List<Loss> where it.size <= 6
-
 // Checks from the events alone that no machine asks once it's told, or is queued, cleared or
 // rebooted once it's withdrawn. Returns the machines that were told.
 fn expect_cancels_obeyed(events: [Event]) -> Set<MachineId> {
@@ -855,32 +846,23 @@ fn expect_cancels_obeyed(events: [Event]) -> Set<MachineId> {
   told
 }
 
+type Cancels = List<Target> where it.size <= 6
+
 test "with cancels in any fleet and any weather, the other machines have all their safe reboots" (
-  layout: Layout,
-  spares: [Spare; 3],
-  coordinators: SmallCluster,
-  faults: Faults,
+  setup: Setup,
   outages: OutageRate,
   drawn: Cancels,
   seed: u32,
 ) {
-  fleet = fleet_from(layout, spares)
-  cancels = drawn.map(it => cancel(Int(it.machine) % layout.size, it.start))
-  scenario = Scenario {
-    ..stormy(coordinators),
-    reboots: 2,
-    faults,
-    outages,
-    cancels,
-    settles_at: 600,
-  }
-
+  fleet = setup.fleet()
+  cancels = drawn.map(it => cancel(it.machine_in(fleet), it.tick))
+  scenario = Scenario { ..setup.scenario(), outages, cancels }
   outcome = run(fleet, scenario, seed)
   expect outcome.ending == :finished
   expect_no_harm(fleet, outcome.events)
 
   told = expect_cancels_obeyed(outcome.events)
-  for id, runs in layout {
+  for id in 0..setup.layout.size {
     expect told.has(id) == cancels.any(it => it.machine == id and it.tick < outcome.ticks)
     if told.has(id) {
       // Each of its requests ended in a reboot or a withdrawal.
@@ -888,8 +870,7 @@ test "with cancels in any fleet and any weather, the other machines have all the
       expect ticks_of(outcome, :asked(id)).size
         == outcome.machines[id].finished + commits_of(outcome, :withdraw(id)).size
     } else {
-      is_needed = [0, 1, 2].any(service => runs[service] and spares[service] == 0)
-      expect outcome.machines[id].finished == if is_needed { 0 } else { 2 }
+      expect outcome.machines[id].finished == if setup.is_needed(id) { 0 } else { 2 }
     }
   }
 }
