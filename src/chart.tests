@@ -1,18 +1,14 @@
 import ./log { Entry }
-import ./network { Traffic }
 import ./outcome { Election, Event }
-import ./samples { fleet_of }
+import ./samples { blank_outcome, fleet_of }
 import ./simulation
 
 // Draws one happening in each tick, from tick 1.
 fn chart_of(happenings: [Happening], ticks: Size, outages: simulation.PerThousand = 0) -> Text {
   outcome = Outcome {
-    ending: :finished,
+    ..blank_outcome(),
     ticks,
     events: List.filled_by(happenings.size, at => Event { tick: at + 1, what: happenings[at] }),
-    traffic: Traffic {},
-    lowest: [],
-    machines: [],
   }
 
   scenario = Scenario { coordinators: 2, reboots: 1, outages }

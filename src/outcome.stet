@@ -11,10 +11,9 @@ pub data Outcome {
   ticks: Tick,
   events: List<Event>,
   traffic: Traffic,
-  lowest: List<Int>,  // each service's fewest healthy copies
-  // how many ended with it under its minimum, if any did
-  ticks_under: Map<ServiceId, Size> = Map(),
-  ended_under: Set<ServiceId> = Set(),  // the services that were still under at the end
+  lowest: List<Int>,                  // each service's fewest healthy copies
+  ticks_under: Map<ServiceId, Size>,  // how long each service was under its minimum, if it was
+  ended_under: Set<ServiceId>,        // the services that were still under at the end
   machines: List<Standing>,
 }
 
@@ -27,8 +26,8 @@ pub data Standing {
   finished: Size,
   phase: Phase,
   blocker: ServiceId?,
-  is_failed: Bool = false,
-  is_told: Bool = false,  // to cancel
+  is_failed: Bool,
+  is_told: Bool,  // to cancel
 }
 
 // Why a machine didn't have all its reboots or is still down, in a run that finished.

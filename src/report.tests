@@ -2,7 +2,7 @@ import ./log { Entry }
 import ./network { Traffic }
 import ./outcome { Election, Event, Standing }
 import ./rules { Violation }
-import ./samples { fleet_of }
+import ./samples { blank_outcome, blank_standing, fleet_of }
 import ./simulation { Cancel }
 
 const pair = "service web 1\nmachine a web\nmachine b web"
@@ -12,6 +12,7 @@ const with_outages = Scenario { ..plain, outages: 1 }
 
 fn stuck(ending: Ending) -> Outcome {
   Outcome {
+    ..blank_outcome(),
     ending,
     ticks: 1200,
     events: [
@@ -21,8 +22,8 @@ fn stuck(ending: Ending) -> Outcome {
     traffic: Traffic { sent: 40, lost: 3, repeated: 2, delayed: 1 },
     lowest: [1],
     machines: [
-      Standing { finished: 0, phase: :rebooting, blocker: 0 },
-      Standing { finished: 1, phase: :asking, blocker: 0 },
+      Standing { ..blank_standing, finished: 0, phase: :rebooting, blocker: 0 },
+      Standing { ..blank_standing, finished: 1, phase: :asking, blocker: 0 },
     ],
   }
 }

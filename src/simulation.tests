@@ -1,7 +1,7 @@
 // These helpers serve the tests of this module's parts too.
 import ./log
 import ./rules
-import ./samples { fleet_of, overlapping }
+import ./samples { blank_standing, fleet_of, overlapping }
 
 const rough = Faults { lost: 25, repeated: 25, delayed: 10, max_delay: 300 }
 
@@ -164,7 +164,8 @@ test "a machine that can never be spared waits, and holds up no other" (seed: u3
   outcome = run(fleet, Scenario { coordinators: 3, reboots: 2 }, seed)
   expect outcome.ending == :finished
   expect outcome.machines.map(each => each.finished) == [0, 2, 2]
-  expect outcome.machines[0] == Standing { finished: 0, phase: :asking, blocker: 0 }
+  expect outcome.machines[0]
+    == Standing { ..blank_standing, finished: 0, phase: :asking, blocker: 0 }
 }
 
 test "a seed repeats its run" {

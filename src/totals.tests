@@ -1,5 +1,5 @@
 import ./outcome { Election, Event }
-import ./samples { fleet_of, overlapping }
+import ./samples { blank_outcome, blank_standing, fleet_of, overlapping }
 
 // A run in which each count is a different multiple of `scale`.
 fn outcome_of(scale: Size, lowest: [Int]) -> Outcome {
@@ -8,12 +8,12 @@ fn outcome_of(scale: Size, lowest: [Int]) -> Outcome {
   events.grow_by(2 * scale, Event { tick: 0, what: :crashed(0) })
   events.grow_by(3 * scale, Event { tick: 0, what: :split([0]) })
   Outcome {
-    ending: :finished,
+    ..blank_outcome(),
     ticks: 100 * scale,
     events,
     traffic: Traffic { sent: 50 * scale, lost: 4 * scale, repeated: 5 * scale, delayed: 6 * scale },
     lowest,
-    machines: [outcome.Standing { finished: 8 * scale, phase: :idle, blocker: none }],
+    machines: [outcome.Standing { ..blank_standing, finished: 8 * scale }],
   }
 }
 
