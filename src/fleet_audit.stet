@@ -31,7 +31,7 @@ pub type FleetAudit {
   // or from the moment that its approval is committed, which is before it can know.
   pub readonly healthy: List<Int>,
   pub readonly lowest: List<Int>,
-  pub readonly ticks_under: Map<ServiceId, Size> = Map(),  // of the services that have dipped
+  pub readonly ticks_under: Map<ServiceId, Size> = Map(),  // of those that have been under
 
   // The copies that the committed log counts as up. Approvals are judged by these.
   logged: List<Int>,

@@ -72,8 +72,32 @@ pub fn Outcome.elections(self) -> List<Election> {
   @events.filter_map(event => if event.what is :elected(election) { election } else { none })
 }
 
-pub fn Outcome.down_after_cancel(self) -> Set<MachineId> {
-  claim every id: MachineId { result.has(id) == goes_down_once_told(@events, id) }
+// Bad news of a service or a machine, which a run can have even though the rules held.
+pub type Finding =
+  | was_under(ServiceId)  // its minimum
+  | ended_under(ServiceId)
+  | down_after_cancel(MachineId)
+  | left_waiting(MachineId)
+  | never_back(MachineId)
+
+pub fn Outcome.findings(self) -> List<Finding> {
+  var findings = List<Finding>()
+  for id, _ in @ticks_under { findings.push(:was_under(id)) }
+  for id in @ended_under { findings.push(:ended_under(id)) }
+  for id in @down_after_cancel() { findings.push(:down_after_cancel(id)) }
+  for id, machine in @machines {
+    holdup = machine.holdup() else continue
+    findings.push(match holdup {
+      :waiting_for(_) => :left_waiting(id)
+      :never_back => :never_back(id)
+    })
+  }
+
+  findings
+}
+
+fn Outcome.down_after_cancel(self) -> Set<MachineId> {
+  claim every id: MachineId { result.has(id) == is_down_after_cancel_in(@events, id) }
 
   var told = Set<MachineId>(), down = Set<MachineId>()
   for at, event in @events {
@@ -86,7 +110,7 @@ pub fn Outcome.down_after_cancel(self) -> Set<MachineId> {
   down
 }
 
-pub spec fn goes_down_once_told(events: [Event], id: MachineId) -> Bool {
+spec fn is_down_after_cancel_in(events: [Event], id: MachineId) -> Bool {
   any at, event in events {
     event.what == :went_down(id) and is_told_in(events[..at], id)
   }

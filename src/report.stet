@@ -1,7 +1,7 @@
 // Says in words how a run went.
 import unicode
 import ./fleet { Fleet }
-import ./outcome { Ending, Outcome }
+import ./outcome { Ending, Finding, Outcome }
 import ./rules { Rule }
 import ./simulation { Scenario }
 import ./totals { Occurrences, Totals }
@@ -9,24 +9,36 @@ import ./totals { Occurrences, Totals }
 pub fn describe(fleet: Fleet, scenario: Scenario, seed: Int, outcome: Outcome) -> Text {
   var totals = Totals(fleet)
   totals.add(seed, outcome)
-  paragraphs([
-    counts(scenario, totals) + deaths_untried(scenario.dead, outcome),
-    services(fleet, totals),
-    dips(fleet, outcome) + late_cancels(fleet, outcome) + left_over(fleet, outcome),
-    verdict(scenario, outcome.ending),
-  ])
+  summary(fleet, scenario, totals, outcome.ending, (finding, _) => in_run(fleet, finding, outcome))
 }
 
 // For several runs, in all of which the rules held.
 pub fn describe_all(fleet: Fleet, scenario: Scenario, totals: Totals) -> Text {
   paragraphs([
     "{totals.runs.with_noun("run", "runs")}\n",
-    counts(scenario, totals) + deaths_untried_in_any(scenario.dead, totals),
+    summary(fleet, scenario, totals, :finished, (finding, runs) => in_runs(fleet, finding, runs)),
+  ])
+}
+
+fn summary(
+  fleet: Fleet,
+  scenario: Scenario,
+  totals: Totals,
+  ending: Ending,
+  line_for: fn(Finding, Occurrences) -> Text,
+) -> Text {
+  // A run that broke a rule was cut short, so what it left undone means nothing.
+  (warning, bad_news) = if ending == :finished {
+    (deaths_untried(scenario.dead, totals), findings(totals, line_for))
+  } else {
+    ("", "")
+  }
+
+  paragraphs([
+    counts(scenario, totals) + warning,
     services(fleet, totals),
-    dips_in_any(fleet, totals)
-      + late_cancels_in_any(fleet, totals)
-      + left_over_in_any(fleet, totals),
-    verdict(scenario, :finished),
+    bad_news,
+    verdict(scenario, ending),
   ])
 }
 
@@ -35,16 +47,16 @@ fn paragraphs(texts: [Text]) -> Text { texts.filter(text => not text.is_empty())
 fn counts(scenario: Scenario, totals: Totals) -> Text {
   leaders = totals.leaders.with_noun("leader", "leaders")
   inherited = totals.inherited.with_noun("approval", "approvals")
-  outages = if scenario.has_outages() {
-    "{totals.outages.with_noun("outage", "outages")}\n"
-  } else {
-    ""
-  }
+  var text = """
+    {totals.reboots.with_noun("reboot", "reboots")} in {totals.ticks.with_noun("tick", "ticks")}
+    {leaders} took office, and inherited {inherited} in flight
+    {totals.crashes.with_noun("crash", "crashes")} and {totals.splits.with_noun("split", "splits")}
 
-  withdrawals = if scenario.cancels.is_empty() {
-    ""
-  } else {
-    "{totals.withdrawals.with_noun("request", "requests")} withdrawn\n"
+    """
+
+  if scenario.has_outages() { text += "{totals.outages.with_noun("outage", "outages")}\n" }
+  if not scenario.cancels.is_empty() {
+    text += "{totals.withdrawals.with_noun("request", "requests")} withdrawn\n"
   }
 
   traffic = totals.traffic
@@ -53,22 +65,15 @@ fn counts(scenario: Scenario, totals: Totals) -> Text {
     (traffic.delayed, "delayed"),
     (traffic.repeated, "repeated"),
   ].map(((count, fate)) => "{count.with_commas()} {fate}")
-  """
-    {totals.reboots.with_noun("reboot", "reboots")} in {totals.ticks.with_noun("tick", "ticks")}
-    {leaders} took office, and inherited {inherited} in flight
-    {totals.crashes.with_noun("crash", "crashes")} and {totals.splits.with_noun("split", "splits")}
-    {outages}{withdrawals}{traffic.sent.with_noun("message", "messages")}: {faults.join(", ")}
-
-    """
+  text + "{traffic.sent.with_noun("message", "messages")}: {faults.join(", ")}\n"
 }
 
-fn deaths_untried(dead: u8, outcome: Outcome) -> Text {
-  if dead == 0 or outcome.has_settled() or outcome.ending != :finished { return "" }
-  "--dead had no effect: the run ended before the network settled\n"
-}
-
-fn deaths_untried_in_any(dead: u8, totals: Totals) -> Text {
+fn deaths_untried(dead: u8, totals: Totals) -> Text {
   if dead == 0 or totals.unsettled == 0 { return "" }
+  if totals.runs == 1 {
+    return "--dead had no effect: the run ended before the network settled\n"
+  }
+
   runs = totals.unsettled.with_noun("run", "runs")
   "--dead had no effect in {runs}, which ended before the network settled\n"
 }
@@ -83,92 +88,55 @@ fn services(fleet: Fleet, totals: Totals) -> Text {
   unicode.format_table(rows, [:left, :right, :right, :right])
 }
 
-fn dips(fleet: Fleet, outcome: Outcome) -> Text {
-  if outcome.ending != :finished { return "" }
-  var text = ""
-  for id, service in fleet.services {
-    ticks = outcome.ticks_under.get(id) else continue
-    still = if outcome.ended_under.has(id) { ", and still is" } else { "" }
-    text += "{service.name} was under its minimum for {ticks.with_noun("tick", "ticks")}{still}\n"
-  }
-
-  text
+fn findings(totals: Totals, line_for: fn(Finding, Occurrences) -> Text) -> Text {
+  entries = totals.findings.entry_list().sorted_by(entry => place_of(entry.key))
+  entries.map(entry => line_for(entry.key, entry.value)).join("")
 }
 
-fn dips_in_any(fleet: Fleet, totals: Totals) -> Text {
-  var text = ""
-  for id, service in fleet.services {
-    if totals.dipped.get(id) is some(occurrences) {
-      text += "{service.name} was under its minimum {in_runs(occurrences)}\n"
-    }
-
-    if totals.ended_under.get(id) is some(occurrences) {
-      text += "{service.name} ended under its minimum {in_runs(occurrences)}\n"
-    }
+// Findings come in three groups, and each group is in the fleet file's order.
+fn place_of(finding: Finding) -> (Int, Int, Int) {
+  match finding {
+    :was_under(id) => (0, id, 0)
+    :ended_under(id) => (0, id, 1)
+    :down_after_cancel(id) => (1, id, 0)
+    :left_waiting(id) => (2, id, 0)
+    :never_back(id) => (2, id, 1)
   }
-
-  text
 }
 
-// The reboots that a cancel didn't stop.
-fn late_cancels(fleet: Fleet, outcome: Outcome) -> Text {
-  if outcome.ending != :finished { return "" }
-  down = outcome.down_after_cancel()
-  var text = ""
-  for id, host in fleet.hosts {
-    if down.has(id) {
-      text += "{host.name} went down after it was told to cancel\n"
-    }
+fn wording(fleet: Fleet, finding: Finding) -> Text {
+  match finding {
+    :was_under(id) => "{fleet.services[id].name} was under its minimum"
+    :ended_under(id) => "{fleet.services[id].name} ended under its minimum"
+    :down_after_cancel(id) => "{fleet.hosts[id].name} went down after it was told to cancel"
+    :left_waiting(id) => "{fleet.hosts[id].name} was left waiting"
+    :never_back(id) => "{fleet.hosts[id].name} never came back"
   }
-
-  text
 }
 
-fn late_cancels_in_any(fleet: Fleet, totals: Totals) -> Text {
-  var text = ""
-  for id, host in fleet.hosts {
-    occurrences = totals.down_after_cancel.get(id) else continue
-    text += "{host.name} went down after it was told to cancel {in_runs(occurrences)}\n"
-  }
-
-  text
+fn in_runs(fleet: Fleet, finding: Finding, occurrences: Occurrences) -> Text {
+  runs = occurrences.runs.with_noun("run", "runs")
+  "{wording(fleet, finding)} in {runs}, first with seed {occurrences.first_seed}\n"
 }
 
-// Why the machines that didn't finish couldn't.
-fn left_over(fleet: Fleet, outcome: Outcome) -> Text {
-  if outcome.ending != :finished { return "" }
-  var text = ""
-  for id, machine in outcome.machines {
-    name = fleet.hosts[id].name
-    holdup = machine.holdup() else continue
-    text += match holdup {
-      :waiting_for(service) =>
-        "{name} is still waiting: {fleet.services[service].name} has no copy to spare\n"
-      :never_back => "{name} never came back, and still counts as down\n"
+// The line for a single run has details that several runs don't share.
+fn in_run(fleet: Fleet, finding: Finding, outcome: Outcome) -> Text {
+  what = wording(fleet, finding)
+  match finding {
+    :was_under(id) => {
+      ticks = outcome.ticks_under.get(id) else panic("the finding is this outcome's")
+      still = if outcome.ended_under.has(id) { ", and still is" } else { "" }
+      "{what} for {ticks.with_noun("tick", "ticks")}{still}\n"
     }
+    :ended_under(_) => ""  // The line above has said so.
+    :down_after_cancel(_) => "{what}\n"
+    :left_waiting(id) => {
+      blocker = outcome.machines[id].blocker else panic("the finding is this outcome's")
+      service = fleet.services[blocker].name
+      "{fleet.hosts[id].name} is still waiting: {service} has no copy to spare\n"
+    }
+    :never_back(_) => "{what}, and still counts as down\n"
   }
-
-  text
-}
-
-// The machines that didn't finish in one or more of the runs.
-fn left_over_in_any(fleet: Fleet, totals: Totals) -> Text {
-  var text = ""
-  for id, host in fleet.hosts {
-    if totals.left_waiting.get(id) is some(occurrences) {
-      text += "{host.name} was left waiting {in_runs(occurrences)}\n"
-    }
-
-    if totals.never_back.get(id) is some(occurrences) {
-      text += "{host.name} never came back {in_runs(occurrences)}\n"
-    }
-  }
-
-  text
-}
-
-fn in_runs(occurrences: Occurrences) -> Text {
-  "in {occurrences.runs.with_noun("run", "runs")}, first with seed {occurrences.first_seed}"
 }
 
 // A run stops at its first violation, so it says nothing then of the other rules.

@@ -62,16 +62,16 @@ test "a run that broke a rule claims no other" {
 
 const two_services = "service web 1\nservice db 1\nmachine a web db\nmachine b web db"
 
-// Machine b failed for good while it was waiting, and db dipped before web did.
-fn dipped(ending: Ending) -> Outcome {
+// Machine b failed for good while it was waiting, and db went under before web did.
+fn went_under(ending: Ending) -> Outcome {
   var outcome = stuck(ending)
   outcome.events.push(Event { tick: 20, what: :failed(1) })
   outcome.machines[1].is_failed = true
   Outcome { ..outcome, lowest: [0, 0], ticks_under: Map.of_pairs([(1, 1100), (0, 1)]) }
 }
 
-test "with outages, a report counts them, names the services that dipped and promises less" {
-  expect describe(fleet_of(two_services), with_outages, 1, dipped(:finished)).contains("""
+test "with outages, a report counts them, names what went under and promises less" {
+  expect describe(fleet_of(two_services), with_outages, 1, went_under(:finished)).contains("""
     1 crash and 0 splits
     1 outage
     40 messages: 3 lost, 1 delayed, 2 repeated
@@ -90,11 +90,11 @@ test "with outages, a report counts them, names the services that dipped and pro
     """)
 }
 
-test "several runs add up their outages and dips" {
+test "several runs add up their outages and findings" {
   var totals = Totals(fleet_of(two_services))
   totals.add(7, stuck(:finished))
-  totals.add(8, Outcome { ..dipped(:finished), ticks_under: Map.of_pairs([(1, 5)]) })
-  totals.add(9, dipped(:finished))
+  totals.add(8, Outcome { ..went_under(:finished), ticks_under: Map.of_pairs([(1, 5)]) })
+  totals.add(9, went_under(:finished))
   text = describe_all(fleet_of(two_services), with_outages, totals)
   expect text.contains("0 splits\n2 outages\n") and text.contains("""
 
@@ -109,9 +109,9 @@ test "several runs add up their outages and dips" {
     """)
 }
 
-test "a run that broke a rule counts its outages, and says nothing of dips" {
+test "a run that broke a rule counts its outages, and has no findings" {
   ending = Ending.violated(Violation { rule: :minimum, detail: "why" })
-  outcome = Outcome { ..dipped(ending), ended_under: Set.of([fleet.ServiceId(1)]) }
+  outcome = Outcome { ..went_under(ending), ended_under: Set.of([fleet.ServiceId(1)]) }
   text = describe(fleet_of(two_services), with_outages, 1, outcome)
   expect text.contains("\n1 outage\n") and text.ends_with("""
     0

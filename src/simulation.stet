@@ -173,7 +173,8 @@ fn World.step(edit self) {
     if @machines[id].due <= @now { @wake(id) }
   }
 
-  // Until an outage begins, there's nothing to report, and a dip would have ended the run.
+  // Until an outage begins, there's nothing to report, and a service under its minimum would have
+  // ended the run.
   if @outages.begun > 0 {
     for change in @monitor.tick(@now) { @send_report(:observed(change)) }
     @fleet_audit.tick_ended()

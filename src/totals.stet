@@ -1,7 +1,7 @@
 // Adds up the outcomes of one or more runs.
-import ./fleet { Fleet, MachineId, ServiceId }
+import ./fleet { Fleet }
 import ./network { Traffic }
-import ./outcome { Outcome }
+import ./outcome { Finding, Outcome }
 
 pub data Totals {
   runs: Size = 0,
@@ -16,11 +16,7 @@ pub data Totals {
   withdrawals: Size = 0,
   traffic: Traffic = Traffic {},
   lowest: List<Int>,  // each service's fewest healthy copies, in any run
-  dipped: Map<ServiceId, Occurrences> = Map(),
-  ended_under: Map<ServiceId, Occurrences> = Map(),
-  down_after_cancel: Map<MachineId, Occurrences> = Map(),
-  left_waiting: Map<MachineId, Occurrences> = Map(),
-  never_back: Map<MachineId, Occurrences> = Map(),
+  findings: Map<Finding, Occurrences> = Map(),
 }
 
 // The runs in which something happened.
@@ -47,21 +43,7 @@ pub fn Totals.add(edit self, seed: Int, outcome: Outcome) {
   @traffic.repeated += outcome.traffic.repeated
   @traffic.delayed += outcome.traffic.delayed
   for id, copies in outcome.lowest { @lowest[id] = min(@lowest[id], copies) }
-  for id, _ in outcome.ticks_under { count_run(edit @dipped, id, seed) }
-  for id in outcome.ended_under { count_run(edit @ended_under, id, seed) }
-  for id in outcome.down_after_cancel() { count_run(edit @down_after_cancel, id, seed) }
-
-  for id, machine in outcome.machines {
-    holdup = machine.holdup() else continue
-    edit by_machine = match holdup {
-      :waiting_for(_) => @left_waiting
-      :never_back => @never_back
-    }
-
-    count_run(edit by_machine, id, seed)
+  for finding in outcome.findings() {
+    @findings.get_or_insert(finding, Occurrences { first_seed: seed }).runs += 1
   }
-}
-
-fn count_run(edit by_id: Map<Size, Occurrences>, id: Size, seed: Int) {
-  by_id.get_or_insert(id, Occurrences { first_seed: seed }).runs += 1
 }
