@@ -20,7 +20,7 @@ data Options {
   coordinators: ClusterSize = 5,  // the size of the cluster
   reboots: u32 = 3,               // how many times each machine asks to reboot
   broken: List<Text>,             // a machine that never comes back from its reboot
-  failures: List<Text>,           // a machine that fails at one tick, until another or for good
+  planned_outages: List<Text>,    // a machine that fails at one tick, until another or for good
   cancels: List<Text>,            // a machine whose reboots are called off at this tick
   lose: Percent = 15,             // percent of messages to lose
   repeat: Percent = 10,           // percent of messages to deliver twice
@@ -37,7 +37,7 @@ Options is cli.Cli {
   file as "FLEET",
   show as "--show",
   broken as "--broken MACHINE",
-  failures as "--fail MACHINE@START[-END]",
+  planned_outages as "--fail MACHINE@START[-END]",
   cancels as "--cancel MACHINE@TICK"
 }
 
@@ -49,43 +49,47 @@ type View = chart | events | nothing
 
 const last_tick = 1_000_000  // that --fail or --cancel may give
 
-type Failure = bad_input(Text) | lost_output(Text)
+type CommandError = bad_input(Text) | lost_output(Text)
 
 fn read_fleet(file: cli.File) -> Fleet {
-  text = io.read_text(file.path()) catch e { fail Failure.bad_input("{e}") }
-  fleet.parse(text) catch e { fail Failure.bad_input("{file.text()}: {e.message}") }
+  text = io.read_text(file.path()) catch e { fail CommandError.bad_input("{e}") }
+  fleet.parse(text) catch e { fail CommandError.bad_input("{file.text()}: {e.message}") }
 }
 
 fn print(text: Str) {
   io.with_stdout(add => add(text)) catch e {
-    fail Failure.lost_output("the output is incomplete: {e.text()}")
+    fail CommandError.lost_output("the output is incomplete: {e.text()}")
   }
 }
 
 fn machine_named(ids: Map<Text, MachineId>, option: Str, name: Str) -> MachineId {
-  ids.get(name) else fail Failure.bad_input("{option}: no machine is named {name}")
+  ids.get(name) else fail CommandError.bad_input("{option}: no machine is named {name}")
 }
 
-// Reads MACHINE@START or MACHINE@START-END. The name may have an @ of its own.
 fn parse_outage(ids: Map<Text, MachineId>, text: Str) -> Outage {
-  (name, some(ticks)) = text.cut_last('@') else fail malformed_outage(text)
-  (first, last) = ticks.cut('-')
-  start = parse_tick(first) else fail malformed_outage(text)
+  form = "MACHINE@START or MACHINE@START-END, with ticks"
+  (name, start, rest) = split_at_tick(text) else fail malformed("--fail", text, form)
   machine = machine_named(ids, "--fail", name)
-  digits = last else return Outage { machine, start, end: none }
-  end = parse_tick(digits) else fail malformed_outage(text)
+  digits = rest else return Outage { machine, start, end: none }
+  end = parse_tick(digits) else fail malformed("--fail", text, form)
   if end <= start {
-    fail Failure.bad_input("--fail: {text} has to end after it starts")
+    fail CommandError.bad_input("--fail: {text} has to end after it starts")
   }
 
   Outage { machine, start, end }
 }
 
-// Reads MACHINE@TICK. The name may have an @ of its own.
 fn parse_cancel(ids: Map<Text, MachineId>, text: Str) -> Cancel {
-  (name, some(digits)) = text.cut_last('@') else fail malformed_cancel(text)
-  tick = parse_tick(digits) else fail malformed_cancel(text)
+  form = "MACHINE@TICK, with a tick"
+  (name, tick, none) = split_at_tick(text) else fail malformed("--cancel", text, form)
   Cancel { machine: machine_named(ids, "--cancel", name), tick }
+}
+
+// Splits MACHINE@TICK or MACHINE@TICK-REST. The name may have an @ of its own.
+fn split_at_tick(text: Str) -> (Str, Tick, Str?)? {
+  (name, some(ticks)) = text.cut_last('@') else return none
+  (digits, rest) = ticks.cut('-')
+  (name, try parse_tick(digits), rest)
 }
 
 fn parse_tick(digits: Str) -> Tick? {
@@ -93,13 +97,8 @@ fn parse_tick(digits: Str) -> Tick? {
   if tick <= last_tick { tick } else { none }
 }
 
-fn malformed_outage(text: Str) -> Failure {
-  limits = "with ticks from 0 to {last_tick.with_commas()}"
-  :bad_input("--fail: {text} isn't MACHINE@START or MACHINE@START-END, {limits}")
-}
-
-fn malformed_cancel(text: Str) -> Failure {
-  :bad_input("--cancel: {text} isn't MACHINE@TICK, with a tick from 0 to {last_tick.with_commas()}")
+fn malformed(option: Str, text: Str, form: Str) -> CommandError {
+  :bad_input("{option}: {text} isn't {form} from 0 to {last_tick.with_commas()}")
 }
 
 fn scenario_for(fleet: Fleet, options: Options) -> Scenario {
@@ -108,7 +107,7 @@ fn scenario_for(fleet: Fleet, options: Options) -> Scenario {
     coordinators: options.coordinators,
     reboots: options.reboots,
     broken: options.broken.map(name => machine_named(ids, "--broken", name)),
-    planned_outages: options.failures.map(text => parse_outage(ids, text)),
+    planned_outages: options.planned_outages.map(text => parse_outage(ids, text)),
     cancels: options.cancels.map(text => parse_cancel(ids, text)),
     faults: Faults {
       lost: options.lose,
@@ -160,8 +159,8 @@ fn report_error(exit_code: u8, message: Str) -> u8 {
 // The real coordinators break no rule, so tests pass a `simulate` that does.
 fn command(simulate: fn(Frozen<Fleet>, Scenario, Int) -> Outcome) -> u8 {
   options = cli.read<Options>("reboots") catch e { return cli.report(e) }
-  rules_held = run(options, simulate) catch failure {
-    return match failure {
+  rules_held = run(options, simulate) catch e {
+    return match e {
       :bad_input(message) => report_error(2, message)
       :lost_output(message) => report_error(3, message)
     }
