@@ -1,16 +1,7 @@
 #!/bin/sh
 # Runs the built program, $PROGRAM, with outages: on many seeds, and at the options' limits.
 set -eu
-
-shop="$(dirname "$0")/../examples/shop.fleet"
-
-# The program exits with 1 if a rule was broken.
-expect_line() {
-  line=$1
-  shift
-  "$PROGRAM" "$@" > out || { tail -n 20 out; exit 1; }
-  grep -q "^$line" out || { echo "expected '$line'"; tail -n 20 out; exit 1; }
-}
+. "$(dirname "$0")/helpers.sh"
 
 held='held: no reboot is approved without a spare copy, counting logged outages$'
 expect_line "$held" "$shop" --outages 20 --lose 40 --repeat 50 --delay 50 --crashes 30 --dead 2 \
@@ -25,10 +16,7 @@ expect_line '4,800 reboots' "$shop" --outages 1000 --lose 100 --runs 200
 expect_line 'db was under its minimum for 1,000,000 ticks$' "$shop" \
   --fail oak@0-1000000 --fail larch@0-1000000
 
-awk 'BEGIN {
-  for (s = 0; s < 100; s++) print "service s" s, 190
-  for (m = 0; m < 10000; m++) print "machine m" m, "s" m % 100, "s" (7 * m + 3) % 100
-}' > large
+print_large_fleet > large
 expect_line '30,000 reboots' large --dead 2 --outages 1000
 
 # The whole fleet fails at once.

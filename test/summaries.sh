@@ -1,8 +1,7 @@
 #!/bin/sh
 # Compares whole summaries from the built program, $PROGRAM, of more runs than a test has time for.
 set -eu
-
-shop="$(dirname "$0")/../examples/shop.fleet"
+. "$(dirname "$0")/helpers.sh"
 
 first_rule='no service goes below its minimum'
 
@@ -17,7 +16,7 @@ held: a decision needs a majority, and is never lost or changed
 held: a new leader accounts for approvals in flight
 held: once things settle, every safe reboot happens
 END
-  "$PROGRAM" "$@" > out || { echo "$*: exit code $?"; exit 1; }
+  expect_rules_held "$@"
   diff expected out || { echo "$*: the summary differs"; exit 1; }
 }
 
