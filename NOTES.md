@@ -67,7 +67,7 @@ None.
   can't arrive late and be approved. The events then have `withdraw oak` with no `enqueue oak`.
 - A machine that isn't waiting tells the coordinators nothing, so it has no withdrawal. Nor has one
   whose approval is logged first, even if it was told before that.
-- A machine whose cancel's tick the run never reached wasn't told, and may be named as left waiting.
+- The chart draws a machine as waiting until its withdrawal is committed.
 
 ### The end of a run
 - A run ends as soon as no more reboots can safely happen, no repair is due, the committed marks
@@ -84,7 +84,13 @@ None.
   several runs, each line gives the first such seed that was tried.
 - A machine that is still failed at the end "never came back", even if it had all its reboots. That
   goes run by run, so a summary of several may also say that other runs left it waiting.
-- "Fewest healthy" counts every moment, but "under its minimum" counts only the ends of ticks.
+- "Fewest healthy" counts every moment, but "under its minimum" counts only the ends of ticks. If a
+  service ends under it, its line ends with `, and still is`, or for several runs it gets a second.
+- With `--fail` or `--outages`, it counts the outages that began, and words rule 1 as above. With
+  `--cancel`, it counts the withdrawals.
+- A machine that was told to cancel is named only if it never came back, or went down after it was
+  told, even in the same tick. One whose cancel's tick the run never reached wasn't told, and may be
+  named as left waiting.
 - A run that breaks a rule says nothing of machines that were left over, of services that were under
   their minimum, of reboots after a cancel, or of `--dead`. Nor does `--dead` get a line for deaths
   that come too late to matter.

@@ -1,35 +1,45 @@
 # Quorum safe reboot coordinator
 
-A simulated cluster of coordinators that approves a reboot only if each of the machine's services
-has a healthy copy to spare, while messages are lost, delayed and repeated, coordinators crash and
-machines fail.
+This program simulates a cluster of coordinators that decide when a fleet's machines may reboot,
+while messages go astray, coordinators crash and machines fail. The coordinators elect a leader and
+share a log by Raft. The leader approves the oldest request whose services each have a healthy copy
+to spare. Every run is checked against five rules, which NOTES.md gives in full, with the others:
 
-The coordinators elect a leader and replicate a log by Raft. The leader approves the oldest request
-that is safe, counting every approval in its log whether or not it's committed yet. A machine only
-hears of an approval once a majority has stored it. NOTES.md has the rules.
+1. No reboot is approved without a spare copy, counting the outages in the log.
+2. A machine that was cleared to reboot counts as down until it reports healthy.
+3. A decision counts only once a majority has stored it, and is never lost or changed.
+4. A new leader accounts for the approvals in flight.
+5. Once the faults end, every safe reboot happens.
 
 ## Running it
 
+A fleet file gives the fewest healthy copies that each service needs, and the services that each
+machine runs, if any. This is examples/shop.fleet:
+
+    # service NAME MINIMUM
+    service web   3
+    service api   2
+    service db    2
+    service cache 1
+
+    # machine NAME SERVICE...
+    machine ash    web cache
+    machine birch  web cache
+    machine cedar  web api
+    machine elm    web api
+    machine fir    web
+    machine hazel  api db
+    machine larch  db
+    machine oak    db
+
+These commands build the program, and simulate a run in which two coordinators die:
+
     stet build
-    tmp/main examples/shop.fleet --dead 2         # draw one run, in which two coordinators die
-    tmp/main examples/shop.fleet --show events    # list all that happened
-    tmp/main examples/shop.fleet --broken oak     # one machine never comes back
-    tmp/main examples/shop.fleet --fail oak@100-400    # one machine fails, and is repaired
-    tmp/main examples/shop.fleet --cancel oak@400      # one machine's reboots are called off
-    tmp/main examples/shop.fleet --runs 1000 --lose 40 --crashes 30    # try many seeds
-    tmp/main --help
+    tmp/main examples/shop.fleet --dead 2
 
-A fleet file has lines of `service NAME MINIMUM` and `machine NAME SERVICE...`, and `#` starts a
-comment, which may hold any text. So that a slip can't lose a machine's services, the fleet is
-refused, with the line's number, if:
-- a line's first `#` directly follows a word, with no space or tab between, as in `machine c#1 db`
-- a name has any Unicode white space, such as a no-break space, or a zero-width space (U+200B).
+The second one prints this. Time is counted in ticks, and the same `--seed` gives the same run.
 
-A machine may run nothing. `machine c #1 db` runs nothing, since `#1 db` is a comment.
-
-Faults go on until the tick that `--settle` gives, and the same `--seed` gives the same run. The
-exit code is 0 if the rules held, 1 if one was broken, 2 for bad input, and 3 if the output couldn't
-be written. The first run above draws this:
+    seed 1
 
     network     ~~~~~~~~~~~~~~~~~~~~~~~~~~~~~~~~~~~~~~~~~~~~~~~~~~...................
     c0          .......................................//////.xxxxxxxxxxxxxxxxxxxxxxx
@@ -73,69 +83,41 @@ be written. The first run above draws this:
     held: a new leader accounts for approvals in flight
     held: once things settle, every safe reboot happens
 
-The rules can hold although some machines never finish, so the summary names each one that was left
-waiting or down. With `--broken oak --runs 50`, it has these lines below the services:
+`--show events` lists all that happened in place of the chart, `--runs 1000` tries many seeds and
+adds them up, and `--help` lists every option. The exit code is 0 if the rules held, 1 if one was
+broken, 2 for bad input, and 3 if the output couldn't be written.
 
-    hazel was left waiting in 50 runs, first with seed 1
-    larch was left waiting in 50 runs, first with seed 1
-    oak never came back in 50 runs, first with seed 1
+In a fleet file, `#` starts a comment, which may hold any text. So that a slip can't lose a
+machine's services, a line is refused, by its number, if its first `#` directly follows a word, as
+in `machine c#1 db`, or if a name has Unicode white space or a zero-width space (U+200B).
 
-The coordinators of `--dead` die when the network settles, and a run may be over by then. The summary
-then has a line like this one, from `--dead 2 --reboots 1 --runs 200`. A lower `--settle` cures it.
+### Making trouble
 
-    --dead had no effect in 191 runs, which ended before the network settled
+- **Random faults** go on until the tick of `--settle`. The coordinators of `--dead` die then, and
+  the summary says if a run was already over. A lower `--settle` cures that.
+- **`--broken oak`** keeps oak from coming back from its reboot.
+- **`--fail oak@100-400`** makes oak fail at tick 100 and be repaired at 400, and `--fail oak@100`
+  is for good. `--outages N` makes N random outages in 1,000 ticks, each 50 to 400 ticks long. A
+  monitor reports them over the faulty network, and the leader marks them in its log.
+- **`--cancel oak@400`** tells oak to make no new request from tick 400, after that tick's failures.
+  If oak is waiting, it asks to withdraw its request. If it's rebooting, or its approval is logged
+  first, it has that one reboot. A machine's earliest cancel counts.
 
-### Outages
+`--broken`, `--fail` and `--cancel` can be repeated. In the last two, the name ends at the last `@`,
+and ticks are 0 to 1,000,000.
 
-`--fail oak@100-400` makes oak fail at tick 100 and be repaired at 400, and `--fail oak@100` is for
-good. It can be repeated, the name ends at the last `@`, and ticks are 0 to 1,000,000. `--outages N`
-makes N random outages in 1,000 ticks until `--settle`. Each lasts 50 to 400 ticks.
-
-Coordinators learn of failures and repairs only from a monitor, whose reports cross the same faulty
-network. The leader logs each as a mark, and counts a machine that's marked failed as down. An
-approval is judged by the log before it, and then stands. So an outage can take a service under its
-minimum without breaking a rule.
-
-With either option, the chart draws a failed machine as `x`, and the summary counts the outages that
-began. It also rewords the first rule, and names the services that dipped. These lines are from
-`--fail oak@100-400 --fail larch@300`:
+The rules can hold although there's bad news, so the summary names each service that was under its
+minimum, and each machine that went down after its cancel, was left waiting or never came back.
+With `--fail oak@100-400 --fail larch@300`, the shop has these lines:
 
     db was under its minimum for 110 ticks
     hazel is still waiting: db has no copy to spare
     larch never came back, and still counts as down
     oak is still waiting: db has no copy to spare
 
-    held: no reboot is approved without a spare copy, counting logged outages
-
-For several runs, the first line is like `db was under its minimum in 30 runs, first with seed 5`.
-
-If a service is under its minimum when the run ends, its line ends with `, and still is`. For several
-runs, it gets a second line, like `db ended under its minimum in 33 runs, first with seed 1`.
-
-### Cancels
-
-`--cancel oak@400` tells oak to call off its reboots as tick 400 begins, after that tick's failures.
-The name and tick are read as for `--fail`. It can be repeated, and a machine's earliest counts.
-
-From then on, oak makes no new request. If it's waiting, it asks to take its request back, over the
-same faulty network, and the leader logs `withdraw oak`. If it's rebooting, or its approval is
-logged first, it has that one reboot. A failed machine acts on a cancel once it's repaired.
-
-The chart draws oak as waiting until its withdrawal is committed. The summary has a line such as
-`1 request withdrawn`. It names a machine that was told only if it never came back, or if the cancel
-didn't stop it from going down, even in the same tick. One that was already down gets no such line.
-This is from `--cancel oak@300 --runs 1000`, and for one run the line ends at `cancel`:
-
-    oak went down after it was told to cancel in 124 runs, first with seed 7
-
-### Speed
-
-A run goes on, a tick at a time, while a repair is due. So a late repair is slow in a large fleet,
-and a high `--outages` keeps a run going until `--settle`.
-
-The log is never compacted, and a restart replays all of it. So a run with both very many reboots
-and very many crashes is slow. Waiting machines keep asking, so a run's time also grows with the
-square of the number that wait at once.
+A run is slow if a large fleet waits for a late repair, or if it has both very many reboots and very
+many crashes, since a restart replays the whole log. Its time also grows with the square of the
+number of machines that wait at once, and a high `--outages` keeps it going until `--settle`.
 
 ## What's proved
 
@@ -145,114 +127,73 @@ These hold of the coordinators' and machines' own code, for any fleet and cluste
 order of steps, restarts, outages, cancels, and lost, late or repeated messages. The claims are in
 src/safety/guarantees.stet and src/safety/system.stet.
 
-Reboots:
-- Reboots alone never take a service below its minimum, even if every go-ahead that's on its way
-  arrives.
-- A cleared machine counts as down until it has come back from that reboot.
-- A machine reboots only with a committed approval, and is approved only for a reboot that it asked
-  for.
-- A leader approves the first request in its log that is still waiting and is safe. It approves none
-  only if none is safe.
-- No message, however late or repeated, ends a machine's reboot or makes it ask for another.
-
-Outages:
+- Reboots alone never take a service below its minimum. A reboot is approved only if the log so far
+  shows that the machine isn't failed, and that each of its services has a copy to spare.
+- A machine reboots only if it asked to and its approval is committed. It counts as down until it
+  has come back. No message ends its reboot, or makes it ask for another.
+- A leader picks the first waiting request in its log that is safe, and none only if none is safe.
 - Once an outage is in a log, that log counts the machine as down until the outage has really ended.
-- A reboot is approved only if the log so far shows that the machine isn't failed, and that each of
-  its services has a copy to spare.
-- A repair doesn't free the place of an unfinished reboot, and a finished reboot doesn't clear an
-  outage.
-- A failed machine doesn't make a new request, start a reboot or finish one.
-
-Cancels:
-- A machine that has been told to cancel never makes a new request, or repeats an old one.
-- Once its withdrawal is committed, a machine is never queued, approved or rebooted again, and holds
-  no spare copy.
-- Only a machine that was told to cancel is ever withdrawn.
-
-**An outage or a withdrawal only stops the approvals that would come after it in the log.** An
-earlier approval stands. So a reboot can still take a service under its minimum while another copy
-is failed. And a machine that was told to cancel can still be approved, and reboot, for the request
-that it had already made.
-
-The log:
-- Coordinators never commit different decisions. A committed decision is on a majority of disks,
-  and is never lost or changed.
-- No two coordinators lead in the same term at once.
-- A leader counts every approval and mark in its log, committed or not. That log has every
-  decision that another coordinator holds as committed, unless that one is in a later term.
+  A repair doesn't free the place of an unfinished reboot, nor does a finished reboot clear an
+  outage. A failed machine doesn't make a new request, start a reboot or finish one.
+- A machine that was told to cancel never asks again, and only such a machine is withdrawn. Once its
+  withdrawal is committed, it's never queued, approved or rebooted, and holds no spare copy.
+- Coordinators never commit different decisions, and no two lead in the same term at once. A
+  committed decision is on a majority of disks, and is never lost or changed.
+- A leader counts every approval and mark in its log, committed or not. That log has all that any
+  other coordinator holds as committed, unless that one is in a later term.
 - No step of a coordinator panics, except that its term could overflow after 2^56 elections.
 
-The simulation runs that same code. Its coordinators have timers, but take only the steps that the
-proofs cover, and send only those steps' messages (src/node.stet). A crash keeps the disk, and
-forgets who leads, what was committed and who is down. The simulated network delivers only messages
-that were sent, unaltered (src/network.stet).
+**An outage or a withdrawal only stops the approvals that would come after it in the log.** So a
+reboot can still take a service under its minimum while another copy is failed, and a machine that
+was told to cancel can still reboot for the request that it had already made.
 
 ### Progress
 
-- **No faults can leave the cluster stuck** (src/safety/progress.stet). Whatever has happened, any
-  majority of the coordinators has a way to elect a leader and catch up, without the others. Then
-  just the failed machines are marked failed, and of the working machines:
-  - each that was waiting is rebooting, unless one of its services really has no copy to spare
-  - each that was taking its request back is withdrawn or rebooting
-  - each that had come back from a reboot is free to ask again.
-- A leader logs each new request, recovery, failure and repair that it hears of. It logs a
-  withdrawal unless it has already approved that reboot. If a machine or the monitor misses its
-  answer and reports again, the leader answers again (src/coordinator.stet).
-- At every tick, a running coordinator does all that's due. It takes office if it has won, and
-  stands for election if its wait for a leader is over. If it leads, it approves every safe request,
-  and tries to copy and commit its log. It applies all that it knows is committed (src/node.stet).
+- Whatever has happened, any majority has a way to elect a leader and catch up by itself
+  (src/safety/progress.stet). Then just the failed machines are marked failed. Each working machine
+  that had come back is free to ask again, and each that was withdrawing is withdrawn or rebooting.
+  Each that was waiting is rebooting, unless one of its services really has no copy to spare.
+- A leader logs each new request, recovery, failure and repair that it hears of, and each withdrawal
+  of a reboot that it hasn't approved. If its answer is missed and the report comes again, it
+  answers again (src/coordinator.stet).
+- At every tick, a running coordinator does all that's due: it stands for election, takes office,
+  approves every safe request, tries to copy and commit its log, and applies it (src/node.stet).
 
-**That stops short of "eventually".** It shows that some order of steps always gets there, but not
-that the real timers, retries and network do, or how soon. That order may even have a sitting leader
-stand for election again, which no timer does. Nor does it stop a machine from being overtaken while
-others keep asking (NOTES.md).
+**That stops short of rule 5.** It shows that some order of steps gets there, but not that the real
+timers, retries and network do, or how soon. That order may even have a sitting leader stand for
+election, which no timer does. Nor does it stop a machine from being overtaken while others ask.
 
-### The command
+### The simulation and the command
 
-If a run reports a broken rule, the command doesn't exit with 0, or print the summary of many runs
-in which the rules held (src/main.stet). Noticing that a rule was broken is only tested.
-
-A run in which the rules held names the machines that are left over. One part of that is proved: a
-machine in the run's result counts as left over just when it's failed, is waiting or rebooting, or
-still has a reboot to ask for (src/simulation.stet). The rest is only tested: that the result has
-every machine as it really was, that none that was told to cancel is left waiting, telling "waiting"
-from "down", adding up several runs, and printing the names.
-
-A machine counts as going down after its cancel just when the run's events have it go down after
-it's told (src/outcome.stet). Recording those events, adding up several runs and printing the lines
-are only tested.
+- The simulated coordinators take only the steps that the proofs cover, and send only those steps'
+  messages. A crash keeps the disk, and forgets who leads, what was committed and who is down. The
+  network delivers only messages that were sent, unaltered (src/node.stet, src/network.stet).
+- If a run reports a broken rule, the command doesn't exit with 0, or sum up its runs as if the
+  rules had held (src/main.stet).
+- In the result of a run in which the rules held, a machine counts as left over just when it's
+  failed, is waiting or rebooting, or still has a reboot to ask for (src/simulation.stet). It counts
+  as going down after its cancel just when the run's events show that (src/outcome.stet).
 
 ### What the proofs assume
 
-Disks keep what was written, nobody forges a message, and the monitor reports only failures and
-repairs that have happened. The claims in src/node.stet cover only the calls that return. To name a
-step, they repeat it on a copy of the coordinator (`moves.make`), and assume that this returns too.
+They assume that disks keep what was written, that nobody forges a message, and that the monitor
+reports only what has happened. The claims in src/node.stet cover only the calls that return. To
+name a step, they repeat it on a copy of the coordinator, and assume that this returns too.
 
-## What's checked on every run, or only tested
+## What's only tested
 
-- **That every safe reboot does happen, in good time, is checked on each run,** along with the
-  other four rules, by audits that watch from outside and keep their own counts. The tests run
-  thousands of seeds, generated fleets, faults, outages and cancels, 40,000 machines, and 255
-  coordinators.
-- The audits are only tested. Tests forge messages that break each rule in a running simulation,
-  and expect the run to stop and name it. Others plant a broken rule in one seed, and expect the
-  command to show it and exit with 1.
-- That a cluster that's catching up isn't reported as stuck is only tested, on logs that are
-  thousands of terms apart and after millions of ticks of loss. So is that a stuck one is reported,
-  however often it elects a leader.
-- The rest of the simulated world is only tested: that each message goes to its addressee, that
-  machines ask, retry and come back, that each option's faults really happen, and that half of the
-  crashes wait for a leader with an uncommitted approval.
-- The monitor is only tested, though each run checks that a committed mark is true, and that the
-  monitor doesn't stop retrying too soon. So are when outages begin and end, that a failed machine
-  is silent, that a run is unchanged until its first outage, and the count of ticks under a minimum.
-- Each run checks that a told machine doesn't ask, that a withdrawn one isn't approved, and that a
-  request is taken back in good time. When machines are told, that a run is unchanged until a cancel
-  changes what one does, and the count of withdrawals are only tested.
-- Which services ended under their minimum is only tested, against each run's events.
-- That the summary says when `--dead` had no effect is only tested, against the same run without it.
-- Reading the fleet file, `--fail` and `--cancel`, the lengths of the timers and all that's printed
-  are only tested.
+- **The audits** watch each run from outside, and check the five rules, the marks and the cancels.
+  So rule 5 is checked on every run, but isn't proved. That the audits notice a broken rule, and
+  tell a stuck cluster from one that's catching up, is only tested.
+- **The simulated world** is only tested. That includes the timers and retries, the monitor, where
+  each message goes, and when faults, outages and cancels happen.
+- **What a run records** is only tested: its events, its counts, the services under their minimum,
+  that its result has every machine as it really was, and that no told machine is left waiting.
+- **The input and output** are only tested. That includes reading the fleet file and the options,
+  telling "waiting" from "down", adding up runs, and all that's printed.
+
+`stet prove` checks the proofs, and `stet test --scripts` runs the tests. They try thousands of
+seeds, generated fleets and faults, forged messages, 40,000 machines and 255 coordinators.
 
 ## Where things are
 
@@ -260,8 +201,9 @@ step, they repeat it on a copy of the coordinator (`moves.make`), and assume tha
 |-|-|
 | coordinator, replica, ledger, log | a coordinator's rules: deciding, Raft, and the count of who is down |
 | machine, monitor, node | a machine's rules, the monitor's, and a coordinator's timers |
-| simulation, trouble, outages, cancels, network, outcome | the simulated world |
-| fleet_audit, log_audit, rules | the checks on each run |
+| simulation, timers, trouble, outages, cancels, network, outcome | the simulated world, and a run's result |
+| fleet_audit, log_audit, inspection, stall, rules | the checks on each run |
 | main, fleet, report, totals, chart, journal | the command, its input and its output |
+| output/ | the tests of what the command prints |
 | moves | a coordinator's rules as data, which ties a node to the proofs |
-| safety/ | the proofs, which aren't part of the built program. election, catch_up and progress are for rule 5 |
+| safety/ | the proofs, which aren't part of the built program |
